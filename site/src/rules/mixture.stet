@@ -1,0 +1,30 @@
+import ./species { Species, Weights }
+import ./trips { Trip, total_landed }
+
+// What some trips landed, and how long it took them. The two together are a rate of catch.
+pub data Mixture { trips: Size, empty_trips: Size, days: Int, landed: Weights } where days >= 0
+
+pub fn Mixture.of_trips(trips: [Trip]) -> Mixture {
+  // Every trip's days count, whether or not it caught anything.
+  claim result.days == trips.sum(trip => trip.days)
+  claim every species: Species {
+    result.landed.kg(species) == trips.sum(trip => trip.landed.kg(species))
+  }
+
+  claim result.trips == trips.size
+  claim result.empty_trips == trips.count(trip => trip.landed.is_empty())
+
+  Mixture {
+    trips: trips.size,
+    empty_trips: trips.count(trip => trip.landed.is_empty()),
+    days: trips.sum(trip => trip.days),
+    landed: total_landed(trips),
+  }
+}
+
+// A trip that caught nothing makes a way of fishing look slower, and changes none of its catch.
+pub proof fn an_empty_trip_only_adds_days(trips: [Trip], empty: Trip) {
+  require empty.landed.is_empty() and trips.size < Size.max_items()
+  claim Mixture.of_trips(trips + [empty]).days == Mixture.of_trips(trips).days + empty.days
+  claim Mixture.of_trips(trips + [empty]).landed == Mixture.of_trips(trips).landed
+}

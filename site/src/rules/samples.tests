@@ -1,5 +1,5 @@
 import ./species { Weights }
-import ./trips { DaysAtSea, Gear, Ground, Month, Trip }
+import ./trips { DaysAtSea, Gear, Ground, Meters, Month, Trip }
 
 // A trip for a test, which names only the details that matter to it.
 pub fn trip(
@@ -7,7 +7,7 @@ pub fn trip(
   days: DaysAtSea = 1,
   ground: Ground = :fair_bank,
   gear: Gear = :seine,
-  depth_meters: Int = 100,
+  depth_meters: Meters = 100,
   month: Month = 1,
 ) -> Trip {
   Trip { id: 0, boat: "Tern", month, day: 1, ground, gear, depth_meters, days, landed }

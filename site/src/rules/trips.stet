@@ -16,7 +16,12 @@ pub table Gear    | label: Str {
   gillnet         | "Gillnet"
 }
 
-pub type Month = Int where 1 <= it <= 12
+// The books run from the start of January to the end of August.
+pub const months_fished = 8
+pub const depth_limit = 240
+
+pub type Month = Int where 1 <= it <= months_fished
+pub type Meters = Int where 0 <= it < depth_limit
 pub type DaysAtSea = Int where it >= 1
 
 // One boat's trip, with the date that it came home. A trip that caught nothing has an empty
@@ -28,7 +33,7 @@ pub data Trip {
   day: Int,
   ground: Ground,
   gear: Gear,
-  depth_meters: Int,
+  depth_meters: Meters,
   days: DaysAtSea,
   landed: Weights,
 }

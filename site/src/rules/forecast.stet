@@ -1,0 +1,31 @@
+import ./mixture { Mixture }
+import ./projection { Projection, project }
+import ./season { Season }
+import ./species { Species, Weights }
+import ./way { Way }
+
+// The rest of the year, if the fleet fishes in one way from now on. There's no projection if that
+// way has never landed anything.
+pub data Forecast { mixture: Mixture, leased: Weights, projection: Projection? }
+
+// The way chooses the trips that set the rate of catch. What's available to catch always comes from
+// the whole season's books.
+pub fn forecast(season: Season, way: Way, leased: Weights = Weights {}) -> Forecast {
+  claim result.leased == leased
+  claim result.mixture.days
+    == season.trips.filter(trip => way.includes(trip)).sum(trip => trip.days)
+  claim (result.projection is none) == result.mixture.landed.is_empty()
+
+  // Whatever is brushed, the landings of every trip still count against the allowance.
+  claim if result.projection is some(projection) {
+    every species: Species {
+      season.trips.sum(trip => trip.landed.kg(species))
+          + projection.caught.kg(species)
+          + projection.uncaught.kg(species)
+        == season.allowance.kg(species) + leased.kg(species)
+    }
+  }
+
+  mixture = way.mixture(season.trips)
+  Forecast { mixture, leased, projection: project(mixture, season.remaining.plus(leased)) }
+}

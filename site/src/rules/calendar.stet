@@ -1,0 +1,37 @@
+import ./season { Season }
+import ./trips { months_fished }
+
+// Days of the year are counted from 0, and the made-up year isn't a leap year.
+pub const year_days = 365
+
+const month_starts = [0, 31, 59, 90, 120, 151, 181, 212, 243, 273, 304, 334, year_days]
+
+const month_names: List<Text> = [
+  "January", "February", "March", "April", "May", "June", "July", "August", "September", "October",
+  "November", "December",
+]
+
+// The first day that the books don't cover, and so the first day of every projection.
+pub const today = month_starts[months_fished]
+
+pub fn month_name(month: Int) -> Str { month_names[month - 1] }
+
+pub fn short_month_name(month: Int) -> Str { month_name(month).first_bytes(3) }
+
+// Month 13 starts where the year ends.
+pub fn month_start(month: Int) -> Int { month_starts[month - 1] }
+
+pub fn month_and_day(day_of_year: Int) -> (Int, Int) {
+  require 0 <= day_of_year < year_days
+
+  month = month_starts.count(start => start <= day_of_year)
+  (month, day_of_year - month_start(month) + 1)
+}
+
+// The day by which the fleet will have spent this many more days at sea, if it keeps up the pace
+// that it has kept so far. That may be after the year has ended.
+pub fn day_reached(season: Season, days_at_sea: Int) -> Int {
+  require not season.trips.is_empty()
+
+  today + days_at_sea * today / season.trips.sum(trip => trip.days)
+}

@@ -63,11 +63,14 @@ pub spec fn stops_at_first_exhausted(
 ) -> Bool {
   limit = available.kg(projection.stopped_by)
   rate = mixture.landed.kg(projection.stopped_by)
-  rate > 0 and projection.uncaught.kg(projection.stopped_by) == 0 and every species: Species {
-    limit * mixture.landed.kg(species) <= available.kg(species) * rate
-      and projection.caught.kg(species) == limit * mixture.landed.kg(species) / rate
-      and projection.caught.kg(species) + projection.uncaught.kg(species) == available.kg(species)
-  }
+  rate > 0
+    and projection.days == limit * mixture.days / rate
+    and projection.uncaught.kg(projection.stopped_by) == 0
+    and every species: Species {
+      limit * mixture.landed.kg(species) <= available.kg(species) * rate
+        and projection.caught.kg(species) == limit * mixture.landed.kg(species) / rate
+        and projection.caught.kg(species) + projection.uncaught.kg(species) == available.kg(species)
+    }
 }
 
 // Boats that fish at the mixture's rate for the days given break no allowance. Nor are they called

@@ -21,6 +21,8 @@ pub data Weights {
 }
 
 pub fn Weights.by(weigh: fn(Species) -> Kg) -> Weights {
+  claim every species: Species { result.kg(species) == weigh(species) }
+
   Weights {
     cod: weigh(:cod),
     haddock: weigh(:haddock),
@@ -48,10 +50,18 @@ pub fn Weights.plus(self, other: Weights) -> Weights {
   Weights.by(species => @kg(species) + other.kg(species))
 }
 
+pub fn Weights.replacing(self, changed: Species, kg: Kg) -> Weights {
+  Weights.by(species => if species == changed { kg } else { @kg(species) })
+}
+
 pub fn Weights.total(self) -> Kg { @cod + @haddock + @plaice + @saithe + @hake + @monkfish }
 
 pub fn Weights.is_empty(self) -> Bool {
   claim result == every species: Species { @kg(species) == 0 }
 
   @total() == 0
+}
+
+pub spec fn Weights.fits_in(self, limits: Weights) -> Bool {
+  every species: Species { @kg(species) <= limits.kg(species) }
 }

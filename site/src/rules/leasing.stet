@@ -1,0 +1,87 @@
+import ./lemmas { more_quota_goes_as_far, rounding_up_stays_within }
+import ./mixture { Mixture }
+import ./money { Pounds, total_lease_cost, total_sale_value }
+import ./projection { Projection, project, stops_at_first_exhausted }
+import ./species { Species, Weights }
+
+// Some leases, and what they change from fishing in the same way without them.
+pub data Deal {
+  leased: Weights,
+  projection: Projection,
+  extra_days: Int,
+  extra_catch: Weights,
+  extra_value: Pounds,
+  cost: Pounds,
+}
+
+pub fn Deal.gain(self) -> Pounds { @extra_value - @cost }
+
+pub fn appraise(mixture: Mixture, remaining: Weights, leased: Weights) -> Deal {
+  require not mixture.landed.is_empty()
+  claim result.leased == leased
+
+  claim stops_at_first_exhausted(result.projection, mixture, remaining.plus(leased))
+
+  // A lease never ends the season sooner, and never lowers what the catch sells for.
+  claim result.extra_days >= 0 and result.extra_value >= 0
+
+  before = stop(mixture, remaining)
+  after = stop(mixture, remaining.plus(leased))
+  proof more_quota_goes_as_far(mixture, remaining, before, remaining.plus(leased), after)
+  Deal {
+    leased,
+    projection: after,
+    extra_days: after.days - before.days,
+    extra_catch: Weights.by(species => after.caught.kg(species) - before.caught.kg(species)),
+    extra_value: total_sale_value(after.caught) - total_sale_value(before.caught),
+    cost: total_lease_cost(leased),
+  }
+}
+
+fn stop(mixture: Mixture, available: Weights) -> Projection {
+  require not mixture.landed.is_empty()
+  claim stops_at_first_exhausted(result, mixture, available)
+
+  project(mixture, available) else panic("a mixture that catches something runs out")
+}
+
+// Cuts some leases down to the part that the boats could use before they're stopped.
+pub fn usable_part(mixture: Mixture, remaining: Weights, leased: Weights) -> Weights {
+  require not mixture.landed.is_empty()
+  claim result.fits_in(leased)
+
+  available = remaining.plus(leased)
+  stopped_by = stop(mixture, available).stopped_by
+  (limit, rate) = (available.kg(stopped_by), mixture.landed.kg(stopped_by))
+
+  // This rounds up, since a lease that was a part of a kilogram short would run out first itself.
+  needed = Weights.by(species => (limit * mixture.landed.kg(species)).ceil_div(rate))
+  prove every species: Species { needed.kg(species) <= available.kg(species) } by {
+    rounding_up_stays_within(limit * mixture.landed.kg(species), rate, available.kg(species))
+  }
+
+  Weights.by(species => max(needed.kg(species) - remaining.kg(species), 0))
+}
+
+// Each step leases the species that stopped the step before, and tops up those that were leased
+// already, until the boats meet the next one. It ends when no more of that one is on offer.
+pub fn ladder(mixture: Mixture, remaining: Weights, on_offer: Weights) -> List<Deal> {
+  require not mixture.landed.is_empty()
+  claim every step in result { step.leased.fits_in(on_offer) }
+
+  var steps = List<Deal>(), offered = Weights {}, previous = Weights {}
+  for _ in Species.all {
+    invariant offered.fits_in(on_offer)
+    invariant every step in steps { step.leased.fits_in(on_offer) }
+
+    species = stop(mixture, remaining.plus(offered)).stopped_by
+    offered = offered.replacing(species, on_offer.kg(species))
+    leased = usable_part(mixture, remaining, offered)
+
+    // In a tie, leasing one species gets no further until the other is leased too.
+    if leased != previous { steps.push(appraise(mixture, remaining, leased)) }
+    previous = leased
+  }
+
+  steps
+}

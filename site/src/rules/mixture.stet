@@ -22,6 +22,11 @@ pub fn Mixture.of_trips(trips: [Trip]) -> Mixture {
   }
 }
 
+// With fewer trips than this, one lucky haul can decide a projection.
+const enough_trips = 5
+
+pub fn Mixture.is_thin(self) -> Bool { @trips < enough_trips }
+
 // A trip that caught nothing makes a way of fishing look slower, and changes none of its catch.
 pub proof fn an_empty_trip_only_adds_days(trips: [Trip], empty: Trip) {
   require empty.landed.is_empty() and trips.size < Size.max_items()

@@ -1,0 +1,92 @@
+import icons { Icon }
+import ../rules/forecast { Forecast }
+import ../rules/mixture { Mixture }
+import ../rules/money { sale_value, total_sale_value }
+import ../rules/projection { Projection }
+import ../rules/season { Season }
+import ../rules/species { Species }
+import ../words
+import ./fish { Fish }
+
+pub view Verdict(season: Season, outlook: Forecast, projection: Projection) {
+  <header class="species-{projection.stopped_by.name}">
+    <Fish species={projection.stopped_by}/>
+    <hgroup>
+      <h2 id="verdict">{words.runs_out(projection.exhausted(outlook.mixture))}</h2>
+      <p id="stop">
+        "Fishing like this{if outlook.leased.is_empty() { "" } else { " with your leases" }}, "
+        "the boats stop "
+        <strong>{words.when(season, projection.days)}</strong>
+        "."
+      </p>
+    </hgroup>
+  </header>
+  <dl class="figures" id="figures">
+    <div class="lead">
+      <dt>"Left uncaught"</dt>
+      <dd>{words.pounds(total_sale_value(projection.uncaught))}</dd>
+      <dd>{words.kg(projection.uncaught.total())}</dd>
+    </div>
+    <div>
+      <dt>"Still to land"</dt>
+      <dd>{words.pounds(total_sale_value(projection.caught))}</dd>
+      <dd>{words.kg(projection.caught.total())}</dd>
+    </div>
+    <div>
+      <dt>"Days at sea left"</dt>
+      <dd>{projection.days.with_commas()}</dd>
+      <dd>"shared by all the boats"</dd>
+    </div>
+  </dl>
+}
+
+// The bars share one scale, in pounds, which shows how small the allowance that stops the rest is.
+pub view Leftovers(outlook: Forecast, projection: Projection) {
+  live available = projection.caught.plus(projection.uncaught)
+  live longest =
+    Species.all.map(species => sale_value(species, @available.kg(species))).max() else 0
+
+  <figure>
+    <figcaption>
+      <h3>"What the rest of each allowance is worth"</h3>
+      <span class="key">
+        <i class="solid"></i>"landed first" <i class="hatched"></i>"left uncaught"
+      </span>
+    </figcaption>
+    <ul id="leftovers">
+      for species in Species.all {
+        caught = sale_value(species, projection.caught.kg(species))
+        uncaught = sale_value(species, projection.uncaught.kg(species))
+        <li class="species-{species.name}">
+          <Fish species={species}/>
+          <span>{species.label}</span>
+          <span class="track">
+            <i class="solid" style.width="{words.percent(caught, @longest)}%"></i>
+            <i class="hatched" style.width="{words.percent(uncaught, @longest)}%"></i>
+          </span>
+          if projection.exhausted(outlook.mixture).has(species) {
+            <strong class="amount">"runs out"</strong>
+          } else {
+            <span class="amount">{words.pounds(uncaught)}</span>
+          }
+        </li>
+      }
+    </ul>
+  </figure>
+}
+
+pub view Basis(mixture: Mixture) {
+  <p class="basis" id="basis">
+    "Based on {words.count(mixture.trips, "trip")} and {words.count(mixture.days, "day")} at sea"
+    if mixture.empty_trips > 0 {
+      ", including {words.count(mixture.empty_trips, "trip")} that caught nothing"
+    }
+    "."
+    if mixture.is_thin() {
+      <span class="warning">
+        <Icon name={icons.triangle_alert}/>
+        " That's too few trips to plan a season on."
+      </span>
+    }
+  </p>
+}

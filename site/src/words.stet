@@ -1,0 +1,49 @@
+// How the page writes its figures.
+import ./rules/calendar
+import ./rules/money { Pounds }
+import ./rules/season { Season }
+import ./rules/species { Species }
+
+pub fn pounds(sum: Pounds) -> Text {
+  if sum < 0 { "−£{(-sum).with_commas()}" } else { "£{sum.with_commas()}" }
+}
+
+pub fn kg(weight: Int) -> Text { "{weight.with_commas()} kg" }
+
+pub fn count(number: Int, noun: Str) -> Text {
+  "{number.with_commas()} {noun}{if number == 1 { "" } else { "s" }}"
+}
+
+pub fn list(items: [Text]) -> Text {
+  last = items.last() else return ""
+  if items.size == 1 { last } else { "{items[..items.size - 1].join(", ")} and {last}" }
+}
+
+pub fn capitalized(text: Str) -> Text {
+  initial = text.first_bytes(1)
+  initial.upper_ascii() + text[initial.size..]
+}
+
+pub fn runs_out(exhausted: [Species]) -> Text {
+  names = capitalized(list(exhausted.map(species => species.name)))
+  if exhausted.size == 1 { "{names} runs out first" } else { "{names} run out together" }
+}
+
+// When the fleet will have spent this many more days at sea.
+pub fn when(season: Season, days_at_sea: Int) -> Text {
+  day_of_year = calendar.day_reached(season, days_at_sea)
+  if day_of_year >= calendar.year_days { return "after the year's end" }
+  (month, day) = calendar.month_and_day(day_of_year)
+  "around {day} {calendar.month_name(month)}"
+}
+
+// How much of a whole a part is, for the size of a mark. Nothing is 0% of nothing.
+pub fn percent(part: Int, whole: Int) -> F64 {
+  if whole == 0 { 0.0 } else { (F64(part) * 10_000.0 / F64(whole)).round() / 100.0 }
+}
+
+expect pounds(-1170) == "−£1,170"
+expect (count(1, "trip"), count(1548, "day")) == ("1 trip", "1,548 days")
+expect runs_out([:hake]) == "Hake runs out first"
+expect runs_out([:cod, :saithe, :hake]) == "Cod, saithe and hake run out together"
+expect (percent(1, 3), percent(0, 0)) == (33.33, 0.0)

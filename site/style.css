@@ -11,6 +11,7 @@
   --deep: #0e2c40;
   --gutter: clamp(0.75rem, 2vw, 1.75rem);
   --page-inset: max(var(--gutter), 50% - 45rem);
+  --unpicked: 0.28;
   --ease: 250ms ease-out;
 }
 
@@ -29,11 +30,11 @@
 .solid { background: var(--species, var(--muted-foreground)); }
 .hatched {
   --stripe: var(--species, var(--muted-foreground));
-  background: repeating-linear-gradient(135deg, var(--stripe) 0 1.5px, transparent 1.5px 5px)
+  background: repeating-linear-gradient(135deg, var(--stripe) 0 1.414px, transparent 1.414px 4.243px)
     color-mix(in srgb, var(--stripe) 12%, transparent);
 }
 
-body { background: var(--paper); }
+html, body { background: var(--paper); }
 h1, h2 { margin: 0; font-family: var(--font-heading); letter-spacing: -0.01em; }
 h3 { margin: 0; font-family: var(--font-sans); font-size: 0.875rem; font-weight: 650; }
 
@@ -47,20 +48,26 @@ h3 { margin: 0; font-family: var(--font-sans); font-size: 0.875rem; font-weight:
 
 main { display: grid; gap: 1rem; padding: 1rem var(--page-inset) 2rem; }
 
+@media (width >= 62rem) {
+  main { grid-template-columns: 1fr 1fr; }
+}
+
 .panel {
   display: flex; flex-direction: column; gap: 1rem; min-width: 0;
   padding: 1.1rem clamp(0.8rem, 1.6vw, 1.4rem);
   background: var(--panel); border: 1px solid var(--rule); border-radius: 0.75rem;
 }
+.heading { display: flex; flex-wrap: wrap; justify-content: space-between; gap: 0.4rem 1rem; }
+.heading h2 { font-size: 1.35rem; }
+.heading p { margin: 0.15rem 0 0; font-size: 0.875rem; color: var(--muted-foreground); }
 
 figure { margin: 0; min-width: 0; }
 figcaption {
   display: flex; flex-wrap: wrap; align-items: baseline; justify-content: space-between; gap: 0 1rem;
   margin: 0 0 0.5rem; color: var(--foreground);
 }
-.key { font-size: 0.78rem; color: var(--muted-foreground); }
-.key i { display: inline-block; width: 0.9rem; height: 0.65rem; margin-inline: 0.7rem 0.3rem; }
-.key i:first-child { margin-inline-start: 0; }
+.key { display: flex; flex-wrap: wrap; gap: 0 0.8rem; font-size: 0.78rem; color: var(--muted-foreground); }
+.key i { display: inline-block; width: 0.7rem; height: 0.7rem; margin-inline-end: 0.3rem; border-radius: 2px; }
 
 .figures {
   display: grid; grid-template-columns: repeat(3, auto); gap: 0.75rem; margin: 0; padding: 0.7rem 0;

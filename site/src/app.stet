@@ -1,6 +1,8 @@
+import widgets/tooltips
 import ./rules/forecast { forecast }
 import ./rules/made_up { books }
 import ./rules/way { Way }
+import ./views/brushes { Brushes }
 import ./views/verdict { Basis, Leftovers, Verdict }
 
 view Page() {
@@ -15,6 +17,7 @@ view Page() {
     </p>
   </header>
   <main>
+    <Brushes trips={books.trips} way={edit @way}/>
     <section class="panel" aria-label="Projection">
       if @outlook.projection is some(projection) {
         <Verdict season={books} outlook={@outlook} projection={projection}/>
@@ -23,4 +26,5 @@ view Page() {
       }
     </section>
   </main>
+  <tooltips.Tooltips/>
 }

@@ -1,5 +1,6 @@
 // How the page writes its figures.
 import ./rules/calendar
+import ./rules/mixture { Mixture }
 import ./rules/money { Pounds }
 import ./rules/season { Season }
 import ./rules/species { Species }
@@ -9,6 +10,11 @@ pub fn pounds(sum: Pounds) -> Text {
 }
 
 pub fn kg(weight: Int) -> Text { "{weight.with_commas()} kg" }
+
+// A chart has room only for whole tonnes, unless there are very few.
+pub fn tonnes(weight: Int) -> Text {
+  (F64(weight) / 1000.0).to_fixed(if 0 < weight < 9950 { 1 } else { 0 })
+}
 
 pub fn count(number: Int, noun: Str) -> Text {
   "{number.with_commas()} {noun}{if number == 1 { "" } else { "s" }}"
@@ -29,6 +35,11 @@ pub fn runs_out(exhausted: [Species]) -> Text {
   if exhausted.size == 1 { "{names} runs out first" } else { "{names} run out together" }
 }
 
+pub fn landings(mixture: Mixture) -> Text {
+  if mixture.trips == 0 { return "no trips" }
+  "{kg(mixture.landed.total())} from {count(mixture.trips, "trip")} and {count(mixture.days, "day")} at sea"
+}
+
 // When the fleet will have spent this many more days at sea.
 pub fn when(season: Season, days_at_sea: Int) -> Text {
   day_of_year = calendar.day_reached(season, days_at_sea)
@@ -47,3 +58,4 @@ expect (count(1, "trip"), count(1548, "day")) == ("1 trip", "1,548 days")
 expect runs_out([:hake]) == "Hake runs out first"
 expect runs_out([:cod, :saithe, :hake]) == "Cod, saithe and hake run out together"
 expect (percent(1, 3), percent(0, 0)) == (33.33, 0.0)
+expect [0, 440, 9949, 12_600].map(tonnes) == ["0", "0.4", "9.9", "13"]

@@ -50,7 +50,8 @@ pub view Leftovers(outlook: Forecast, projection: Projection) {
     <figcaption>
       <h3>"What the rest of each allowance is worth"</h3>
       <span class="key">
-        <i class="solid"></i>"landed first" <i class="hatched"></i>"left uncaught"
+        <span><i class="solid"></i>"still to land"</span>
+        <span><i class="hatched"></i>"left uncaught"</span>
       </span>
     </figcaption>
     <ul id="leftovers">

@@ -3,6 +3,7 @@ import ./rules/forecast { forecast }
 import ./rules/made_up { books }
 import ./rules/way { Way }
 import ./views/brushes { Brushes }
+import ./views/nothing_to_project { NothingToProject }
 import ./views/verdict { Basis, Leftovers, Verdict }
 
 view Page() {
@@ -23,6 +24,8 @@ view Page() {
         <Verdict season={books} outlook={@outlook} projection={projection}/>
         <Leftovers outlook={@outlook} projection={projection}/>
         <Basis mixture={@outlook.mixture}/>
+      } else {
+        <NothingToProject mixture={@outlook.mixture} on.reset={@way = Way {}}/>
       }
     </section>
   </main>

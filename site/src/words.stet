@@ -1,9 +1,11 @@
 // How the page writes its figures.
+import widgets/range_slider { Range }
 import ./rules/calendar
 import ./rules/mixture { Mixture }
 import ./rules/money { Pounds }
 import ./rules/season { Season }
 import ./rules/species { Species }
+import ./rules/way { band_meters }
 
 pub fn pounds(sum: Pounds) -> Text {
   if sum < 0 { "−£{(-sum).with_commas()}" } else { "£{sum.with_commas()}" }
@@ -38,6 +40,13 @@ pub fn runs_out(exhausted: [Species]) -> Text {
 pub fn landings(mixture: Mixture) -> Text {
   if mixture.trips == 0 { return "no trips" }
   "{kg(mixture.landed.total())} from {count(mixture.trips, "trip")} and {count(mixture.days, "day")} at sea"
+}
+
+pub fn depths(bands: Range) -> Text { "{bands.low}–{bands.high + band_meters - 1} m" }
+
+pub fn months(span: Range) -> Text {
+  (first, last) = (calendar.month_name(span.low), calendar.month_name(span.high))
+  if first == last { first } else { "{first} to {last}" }
 }
 
 // When the fleet will have spent this many more days at sea.

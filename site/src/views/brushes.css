@@ -1,6 +1,7 @@
 section { container-type: inline-size; }
-.picks { display: grid; gap: 1rem 1.25rem; }
+.picks, .ranges { display: grid; gap: 1rem 1.25rem; }
 
 @container (width > 34rem) {
   .picks { grid-template-columns: 7fr 3fr; }
+  .ranges { grid-template-columns: 7fr 5fr; }
 }

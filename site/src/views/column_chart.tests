@@ -1,0 +1,96 @@
+import test_tabs { BrowserTab, css, open_blank_tab, open_tab }
+
+with test_tabs
+
+// Columns are counted from 1.
+fn column(chart: Str, number: Int) -> Text { css(".by-{chart} .column:nth-child({number})") }
+
+fn brushed_months(tab: BrowserTab) -> (Text, Text) {
+  (tab.value("First month"), tab.value("Last month"))
+}
+
+test "the columns show the tonnes landed in each band and month" {
+  tab = open_tab("/")
+  expect tab.texts(css(".by-depth small"))
+    == ["31", "48", "67", "94", "162", "201", "128", "162", "251", "146", "68", "105"]
+  expect tab.texts(css(".by-month small"))
+    == ["144", "186", "199", "197", "217", "185", "173", "160"]
+  expect tab.attribute(css(".by-month .column:first-child .bar"), "style") == "height: 66.47%;"
+}
+
+test "dragging across the depths, from right to left, projects those bands" {
+  tab = open_tab("/")
+  tab.drag(column("depth", 11), column("depth", 9))
+  expect tab.count(css(".by-depth .picked")) == 3
+  expect tab.texts(css("#verdict")) == ["Hake runs out first"]
+  expect tab.texts(css("#figures dt + dd")) == ["£625,028", "£541,815", "276"]
+  expect tab.texts(css(".by-month small")) == ["49", "76", "63", "86", "58", "49", "45", "39"]
+}
+
+test "a click picks one month, and a second click clears it" {
+  tab = open_tab("/")
+  tab.click(column("month", 8))
+  expect brushed_months(tab) == ("8", "8")
+  expect tab.texts(css("#figures dt + dd")) == ["£592,573", "£574,270", "360"]
+  tab.click(column("month", 8))
+  expect brushed_months(tab) == ("1", "8")
+}
+
+test "the slider brushes the same columns, with no pointer" {
+  tab = open_tab("/")
+  tab.type("First month", "6")
+  expect tab.count(css(".by-month .picked")) == 3
+  expect tab.texts(css("#figures dt + dd")) == ["£509,563", "£657,280", "361"]
+}
+
+test "a drag that leaves the chart stops at its last column" {
+  tab = open_tab("/")
+  tab.point_at(column("month", 6), 5.0, 50.0)
+  tab.pointer_down()
+  tab.point_at(column("month", 8), 60.0, 50.0)
+  tab.pointer_up()
+  tab.hover(column("month", 2))
+  expect brushed_months(tab) == ("6", "8")
+}
+
+test "Escape gives up a drag, and brings back the brush from before it" {
+  tab = open_tab("/")
+  tab.click(column("month", 8))
+  tab.hover(column("month", 2))
+  tab.pointer_down()
+  tab.hover(column("month", 4))
+  expect brushed_months(tab) == ("2", "4")
+  tab.press("escape")
+  tab.hover(column("month", 5))
+  tab.pointer_up()
+  expect brushed_months(tab) == ("8", "8")
+}
+
+test "a touch that the browser takes over changes nothing, and the next one works" {
+  tab = open_blank_tab()
+  tab.add_touch_screen()
+  tab.visit("/")
+  tab.finger_down(column("month", 2), 10.0, 50.0)
+  tab.finger_move(column("month", 5), 10.0, 50.0)
+  expect brushed_months(tab) == ("2", "5")
+  tab.cancel_touch()
+  expect brushed_months(tab) == ("1", "8")
+  tab.tap(column("month", 3))
+  expect brushed_months(tab) == ("3", "3")
+}
+
+test "a way that nobody has fished says so, and offers a way back" {
+  tab = open_tab("/")
+  tab.click("The Edge")
+  tab.click(column("depth", 1))
+  expect tab.texts(css("#nothing h2")) == ["Nobody has fished this way"]
+  tab.click("Go back to the whole fleet")
+  expect tab.texts(css("#verdict")) == ["Cod runs out first"]
+}
+
+test "a way that only ever caught nothing still shows its days at sea" {
+  tab = open_tab("/")
+  for choice in ["North Reef", "Seine", column("month", 4)] { tab.click(choice) }
+  expect tab.texts(css("#nothing h2")) == ["The nets came up empty"]
+  expect tab.has_text(css("#nothing"), "spent 3 days at sea")
+}

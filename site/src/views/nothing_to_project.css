@@ -1,0 +1,1 @@
+.empty { flex: 1; justify-content: center; align-content: center; }

@@ -5,6 +5,7 @@ import ./rules/way { Way }
 import ./views/brushes { Brushes }
 import ./views/nothing_to_project { NothingToProject }
 import ./views/verdict { Basis, Leftovers, Verdict }
+import ./views/year_chart { YearChart }
 
 view Page() {
   var way = Way {}
@@ -22,8 +23,9 @@ view Page() {
     <section class="panel" aria-label="Projection">
       if @outlook.projection is some(projection) {
         <Verdict season={books} outlook={@outlook} projection={projection}/>
+        <YearChart season={books} projection={projection}/>
         <Leftovers outlook={@outlook} projection={projection}/>
-        <Basis mixture={@outlook.mixture}/>
+        <Basis season={books} mixture={@outlook.mixture} projection={projection}/>
       } else {
         <NothingToProject mixture={@outlook.mixture} on.reset={@way = Way {}}/>
       }

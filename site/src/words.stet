@@ -51,9 +51,8 @@ pub fn months(span: Range) -> Text {
 
 // When the fleet will have spent this many more days at sea.
 pub fn when(season: Season, days_at_sea: Int) -> Text {
-  day_of_year = calendar.day_reached(season, days_at_sea)
-  if day_of_year >= calendar.year_days { return "after the year's end" }
-  (month, day) = calendar.month_and_day(day_of_year)
+  if not calendar.fits_in_year(season, days_at_sea) { return "after the year's end" }
+  (month, day) = calendar.month_and_day(calendar.day_reached(season, days_at_sea))
   "around {day} {calendar.month_name(month)}"
 }
 

@@ -35,3 +35,7 @@ pub fn day_reached(season: Season, days_at_sea: Int) -> Int {
 
   today + days_at_sea * today / season.trips.sum(trip => trip.days)
 }
+
+pub fn fits_in_year(season: Season, days_at_sea: Int) -> Bool {
+  day_reached(season, days_at_sea) < year_days
+}

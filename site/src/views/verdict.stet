@@ -1,4 +1,5 @@
 import icons { Icon }
+import ../rules/calendar
 import ../rules/forecast { Forecast }
 import ../rules/mixture { Mixture }
 import ../rules/money { sale_value, total_sale_value }
@@ -76,18 +77,26 @@ pub view Leftovers(outlook: Forecast, projection: Projection) {
   </figure>
 }
 
-pub view Basis(mixture: Mixture) {
-  <p class="basis" id="basis">
-    "Based on {words.count(mixture.trips, "trip")} and {words.count(mixture.days, "day")} at sea"
-    if mixture.empty_trips > 0 {
-      ", including {words.count(mixture.empty_trips, "trip")} that caught nothing"
-    }
-    "."
+pub view Basis(season: Season, mixture: Mixture, projection: Projection) {
+  <footer>
+    <p id="basis">
+      "Based on {words.count(mixture.trips, "trip")} and {words.count(mixture.days, "day")} at sea"
+      if mixture.empty_trips > 0 {
+        ", including {words.count(mixture.empty_trips, "trip")} that caught nothing"
+      }
+      "."
+    </p>
     if mixture.is_thin() {
-      <span class="warning">
-        <Icon name={icons.triangle_alert}/>
-        " That's too few trips to plan a season on."
-      </span>
+      <Caution>"That's too few trips to plan a season on."</Caution>
     }
-  </p>
+    if not calendar.fits_in_year(season, projection.days) {
+      <Caution>
+        "At the fleet's pace, some of this catch couldn't be landed by 31 December."
+      </Caution>
+    }
+  </footer>
+}
+
+view Caution(children: view()) {
+  <p class="caution warning"><Icon name={icons.triangle_alert}/>children()</p>
 }

@@ -1,0 +1,47 @@
+import test_tabs { BrowserTab, css, open_tab }
+import ../rules/made_up { books, on_offer }
+
+with test_tabs
+
+fn line(tab: BrowserTab, species: Species, part: Str) -> Text? {
+  tab.attribute(css("#year .species-{species.name} .{part}"), "d")
+}
+
+// 1 September is 33.7% of the way across, and 9 October is 54.35%.
+test "cod's line reaches zero on the day that the boats stop, and the others level off" {
+  tab = open_tab("/")
+  expect line(tab, :cod, "so-far") == "M0 44.13L16.85 31.62L33.7 22.82"
+  expect line(tab, :cod, "ahead") == "M33.7 22.82L33.7 22.82L54.35 0"
+  expect line(tab, :haddock, "ahead") == "M33.7 56.92L33.7 56.92L54.35 39.51"
+  expect line(tab, :haddock, "idle") == "M54.35 39.51L100 39.51"
+  expect tab.texts(css(".tied-up")) == ["Tied up for 84 days"]
+  expect tab.attribute(css(".tied-up"), "style") == "left: 54.35%;"
+  expect tab.attribute(css("#year .name.species-cod"), "style") == "bottom: 0%;"
+}
+
+test "a brush moves the lines ahead, and never the past" {
+  tab = open_tab("/")
+  tab.click("Long Hole")
+  expect line(tab, :cod, "so-far") == "M0 44.13L16.85 31.62L33.7 22.82"
+  expect line(tab, :cod, "ahead") == "M33.7 22.82L33.7 22.82L50.54 13.55"
+}
+
+test "a slow way of fishing outlasts the year, and the page warns of it" {
+  tab = open_tab("/")
+  for choice in ["North Reef", "Selective trawl"] { tab.click(choice) }
+  tab.type("Deepest band", "80")
+  expect tab.texts(css("#stop")) == ["Fishing like this, the boats stop after the year's end."]
+  expect tab.count(css(".tied-up")) == 0
+  expect tab.texts(css(".caution")).map(text => text.trim()) == [
+    "That's too few trips to plan a season on.",
+    "At the fleet's pace, some of this catch couldn't be landed by 31 December.",
+  ]
+}
+
+test "every line fits under the top of the chart, even with all that's on offer" {
+  for species in Species.all {
+    at_first = timeline.so_far(books, species, first_month)[0].kg
+    most = max(at_first, books.remaining.kg(species) + on_offer.kg(species))
+    expect up(most, books.allowance.kg(species)) <= 100.0
+  }
+}

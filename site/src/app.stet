@@ -3,6 +3,7 @@ import ./rules/forecast { forecast }
 import ./rules/made_up { books }
 import ./rules/way { Way }
 import ./views/brushes { Brushes }
+import ./views/comparison_grid { ComparisonGrid }
 import ./views/nothing_to_project { NothingToProject }
 import ./views/verdict { Basis, Leftovers, Verdict }
 import ./views/year_chart { YearChart }
@@ -30,6 +31,7 @@ view Page() {
         <NothingToProject mixture={@outlook.mixture} on.reset={@way = Way {}}/>
       }
     </section>
+    <ComparisonGrid season={books} leased={@outlook.leased} way={edit @way}/>
   </main>
   <tooltips.Tooltips/>
 }

@@ -11,6 +11,8 @@ pub fn pounds(sum: Pounds) -> Text {
   if sum < 0 { "−£{(-sum).with_commas()}" } else { "£{sum.with_commas()}" }
 }
 
+pub fn thousands_of_pounds(sum: Pounds) -> Text { "{pounds((sum + 500) / 1000)}k" }
+
 pub fn kg(weight: Int) -> Text { "{weight.with_commas()} kg" }
 
 // A chart has room only for whole tonnes, unless there are very few.

@@ -1,0 +1,48 @@
+import test_tabs { css, open_tab }
+
+with test_tabs
+
+test "every tile names the species that runs out, and values what's left" {
+  tab = open_tab("/")
+  expect tab.texts(css(".tile .species")).chunks(5).map(row => row.join(" ")) == [
+    "Cod Cod Saithe Cod Cod",
+    "Plaice Plaice Plaice Plaice Plaice",
+    "Cod Cod Cod Cod Cod",
+    "Haddock Cod Haddock Haddock Cod",
+    "Hake Hake Hake Hake Hake",
+    "Cod Cod Saithe Cod Cod",
+    "Monkfish Monkfish Monkfish Hake Monkfish",
+  ]
+  expect tab.texts(css(".tile strong")).chunks(5).map(row => row.join(" ")) == [
+    "£698k £666k £171k ★ £704k £895k",
+    "£967k £969k £925k £978k £950k",
+    "£1,011k £1,006k £834k £992k £1,072k",
+    "£516k £587k £604k £584k £879k",
+    "£751k £692k £677k £585k £890k",
+    "£913k £890k £576k £935k £1,003k",
+    "£702k £717k £668k £606k £809k",
+  ]
+}
+
+test "a tile brushes its ground and gear, in place of those that were picked" {
+  tab = open_tab("/")
+  tab.click("Long Hole")
+  tab.click("Gillnet")
+  tab.click("Selective trawl across all grounds: Saithe runs out first, leaving £171,246")
+  expect tab.texts(css("#figures dt + dd")) == ["£171,246", "£995,597", "568"]
+  expect tab.attribute("Long Hole", "aria-pressed") == "false"
+  expect tab.attribute("Selective trawl", "aria-pressed") == "true"
+
+  // That's £171,246 out of £1,166,843.
+  expect tab.attribute(css(".tile[aria-pressed=true] .hatched"), "style") == "width: 14.68%;"
+}
+
+test "the tiles follow the months, and mark the pairings that have too few trips" {
+  tab = open_tab("/")
+  tab.type("Last month", "1")
+  expect tab.count(css(".tile.unsound")) == 20
+  expect tab.count(css(".tile.blank")) == 3
+  expect tab.has_text(css("#advice"), "All gear at Long Hole leaves the least uncaught: £418,355.")
+  tab.click(css(".tile strong", text: "£418k ★"))
+  expect tab.value("Last month") == "1"
+}

@@ -1,16 +1,19 @@
 import widgets/tooltips
 import ./rules/forecast { forecast }
-import ./rules/made_up { books }
+import ./rules/made_up { books, on_offer }
+import ./rules/species { Weights }
 import ./rules/way { Way }
 import ./views/brushes { Brushes }
 import ./views/comparison_grid { ComparisonGrid }
+import ./views/lease_panel { LeasePanel }
 import ./views/nothing_to_project { NothingToProject }
 import ./views/verdict { Basis, Leftovers, Verdict }
 import ./views/year_chart { YearChart }
 
 view Page() {
   var way = Way {}
-  live outlook = forecast(books, @way)
+  var leased = Weights {}
+  live outlook = forecast(books, @way, leased: @leased)
 
   <header class="masthead">
     <h1>"The Quota That Runs Out"</h1>
@@ -31,7 +34,13 @@ view Page() {
         <NothingToProject mixture={@outlook.mixture} on.reset={@way = Way {}}/>
       }
     </section>
-    <ComparisonGrid season={books} leased={@outlook.leased} way={edit @way}/>
+    <ComparisonGrid season={books} leased={@leased} way={edit @way}/>
+    <LeasePanel
+      season={books}
+      mixture={@outlook.mixture}
+      on_offer={on_offer}
+      leased={edit @leased}
+    />
   </main>
   <tooltips.Tooltips/>
 }

@@ -4,7 +4,7 @@ import ./rules/calendar
 import ./rules/mixture { Mixture }
 import ./rules/money { Pounds }
 import ./rules/season { Season }
-import ./rules/species { Species }
+import ./rules/species { Species, Weights }
 import ./rules/way { band_meters }
 
 pub fn pounds(sum: Pounds) -> Text {
@@ -12,6 +12,8 @@ pub fn pounds(sum: Pounds) -> Text {
 }
 
 pub fn thousands_of_pounds(sum: Pounds) -> Text { "{pounds((sum + 500) / 1000)}k" }
+
+pub fn price(pence: Int) -> Text { "£{pence / 100}.{(pence % 100).zero_pad(2)}" }
 
 pub fn kg(weight: Int) -> Text { "{weight.with_commas()} kg" }
 
@@ -37,6 +39,11 @@ pub fn capitalized(text: Str) -> Text {
 pub fn runs_out(exhausted: [Species]) -> Text {
   names = capitalized(list(exhausted.map(species => species.name)))
   if exhausted.size == 1 { "{names} runs out first" } else { "{names} run out together" }
+}
+
+pub fn leases(leased: Weights) -> Text {
+  named = Species.all.filter(species => leased.kg(species) > 0)
+  list(named.map(species => "{kg(leased.kg(species))} of {species.name}"))
 }
 
 pub fn landings(mixture: Mixture) -> Text {
@@ -69,3 +76,4 @@ expect runs_out([:hake]) == "Hake runs out first"
 expect runs_out([:cod, :saithe, :hake]) == "Cod, saithe and hake run out together"
 expect (percent(1, 3), percent(0, 0)) == (33.33, 0.0)
 expect [0, 440, 9949, 12_600].map(tonnes) == ["0", "0.4", "9.9", "13"]
+expect [30, 205].map(price) == ["£0.30", "£2.05"]

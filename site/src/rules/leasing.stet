@@ -2,7 +2,7 @@ import ./lemmas { more_quota_goes_as_far, rounding_up_stays_within }
 import ./mixture { Mixture }
 import ./money { Pounds, total_lease_cost, total_sale_value }
 import ./projection { Projection, project, stops_at_first_exhausted }
-import ./species { Species, Weights }
+import ./species { Kg, Species, Weights }
 
 // Some leases, and what they change from fishing in the same way without them.
 pub data Deal {
@@ -61,6 +61,28 @@ pub fn usable_part(mixture: Mixture, remaining: Weights, leased: Weights) -> Wei
   }
 
   Weights.by(species => max(needed.kg(species) - remaining.kg(species), 0))
+}
+
+// What leasing one species can do, with any other leases as they are. The catch grows in a straight
+// line from `without` to `useful`, and from there to `whole_offer` only the cost does.
+pub data Curve { without: Deal, useful: Deal, whole_offer: Deal }
+
+pub fn curve(
+  mixture: Mixture,
+  remaining: Weights,
+  leased: Weights,
+  species: Species,
+  on_offer: Kg,
+) -> Curve {
+  require not mixture.landed.is_empty()
+
+  whole_offer = leased.replacing(species, on_offer)
+  useful_kg = usable_part(mixture, remaining, whole_offer).kg(species)
+  Curve {
+    without: appraise(mixture, remaining, leased.replacing(species, 0)),
+    useful: appraise(mixture, remaining, leased.replacing(species, useful_kg)),
+    whole_offer: appraise(mixture, remaining, whole_offer),
+  }
 }
 
 // Each step leases the species that stopped the step before, and tops up those that were leased

@@ -1,0 +1,91 @@
+import ../rules/leasing { Curve, Deal, appraise }
+import ../rules/mixture { Mixture }
+import ../rules/projection { project }
+import ../rules/season { Season }
+import ../rules/species { Kg, Species, Weights }
+import ../words
+import ./lease_chart { LeaseChart }
+
+pub view LeasePanel(season: Season, mixture: Mixture, on_offer: Weights, edit leased: Weights) {
+  <section class="panel" id="leasing" aria-label="Leasing">
+    // The species is the one that runs out with no leases, so it doesn't change under the slider.
+    if project(mixture, season.remaining)?.stopped_by is some(species) {
+      offer = on_offer.kg(species)
+      curve = leasing.curve(mixture, season.remaining, @leased, species, offer)
+      deal = appraise(mixture, season.remaining, @leased)
+      <header class="heading">
+        <hgroup>
+          <h2>"What would leasing more {species.name} unlock?"</h2>
+          <p id="offer">{describe_offer(species, curve)}</p>
+        </hgroup>
+      </header>
+      <LeaseChart species={species} curve={curve} chosen={deal}/>
+      <Amount
+        key={species}
+        species={species}
+        kg={@leased.kg(species)}
+        offer={offer}
+        on.choose={@leased = @leased.replacing(species, value)}
+      />
+      <Figures deal={deal}/>
+    } else {
+      <header class="heading"><h2>"What would leasing unlock?"</h2></header>
+      <p class="empty">"Nothing runs out this way, so there's nothing to lease."</p>
+    }
+  </section>
+}
+
+fn describe_offer(species: Species, curve: Curve) -> Text {
+  offer = words.kg(curve.whole_offer.leased.kg(species))
+  terms = "{offer} is on offer at {words.price(species.lease_pence)} a kilogram."
+  next = curve.whole_offer.projection.stopped_by
+  if next == species {
+    return "{terms} Even with all of it, {species.name} still runs out first."
+  }
+
+  "{terms} The boats could use {words.kg(curve.useful.leased.kg(species))} before {next.name} stops them."
+}
+
+view Amount(species: Species, kg: Kg, offer: Kg, on.choose: Kg) {
+  <div class="amount species-{species.name}">
+    <input
+      type="range"
+      aria-label="Lease of {species.name}"
+      max={offer}
+      step="100"
+      value={Int(kg)}
+      on.input={on.choose(value.clamp(0, offer))}
+    />
+    <label>
+      "Lease"
+      <input
+        inputmode="numeric"
+        aria-label="Lease in kilograms"
+        value={Int(kg)}
+        on.change={on.choose(value.clamp(0, offer))}
+      />
+      "kg of {species.name}"
+    </label>
+    <small>{words.kg(offer)}</small>
+  </div>
+}
+
+view Figures(deal: Deal) {
+  <dl class="figures" id="deal">
+    <div>
+      <dt>"Extra landings"</dt>
+      <dd>{words.pounds(deal.extra_value)}</dd>
+      <dd>"{words.kg(deal.extra_catch.total())} in {words.count(deal.extra_days, "more day")}"</dd>
+    </div>
+    <div>
+      <dt>"Cost of leases"</dt>
+      <dd>{words.pounds(deal.cost)}</dd>
+      <dd>"for {words.kg(deal.leased.total())} in all"</dd>
+    </div>
+    <div class="lead">
+      <dt>"Gain"</dt>
+      <dd class.danger={deal.gain() < 0}>{words.pounds(deal.gain())}</dd>
+      <dd>"before fuel and crew"</dd>
+    </div>
+  </dl>
+}

@@ -5,6 +5,7 @@ import ../rules/season { Season }
 import ../rules/species { Kg, Species, Weights }
 import ../words
 import ./lease_chart { LeaseChart }
+import ./lease_ladder { LeaseLadder }
 
 pub view LeasePanel(season: Season, mixture: Mixture, on_offer: Weights, edit leased: Weights) {
   <section class="panel" id="leasing" aria-label="Leasing">
@@ -28,6 +29,7 @@ pub view LeasePanel(season: Season, mixture: Mixture, on_offer: Weights, edit le
         on.choose={@leased = @leased.replacing(species, value)}
       />
       <Figures deal={deal}/>
+      <LeaseLadder season={season} steps={leasing.ladder(mixture, season.remaining, on_offer)} leased={edit @leased}/>
     } else {
       <header class="heading"><h2>"What would leasing unlock?"</h2></header>
       <p class="empty">"Nothing runs out this way, so there's nothing to lease."</p>

@@ -1,0 +1,30 @@
+import ../rules/leasing { Deal }
+import ../rules/season { Season }
+import ../rules/species { Weights }
+import ../words
+
+// Pressing a step takes its leases in place of any others, and pressing it again gives them up.
+pub view LeaseLadder(season: Season, steps: [Deal], edit leased: Weights) {
+  <div id="ladder">
+    <h3>"Leases that waste nothing" <small>", each with its gain"</small></h3>
+    <ol>
+      for at, step in steps key at {
+        is_taken = step.leased == @leased
+        <li>
+          <button
+            class="plain"
+            aria-pressed={is_taken}
+            on.click={@leased = if is_taken { Weights {} } else { step.leased }}
+          >
+            <span class="terms">"Lease {words.leases(step.leased)}"</span>
+            <strong>{words.pounds(step.gain())}</strong>
+            <small>
+              "{words.count(step.extra_days, "more day")}, until {step.projection.stopped_by.name} "
+              "runs out {words.when(season, step.projection.days)}"
+            </small>
+          </button>
+        </li>
+      }
+    </ol>
+  </div>
+}

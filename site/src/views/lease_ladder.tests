@@ -1,0 +1,39 @@
+import test_tabs { css, open_tab }
+
+with test_tabs
+
+fn step(number: Int) -> Text { css("#ladder li:nth-child({number}) button") }
+
+test "each step leases past one more species, until the cod on offer is gone" {
+  tab = open_tab("/")
+  expect tab.texts(css("#ladder .terms")) == [
+    "Lease 16,575 kg of cod",
+    "Lease 23,366 kg of cod and 10,335 kg of hake",
+    "Lease 25,000 kg of cod, 12,822 kg of hake and 1,966 kg of monkfish",
+  ]
+  expect tab.texts(css("#ladder strong")) == ["£394,773", "£538,965", "£570,725"]
+  expect tab.texts(css("#ladder button small")) == [
+    "232 more days, until hake runs out around 14 November",
+    "328 more days, until monkfish runs out around 29 November",
+    "350 more days, until cod runs out around 3 December",
+  ]
+}
+
+test "a step does what it says, replaces the step before, and is undone by a second press" {
+  tab = open_tab("/")
+  tab.click(step(3))
+  tab.click(step(2))
+  expect tab.texts(css("#verdict")) == ["Monkfish runs out first"]
+  expect tab.texts(css("#deal dt + dd")) == ["£624,296", "£85,331", "£538,965"]
+  expect tab.value("Lease in kilograms") == "23366"
+  tab.click(step(2))
+  expect tab.texts(css("#deal dt + dd")) == ["£0", "£0", "£0"]
+}
+
+test "the slider changes only its own species' lease" {
+  tab = open_tab("/")
+  tab.click(step(2))
+  tab.type("Lease of cod", "0")
+  expect tab.texts(css("#deal dt + dd")) == ["£0", "£17,570", "−£17,570"]
+  expect tab.has_text(css("#offer"), "could use 23,366 kg before monkfish stops them")
+}

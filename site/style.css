@@ -34,6 +34,8 @@
     color-mix(in srgb, var(--stripe) 12%, transparent);
 }
 
+/* The padding keeps whatever has the focus clear of the summary bar. */
+html { scroll-padding-bottom: 6rem; }
 html, body { background: var(--paper); }
 h1, h2 { margin: 0; font-family: var(--font-heading); letter-spacing: -0.01em; }
 h3 { margin: 0; font-family: var(--font-sans); font-size: 0.875rem; font-weight: 650; }
@@ -70,7 +72,7 @@ figcaption {
 .key i { display: inline-block; width: 0.7rem; height: 0.7rem; margin-inline-end: 0.3rem; border-radius: 2px; }
 
 .figures {
-  display: grid; grid-template-columns: repeat(3, auto); gap: 0.75rem; margin: 0; padding: 0.7rem 0;
+  display: grid; grid-template-columns: repeat(3, 1fr); gap: 0.75rem; margin: 0; padding: 0.7rem 0;
   border-block: 1px solid var(--rule);
 }
 .figures div { display: block; }

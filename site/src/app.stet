@@ -7,6 +7,7 @@ import ./views/brushes { Brushes }
 import ./views/comparison_grid { ComparisonGrid }
 import ./views/lease_panel { LeasePanel }
 import ./views/nothing_to_project { NothingToProject }
+import ./views/summary_bar { SummaryBar }
 import ./views/verdict { Basis, Leftovers, Verdict }
 import ./views/year_chart { YearChart }
 
@@ -42,5 +43,6 @@ view Page() {
       leased={edit @leased}
     />
   </main>
+  <SummaryBar outlook={@outlook} way={edit @way} leased={edit @leased}/>
   <tooltips.Tooltips/>
 }

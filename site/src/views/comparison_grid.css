@@ -26,7 +26,7 @@ button.tile:hover { border-color: var(--foreground); }
 #advice { margin: 0; }
 
 @container (width > 32rem) {
-  .tiles { grid-template-columns: auto repeat(5, minmax(0, 1fr)); }
+  .tiles { flex: 1; grid-template-rows: auto repeat(7, 1fr); grid-template-columns: auto repeat(5, minmax(0, 1fr)); }
   .ground { grid-column: auto; margin: 0 0.3rem 0 0; }
   .corner, .species :global(.fish) { display: block; }
   .tile:not(.blank) { padding-inline: 0.5rem; }

@@ -29,7 +29,11 @@ pub view LeasePanel(season: Season, mixture: Mixture, on_offer: Weights, edit le
         on.choose={@leased = @leased.replacing(species, value)}
       />
       <Figures deal={deal}/>
-      <LeaseLadder season={season} steps={leasing.ladder(mixture, season.remaining, on_offer)} leased={edit @leased}/>
+      <LeaseLadder
+        season={season}
+        steps={leasing.ladder(mixture, season.remaining, on_offer)}
+        leased={edit @leased}
+      />
     } else {
       <header class="heading"><h2>"What would leasing unlock?"</h2></header>
       <p class="empty">"Nothing runs out this way, so there's nothing to lease."</p>

@@ -1,0 +1,64 @@
+import icons { Icon }
+import ../rules/forecast { Forecast }
+import ../rules/money { total_sale_value }
+import ../rules/species { Species, Weights }
+import ../rules/way { Way, all_depths, all_months }
+import ../words
+import ./fish { Fish }
+
+// This stays in view wherever the page is scrolled to, so that a change is never made blind.
+pub view SummaryBar(outlook: Forecast, edit way: Way, edit leased: Weights) {
+  live is_untouched = @way == Way {} and @leased.is_empty()
+
+  fn start_over() {
+    @way = Way {}
+    @leased = Weights {}
+  }
+
+  <aside aria-label="Your choices" tabindex="-1">
+    <div id="choices">
+      if @way == Way {} {
+        <span class="everything">"The whole fleet, with nothing brushed"</span>
+      }
+      for ground in @way.grounds {
+        <Chip text={ground.label} on.remove={@way.grounds.retain(other => other != ground)}/>
+      }
+      for gear in @way.gears {
+        <Chip text={gear.label} on.remove={@way.gears.retain(other => other != gear)}/>
+      }
+      if @way.depths != all_depths {
+        <Chip text={words.depths(@way.depths)} on.remove={@way.depths = all_depths}/>
+      }
+      if @way.months != all_months {
+        <Chip text={words.months(@way.months)} on.remove={@way.months = all_months}/>
+      }
+      for species in Species.all if @leased.kg(species) > 0 {
+        <Chip
+          text="{words.kg(@leased.kg(species))} of {species.name} leased"
+          on.remove={@leased = @leased.replacing(species, 0)}
+        />
+      }
+    </div>
+    <p role="status" id="summary">
+      if outlook.projection is some(projection) {
+        <Fish species={projection.stopped_by}/>
+        <span>
+          <strong>{words.runs_out(projection.exhausted(outlook.mixture))}</strong>
+          ", leaving {words.pounds(total_sale_value(projection.uncaught))} uncaught"
+        </span>
+      } else {
+        "There's no catch to run forward"
+      }
+    </p>
+    <button class="plain restart" disabled={@is_untouched} on.click={start_over()}>
+      "Start over"
+    </button>
+  </aside>
+}
+
+view Chip(text: Str, on.remove) {
+  <button class="plain choice" aria-label="Remove {text}" on.click={on.remove()}>
+    {text}
+    <Icon name={icons.x}/>
+  </button>
+}

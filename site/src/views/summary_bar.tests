@@ -1,0 +1,49 @@
+import test_tabs { BrowserTab, css, open_tab }
+
+with test_tabs
+
+fn choose_one_of_everything(tab: BrowserTab) {
+  tab.type("Lease of cod", "5000")
+  for choice in ["Long Hole", "The Edge", "Seine"] { tab.click(choice) }
+  tab.type("Shallowest band", "160")
+  tab.type("Deepest band", "200")
+  tab.type("First month", "6")
+}
+
+test "every choice has a chip, which undoes that choice alone" {
+  tab = open_tab("/")
+  choose_one_of_everything(tab)
+  var chips: List<Text> = [
+    "Long Hole",
+    "The Edge",
+    "Seine",
+    "160–219 m",
+    "June to August",
+    "5,000 kg of cod leased",
+  ]
+  while not chips.is_empty() {
+    expect tab.texts(css(".choice")) == chips
+    tab.click("Remove {chips.remove(0)}")
+  }
+
+  expect tab.texts(css("#summary")) == ["Cod runs out first, leaving £698,493 uncaught"]
+}
+
+test "starting over clears the brushes and the leases" {
+  tab = open_tab("/")
+  expect tab.is_disabled("Start over")
+  at_first = tab.screen()
+  choose_one_of_everything(tab)
+  expect tab.screen() != at_first
+  tab.click("Start over")
+  expect tab.screen() == at_first
+}
+
+test "the summary follows the brush, even to where nobody has fished" {
+  tab = open_tab("/")
+  tab.click("Long Hole")
+  expect tab.texts(css("#summary")) == ["Hake runs out first, leaving £750,879 uncaught"]
+  tab.type("Deepest band", "20")
+  expect tab.texts(css("#summary")) == ["There's no catch to run forward"]
+  expect tab.is_visible("Nothing runs out this way, so there's nothing to lease.")
+}

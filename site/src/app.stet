@@ -6,8 +6,10 @@ import ./rules/way { Way }
 import ./views/brushes { Brushes }
 import ./views/comparison_grid { ComparisonGrid }
 import ./views/lease_panel { LeasePanel }
+import ./views/ledger { Ledger }
 import ./views/nothing_to_project { NothingToProject }
 import ./views/summary_bar { SummaryBar }
+import ./views/trip_log { TripLog }
 import ./views/verdict { Basis, Leftovers, Verdict }
 import ./views/year_chart { YearChart }
 
@@ -42,6 +44,8 @@ view Page() {
       on_offer={on_offer}
       leased={edit @leased}
     />
+    <Ledger season={books} outlook={@outlook}/>
+    <TripLog trips={@way.brushed(books.trips)}/>
   </main>
   <SummaryBar outlook={@outlook} way={edit @way} leased={edit @leased}/>
   <tooltips.Tooltips/>

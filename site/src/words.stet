@@ -26,6 +26,9 @@ pub fn count(number: Int, noun: Str) -> Text {
   "{number.with_commas()} {noun}{if number == 1 { "" } else { "s" }}"
 }
 
+// Groups the digits in a table's cell, if it holds a number.
+pub fn with_commas(cell: Str) -> Text { cell.to_int()?.with_commas() else cell }
+
 pub fn list(items: [Text]) -> Text {
   last = items.last() else return ""
   if items.size == 1 { last } else { "{items[..items.size - 1].join(", ")} and {last}" }

@@ -30,9 +30,9 @@ pub proof fn the_catch_never_decides_what_is_brushed(way: Way, trip: Trip, other
   claim way.includes(trip) == way.includes(Trip { ..trip, landed: other.landed })
 }
 
-pub fn Way.mixture(self, trips: [Trip]) -> Mixture {
-  Mixture.of_trips(trips.filter(trip => @includes(trip)))
-}
+pub fn Way.brushed(self, trips: [Trip]) -> List<Trip> { trips.filter(trip => @includes(trip)) }
+
+pub fn Way.mixture(self, trips: [Trip]) -> Mixture { Mixture.of_trips(@brushed(trips)) }
 
 // Picks a choice, or drops it if it's picked already. The result is in the order of `all`.
 pub fn toggled<T: Equal + Copy>(picked: [T], choice: T, all: [T]) -> List<T> {

@@ -1,0 +1,68 @@
+import fields
+import extra/data_table { column }
+import ../rules/forecast { Forecast }
+import ../rules/season { Season }
+import ../rules/species { Species }
+import ../words
+import ./fish { Fish }
+
+data Account {
+  species: Species,
+  allowance: Int,
+  landed: Int,
+  remaining: Int,
+  leased: Int,
+  caught: Int,
+  uncaught: Int,
+}
+
+Account is fields.Fields
+
+// With no projection, nothing more is caught.
+fn account(season: Season, outlook: Forecast, species: Species) -> Account {
+  (remaining, leased) = (season.remaining.kg(species), outlook.leased.kg(species))
+  Account {
+    species,
+    allowance: season.allowance.kg(species),
+    landed: season.landed.kg(species),
+    remaining,
+    leased,
+    caught: outlook.projection?.caught.kg(species) else 0,
+    uncaught: outlook.projection?.uncaught.kg(species) else (remaining + leased),
+  }
+}
+
+pub view Ledger(season: Season, outlook: Forecast) {
+  live columns = [
+    column("species", "Species"),
+    column("allowance", "Allowance"),
+    column("landed", "Landed"),
+    column("remaining", "Remaining", cell_class: "ledger-remaining"),
+    column("leased", "Leased"),
+    column("caught", "Still to land"),
+    column("uncaught", "Left uncaught"),
+  ]
+  live accounts = Species.all.map(species => account(season, outlook, species))
+  live table = data_table.table(@accounts, row => row.species.name, @columns)
+
+  <section class="panel full-width" id="ledger" aria-label="The books">
+    <header class="heading">
+      <hgroup>
+        <h2>"The books, to the kilogram"</h2>
+        <p>
+          "Landed and remaining add up to the allowance, and no brush changes them. "
+          "What remains, with any lease, is either still to land or left uncaught."
+        </p>
+      </hgroup>
+    </header>
+    <data_table.Table table={@table} label="Allowances in kilograms">
+      view cell(row, field) {
+        if field == "species" {
+          <span class="species"><Fish species={row.species}/>{row.species.label}</span>
+        } else {
+          "{words.with_commas(@table.cell_text(row, field))}"
+        }
+      }
+    </data_table.Table>
+  </section>
+}

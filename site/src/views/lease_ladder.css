@@ -9,5 +9,8 @@ button {
 }
 button strong { grid-row: span 2; font-variant-numeric: tabular-nums; }
 button small { color: var(--muted-foreground); }
+.too-late { border: 1px dashed var(--input); }
+.too-late small { color: var(--warning); }
+.too-late strong { font-weight: 400; }
 button:hover { border-color: var(--foreground); }
 button[aria-pressed="true"] { border-color: var(--foreground); box-shadow: 0 0 0 1px var(--foreground); }

@@ -1,3 +1,4 @@
+import ../rules/calendar
 import ../rules/leasing { Deal }
 import ../rules/season { Season }
 import ../rules/species { Weights }
@@ -6,13 +7,14 @@ import ../words
 // Pressing a step takes its leases in place of any others, and pressing it again gives them up.
 pub view LeaseLadder(season: Season, steps: [Deal], edit leased: Weights) {
   <div id="ladder">
-    <h3>"Leases that waste nothing" <small>", each with its gain"</small></h3>
+    <h3>"Ready-made leases" <small>", each with its gain"</small></h3>
     <ol>
       for at, step in steps key at {
         is_taken = step.leased == @leased
         <li>
           <button
             class="plain"
+            class.too-late={not calendar.fits_in_year(season, step.projection.days)}
             aria-pressed={is_taken}
             on.click={@leased = if is_taken { Weights {} } else { step.leased }}
           >

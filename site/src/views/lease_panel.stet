@@ -4,6 +4,7 @@ import ../rules/projection { project }
 import ../rules/season { Season }
 import ../rules/species { Kg, Species, Weights }
 import ../words
+import ./cautions { YearEndCaution }
 import ./lease_chart { LeaseChart }
 import ./lease_ladder { LeaseLadder }
 
@@ -29,6 +30,7 @@ pub view LeasePanel(season: Season, mixture: Mixture, on_offer: Weights, edit le
         on.choose={@leased = @leased.replacing(species, value)}
       />
       <Figures deal={deal}/>
+      <YearEndCaution season={season} projection={deal.projection}/>
       <LeaseLadder
         season={season}
         steps={leasing.ladder(mixture, season.remaining, on_offer)}

@@ -1,5 +1,3 @@
-import icons { Icon }
-import ../rules/calendar
 import ../rules/forecast { Forecast }
 import ../rules/mixture { Mixture }
 import ../rules/money { sale_value, total_sale_value }
@@ -7,6 +5,7 @@ import ../rules/projection { Projection }
 import ../rules/season { Season }
 import ../rules/species { Species }
 import ../words
+import ./cautions { Caution, YearEndCaution }
 import ./fish { Fish }
 
 pub view Verdict(season: Season, outlook: Forecast, projection: Projection) {
@@ -89,14 +88,6 @@ pub view Basis(season: Season, mixture: Mixture, projection: Projection) {
     if mixture.is_thin() {
       <Caution>"That's too few trips to plan a season on."</Caution>
     }
-    if not calendar.fits_in_year(season, projection.days) {
-      <Caution>
-        "At the fleet's pace, some of this catch couldn't be landed by 31 December."
-      </Caution>
-    }
+    <YearEndCaution season={season} projection={projection}/>
   </footer>
-}
-
-view Caution(children: view()) {
-  <p class="caution warning"><Icon name={icons.triangle_alert}/>children()</p>
 }

@@ -32,7 +32,7 @@ test "a slow way of fishing outlasts the year, and the page warns of it" {
   tab.type("Deepest band", "80")
   expect tab.texts(css("#stop")) == ["Fishing like this, the boats stop after the year's end."]
   expect tab.count(css(".tied-up")) == 0
-  expect tab.texts(css(".caution")).map(text => text.trim()) == [
+  expect tab.texts(css("footer .caution")).map(text => text.trim()) == [
     "That's too few trips to plan a season on.",
     "At the fleet's pace, some of this catch couldn't be landed by 31 December.",
   ]

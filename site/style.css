@@ -7,6 +7,7 @@
   --radius: 0.5rem;
   --paper: light-dark(#f3efe6, #0c151c);
   --panel: light-dark(#fffefb, #15212b);
+  --background: var(--panel);
   --rule: light-dark(#e2dccd, #273745);
   --deep: #0e2c40;
   --gutter: clamp(0.75rem, 2vw, 1.75rem);
@@ -50,7 +51,7 @@ h3 { margin: 0; font-family: var(--font-sans); font-size: 0.875rem; font-weight:
 
 main { display: grid; gap: 1rem; padding: 1rem var(--page-inset) 2rem; }
 
-@media (width >= 62rem) {
+@media (width >= 66rem) {
   main { grid-template-columns: 1fr 1fr; }
 }
 

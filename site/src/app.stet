@@ -22,7 +22,7 @@ view Page() {
     <h1>"The Quota That Runs Out"</h1>
     <p>
       "Nets bring up several species together, so when one allowance is gone, every boat ties up. "
-      "It's 1 September at a made-up cooperative. Where, and with what gear, should it fish now?"
+      "It's September at a made-up cooperative. Where, and with what gear, should it fish now?"
     </p>
   </header>
   <main>

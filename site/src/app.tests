@@ -23,3 +23,15 @@ test "each species' bar is split into what's landed and what's left, on one scal
   expect tab.attribute(css("#leftovers .species-haddock .hatched"), "style") == "width: 69.41%;"
   expect tab.attribute(css("#leftovers .species-cod .solid"), "style") == "width: 13.81%;"
 }
+
+test "the page fits a phone, a tablet and a laptop" {
+  tab = open_tab("/")
+  for choice in ["Seine", "Fair Bank", "The Edge", css("#ladder li:last-child button")] {
+    tab.click(choice)
+  }
+
+  for width in [340, 768, 1060, 1440] {
+    tab.resize(width, 800)
+    expect not tab.overflows_horizontally(css("html"))
+  }
+}

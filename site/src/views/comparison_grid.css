@@ -1,12 +1,12 @@
 section { container-type: inline-size; }
 .tiles { display: grid; grid-template-columns: repeat(5, minmax(0, 1fr)); gap: 0.3rem; }
 .gear, .ground { font-size: 0.78rem; font-weight: 600; line-height: 1.2; }
-.gear { align-self: end; }
+.gear { align-self: end; padding-inline: 0.35rem; }
 .ground { grid-column: 1 / -1; align-self: center; margin-top: 0.35rem; }
 .corner { display: none; }
 
 .tile {
-  position: relative; display: grid; place-content: start; justify-items: start; gap: 0; min-height: 3.5rem;
+  position: relative; display: grid; place-content: center start; justify-items: start; gap: 0; min-height: 3.5rem;
   padding: 0.3rem 0.35rem 0.7rem; overflow: hidden; line-height: 1.3; text-align: start;
   background: color-mix(in srgb, var(--species) 11%, transparent);
   border: 1px solid transparent; border-radius: 0.4rem;
@@ -25,9 +25,13 @@ button.tile:hover { border-color: var(--foreground); }
 
 #advice { margin: 0; }
 
-@container (width > 32rem) {
+@container (width > 28rem) {
   .tiles { flex: 1; grid-template-rows: auto repeat(7, 1fr); grid-template-columns: auto repeat(5, minmax(0, 1fr)); }
   .ground { grid-column: auto; margin: 0 0.3rem 0 0; }
-  .corner, .species :global(.fish) { display: block; }
+  .corner { display: block; }
+}
+
+@container (width > 34rem) {
+  .species :global(.fish) { display: block; }
   .tile:not(.blank) { padding-inline: 0.5rem; }
 }

@@ -7,7 +7,7 @@ import ./marks { Stack }
 
 pub view GearChart(slices: [(Gear, Mixture)], edit picked: List<Gear>) {
   <figure id="gears">
-    <figcaption><h3>"Gear"</h3><span class="key">"Pick one or several"</span></figcaption>
+    <figcaption><h3>"Gear"</h3><span class="key">"Pick any"</span></figcaption>
     <div class="gears" class.has-picks={not @picked.is_empty()} role="group" aria-label="Gear">
       for (gear, mixture) in slices key gear {
         <button

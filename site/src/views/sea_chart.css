@@ -1,5 +1,6 @@
+figure { display: flex; flex-direction: column; }
 .sea {
-  position: relative; aspect-ratio: 10 / 7; container-type: inline-size; overflow: hidden;
+  position: relative; flex: auto; width: 100%; aspect-ratio: 10 / 7; container-type: inline-size; overflow: hidden;
   background: light-dark(#e3f0f2, #1d3a4b); border-radius: var(--radius);
 }
 .seabed { position: absolute; inset: 0; width: 100%; height: 100%; }

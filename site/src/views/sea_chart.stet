@@ -19,7 +19,7 @@ table position(ground: Ground) -> (Int, Int) {
 
 pub view SeaChart(slices: [(Ground, Mixture)], edit picked: List<Ground>) {
   <figure id="grounds">
-    <figcaption><h3>"Ground"</h3><span class="key">"Pick one or several"</span></figcaption>
+    <figcaption><h3>"Ground"</h3><span class="key">"Pick any"</span></figcaption>
     <div class="sea" class.has-picks={not @picked.is_empty()} role="group" aria-label="Ground">
       <Seabed/>
       for (ground, mixture) in slices key ground {

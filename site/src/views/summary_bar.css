@@ -19,7 +19,7 @@ button {
 button:enabled:hover { background: #ffffff40; }
 button:disabled { opacity: 0.45; cursor: default; }
 
-@media (width >= 62rem) {
+@media (width >= 66rem) {
   aside { grid-template-columns: minmax(0, 1fr) auto auto; }
   #summary { grid-area: auto; }
 }

@@ -42,11 +42,9 @@ fn all_columns() -> List<Column> {
     column("gear", "Gear"),
     column("depth", "Depth, m"),
     column("days", "Days"),
+    column("total", "Total"),
   ]
-  weights = Species.all.map(
-    species => column("landed.{species.name}", species.label, cell_class: "wide-only")
-  )
-  details + weights + [column("total", "Total")]
+  details + Species.all.map(species => column("landed.{species.name}", species.label))
 }
 
 pub view TripLog(trips: [Trip]) {
@@ -72,6 +70,8 @@ pub view TripLog(trips: [Trip]) {
     <data_table.Table
       table={@table}
       label="Brushed trips"
+      cards={false}
+      class="pin-first"
       empty="No trip matches all that you've picked."
     >
       view cell(row, field) {

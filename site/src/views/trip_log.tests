@@ -10,7 +10,7 @@ test "the log begins with the latest trip" {
   tab = open_tab("/")
   expect tab.texts(css("#trips h2")) == ["The 521 trips that you've brushed"]
   expect rows(tab)[0]
-    == "31 Aug | Northern Dawn | North Reef | Otter trawl | 135 | 4 | 259 | 1,971 | 81 | 1,746 | 790 | 257 | 5,104"
+    == "31 Aug | Northern Dawn | North Reef | Otter trawl | 135 | 4 | 5,104 | 259 | 1,971 | 81 | 1,746 | 790 | 257"
 }
 
 test "the log has only the brushed trips, and lists those that caught nothing" {
@@ -19,7 +19,7 @@ test "the log has only the brushed trips, and lists those that caught nothing" {
   tab.click("Seine")
   expect tab.texts(css("#trips h2")) == ["The 12 trips that you've brushed"]
   expect rows(tab)[4]
-    == "29 Apr | Two Sisters | The Ridges | Seine | 98 | 3 | 0 | 0 | 0 | 0 | 0 | 0 | Nothing"
+    == "29 Apr | Two Sisters | The Ridges | Seine | 98 | 3 | Nothing | 0 | 0 | 0 | 0 | 0 | 0"
 }
 
 test "a brush that shortens the log doesn't leave it on a page that's gone" {
@@ -27,5 +27,5 @@ test "a brush that shortens the log doesn't leave it on a page that's gone" {
   for _ in 0..3 { tab.click("Next page") }
   for choice in ["North Reef", "Seine", css(".by-month .column:nth-child(4)")] { tab.click(choice) }
   expect rows(tab)
-    == ["25 Apr | Harvest Moon | North Reef | Seine | 135 | 3 | 0 | 0 | 0 | 0 | 0 | 0 | Nothing"]
+    == ["25 Apr | Harvest Moon | North Reef | Seine | 135 | 3 | Nothing | 0 | 0 | 0 | 0 | 0 | 0"]
 }

@@ -60,6 +60,7 @@ main { display: grid; gap: 1rem; padding: 1rem var(--page-inset) 2rem; }
   padding: 1.1rem clamp(0.8rem, 1.6vw, 1.4rem);
   background: var(--panel); border: 1px solid var(--rule); border-radius: 0.75rem;
 }
+#projection { gap: 0.7rem; }
 .full-width { grid-column: 1 / -1; }
 
 .heading { display: flex; flex-wrap: wrap; justify-content: space-between; gap: 0.4rem 1rem; }

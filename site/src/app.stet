@@ -5,6 +5,7 @@ import ./rules/species { Weights }
 import ./rules/way { Way }
 import ./views/brushes { Brushes }
 import ./views/comparison_grid { ComparisonGrid }
+import ./views/lease_hint { LeaseHint }
 import ./views/lease_panel { LeasePanel }
 import ./views/ledger { Ledger }
 import ./views/nothing_to_project { NothingToProject }
@@ -27,11 +28,17 @@ view Page() {
   </header>
   <main>
     <Brushes trips={books.trips} way={edit @way}/>
-    <section class="panel" aria-label="Projection">
+    <section class="panel" id="projection" aria-label="Projection">
       if @outlook.projection is some(projection) {
         <Verdict season={books} outlook={@outlook} projection={projection}/>
         <YearChart season={books} projection={projection}/>
         <Leftovers outlook={@outlook} projection={projection}/>
+        <LeaseHint
+          season={books}
+          mixture={@outlook.mixture}
+          on_offer={on_offer}
+          leased={edit @leased}
+        />
         <Basis season={books} mixture={@outlook.mixture} projection={projection}/>
       } else {
         <NothingToProject mixture={@outlook.mixture} on.reset={@way = Way {}}/>

@@ -46,7 +46,7 @@ pub view ComparisonGrid(season: Season, leased: Weights, edit way: Way) {
       }
       if @outcomes.any(each => each.outlook.projection is not none and not each.is_sound) {
         <span class="muted">
-          "A dashed tile rests on too few trips, or would outlast the year."
+          "Dashed tiles don't count, since they have too few trips or would outlast the year."
         </span>
       }
     </p>

@@ -1,5 +1,5 @@
 figure { display: flex; flex: 1; flex-direction: column; }
-.plot { position: relative; flex: 1; min-height: 12.5rem; margin: 0.3rem 4.3rem 1.3rem 2.1rem; font-size: 0.72rem; }
+.plot { position: relative; flex: 1; min-height: 11.5rem; margin: 0.3rem 4.3rem 1.3rem 2.1rem; font-size: 0.72rem; }
 .plot > * { position: absolute; }
 
 /* The drawing is flipped, so that its heights are measured up from the bottom. */

@@ -8,7 +8,7 @@ import ../words { percent }
 // The chart leaves out the first half of the year, to give the projection more room.
 const first_month = 7
 const top_percent = 60
-const label_gap = 7.5
+const label_gap = 8.0
 
 // The chart is 100 units each way, and is stretched to fit. Its text is HTML, which doesn't
 // stretch.

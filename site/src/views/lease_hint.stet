@@ -1,0 +1,38 @@
+import icons { Icon }
+import ../rules/calendar
+import ../rules/leasing { appraise, ladder }
+import ../rules/mixture { Mixture }
+import ../rules/season { Season }
+import ../rules/species { Weights }
+import ../words
+
+// The short answer on leasing, for beside the projection. The leasing panel has the long one.
+pub view LeaseHint(season: Season, mixture: Mixture, on_offer: Weights, edit leased: Weights) {
+  live is_leasing = not @leased.is_empty()
+  live suggested = ladder(mixture, season.remaining, on_offer).first()?.leased else Weights {}
+  live deal = appraise(mixture, season.remaining, if @is_leasing { @leased } else { @suggested })
+
+  <div id="hint">
+    <Icon name={icons.lock_open}/>
+    <p>
+      if @is_leasing {
+        "Your leases cost {words.pounds(@deal.cost)}, and unlock "
+      } else {
+        "Leasing {words.leases(@suggested)} for {words.pounds(@deal.cost)} would unlock "
+      }
+      <strong>{words.pounds(@deal.extra_value)}</strong>
+      " of fish"
+      if not calendar.fits_in_year(season, @deal.projection.days) {
+        ", but too late for all of it to be landed"
+      }
+      "."
+    </p>
+    <button
+      class="small"
+      class.primary={not @is_leasing}
+      on.click={@leased = if @is_leasing { Weights {} } else { @suggested }}
+    >
+      if @is_leasing { "Drop them" } else { "Try it" }
+    </button>
+  </div>
+}

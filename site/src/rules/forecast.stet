@@ -1,5 +1,5 @@
 import ./mixture { Mixture }
-import ./projection { Projection, project }
+import ./projection { Projection, is_safe_to_follow, project, stops_at_first_exhausted }
 import ./season { Season }
 import ./species { Species, Weights }
 import ./way { Way }
@@ -12,9 +12,18 @@ pub data Forecast { mixture: Mixture, leased: Weights, projection: Projection? }
 // the whole season's books.
 pub fn forecast(season: Season, way: Way, leased: Weights = Weights {}) -> Forecast {
   claim result.leased == leased
-  claim result.mixture.days
-    == season.trips.filter(trip => way.includes(trip)).sum(trip => trip.days)
+  spec brushed = season.trips.filter(trip => way.includes(trip))
+  claim result.mixture.days == brushed.sum(trip => trip.days)
+  claim every species: Species {
+    result.mixture.landed.kg(species) == brushed.sum(trip => trip.landed.kg(species))
+  }
+
   claim (result.projection is none) == result.mixture.landed.is_empty()
+
+  claim if result.projection is some(projection) {
+    stops_at_first_exhausted(projection, result.mixture, season.remaining.plus(leased))
+      and is_safe_to_follow(projection, result.mixture, season.remaining.plus(leased))
+  }
 
   // Whatever is brushed, the landings of every trip still count against the allowance.
   claim if result.projection is some(projection) {

@@ -6,7 +6,7 @@ import ./species { Species, Weights }
 pub data Projection { stopped_by: Species, days: Int, caught: Weights, uncaught: Weights }
 
 // Compares the times that two allowances last, by multiplying across so that nothing is rounded.
-pub fn runs_out_before(one: Species, other: Species, rates: Weights, available: Weights) -> Bool {
+fn runs_out_before(one: Species, other: Species, rates: Weights, available: Weights) -> Bool {
   available.kg(one) * rates.kg(other) < available.kg(other) * rates.kg(one)
 }
 

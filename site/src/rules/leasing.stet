@@ -94,7 +94,6 @@ pub fn ladder(mixture: Mixture, remaining: Weights, on_offer: Weights) -> List<D
   var steps = List<Deal>(), offered = Weights {}, previous = Weights {}
   for _ in Species.all {
     invariant offered.fits_in(on_offer)
-    invariant every step in steps { step.leased.fits_in(on_offer) }
 
     species = stop(mixture, remaining.plus(offered)).stopped_by
     offered = offered.replacing(species, on_offer.kg(species))

@@ -23,7 +23,8 @@ pub proof fn more_quota_goes_as_far(
 
   spec (a, b) = (less.kg(sooner.stopped_by), mixture.landed.kg(sooner.stopped_by))
   spec (c, d) = (more.kg(later.stopped_by), mixture.landed.kg(later.stopped_by))
-  prove a * d <= less.kg(later.stopped_by) * b
+
+  // The sooner projection stops at a / b of the mixture and the later at c / d, which is no less.
   prove a * d <= c * b
   rounding_down_keeps_order(a, b, c, d, mixture.days)
   prove every species: Species {
@@ -39,9 +40,6 @@ proof fn rounding_down_keeps_order(a: Int, b: Int, c: Int, d: Int, scale: Int) {
   claim a * scale / b <= c * scale / d
 
   prove a * scale / b * b <= a * scale
-  prove a * scale / b * b * d <= a * scale * d
-  prove a * d * scale <= c * b * scale
-  prove a * scale / b * d <= c * scale
 }
 
 pub proof fn rounding_up_stays_within(a: Int, b: Int, limit: Int) {

@@ -18,6 +18,15 @@ test "the columns show the tonnes landed in each band and month" {
   expect tab.attribute(css(".by-month .column:first-child .bar"), "style") == "height: 66.47%;"
 }
 
+test "each column is labeled with its own band or month" {
+  tab = open_tab("/")
+  expect tab.texts(css(".by-month .ticks span")).join(" ") == "Jan Feb Mar Apr May Jun Jul Aug"
+  expect tab.attribute(column("depth", 1), "data-tip")
+    == "0–19 m: 31,370 kg from 20 trips and 36 days at sea"
+  expect tab.attribute(column("month", 8), "aria-label")
+    == "August: 159,944 kg from 69 trips and 199 days at sea"
+}
+
 test "dragging across the depths, from right to left, projects those bands" {
   tab = open_tab("/")
   tab.drag(column("depth", 11), column("depth", 9))
@@ -77,6 +86,24 @@ test "a touch that the browser takes over changes nothing, and the next one work
   expect brushed_months(tab) == ("1", "8")
   tab.tap(column("month", 3))
   expect brushed_months(tab) == ("3", "3")
+}
+
+test "a right click brushes nothing" {
+  tab = open_tab("/")
+  tab.right_click(column("month", 3))
+  expect brushed_months(tab) == ("1", "8")
+}
+
+test "a second finger doesn't disturb the first one's drag" {
+  tab = open_blank_tab()
+  tab.add_touch_screen()
+  tab.visit("/")
+  tab.finger_down(column("month", 2), 10.0, 50.0)
+  tab.finger_move(column("month", 4), 10.0, 50.0)
+  tab.finger_down(column("month", 8), 10.0, 50.0, finger: 2)
+  tab.finger_up(finger: 2)
+  tab.finger_up()
+  expect brushed_months(tab) == ("2", "4")
 }
 
 test "a way that nobody has fished says so, and offers a way back" {

@@ -46,3 +46,9 @@ test "the tiles follow the months, and mark the pairings that have too few trips
   tab.click(css(".tile strong", text: "£418k ★"))
   expect tab.value("Last month") == "1"
 }
+
+test "the tiles follow the depths" {
+  tab = open_tab("/")
+  tab.type("Shallowest band", "160")
+  expect tab.is_visible("Seine across all grounds: Hake runs out first, leaving £546,162")
+}

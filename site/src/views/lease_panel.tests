@@ -30,6 +30,8 @@ test "the chart's landings level off where hake runs out, and its cost goes on r
   lease(tab, "5000")
   expect tab.attribute(css(".chosen"), "style") == "left: 20%;"
   expect tab.attribute(css(".chosen .solid"), "style") == "bottom: 30.17%;"
+  expect tab.attribute(css(".chosen .cost"), "style") == "bottom: 3.27%;"
+  expect tab.texts(css("#lease-chart .top")) == ["£443k"]
 }
 
 test "the slider leases cod, and the whole page follows" {

@@ -24,8 +24,8 @@ The rules are in site/src/rules, which has no vars or views, and the views are i
 
 ## The rules that it keeps
 
-These are proved for any trips, allowances, brush and leases. A sum too large for 64 bits would
-panic, and the proofs say nothing about that.
+These are proved for any trips, allowances, brush and leases. The proofs cover calls that return,
+so they don't rule out a panic, as from a sum that's too large for 64 bits.
 
 | Rule | Proved in |
 |-|-|

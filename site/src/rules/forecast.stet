@@ -1,8 +1,8 @@
-import ./mixture { Mixture }
+import ./mixture { Mixture, adds_up }
 import ./projection { Projection, is_safe_to_follow, project, stops_at_first_exhausted }
 import ./season { Season }
 import ./species { Species, Weights }
-import ./way { Way }
+import ./way { Way, is_brushed }
 
 // The rest of the year, if the fleet fishes in one way from now on. There's no projection if that
 // way has never landed anything.
@@ -12,12 +12,7 @@ pub data Forecast { mixture: Mixture, leased: Weights, projection: Projection? }
 // the whole season's books.
 pub fn forecast(season: Season, way: Way, leased: Weights = Weights {}) -> Forecast {
   claim result.leased == leased
-  spec brushed = season.trips.filter(trip => way.includes(trip))
-  claim result.mixture.days == brushed.sum(trip => trip.days)
-  claim every species: Species {
-    result.mixture.landed.kg(species) == brushed.sum(trip => trip.landed.kg(species))
-  }
-
+  claim adds_up(result.mixture, season.trips.filter(trip => is_brushed(way, trip)))
   claim (result.projection is none) == result.mixture.landed.is_empty()
 
   claim if result.projection is some(projection) {

@@ -4,15 +4,18 @@ import ./trips { Trip, total_landed }
 // What some trips landed, and how long it took them. The two together are a rate of catch.
 pub data Mixture { trips: Size, empty_trips: Size, days: Int, landed: Weights } where days >= 0
 
-pub fn Mixture.of_trips(trips: [Trip]) -> Mixture {
-  // Every trip's days count, whether or not it caught anything.
-  claim result.days == trips.sum(trip => trip.days)
-  claim every species: Species {
-    result.landed.kg(species) == trips.sum(trip => trip.landed.kg(species))
-  }
+// Every trip's days count, whether or not it caught anything.
+pub spec fn adds_up(mixture: Mixture, trips: [Trip]) -> Bool {
+  mixture.trips == trips.size
+    and mixture.empty_trips == trips.count(trip => trip.landed.is_empty())
+    and mixture.days == trips.sum(trip => trip.days)
+    and every species: Species {
+      mixture.landed.kg(species) == trips.sum(trip => trip.landed.kg(species))
+    }
+}
 
-  claim result.trips == trips.size
-  claim result.empty_trips == trips.count(trip => trip.landed.is_empty())
+pub fn Mixture.of_trips(trips: [Trip]) -> Mixture {
+  claim adds_up(result, trips)
 
   Mixture {
     trips: trips.size,

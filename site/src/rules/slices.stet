@@ -1,26 +1,63 @@
 // What the charts draw. Each chart follows every brush but its own, so that it goes on showing the
 // choices that aren't picked.
 import widgets/range_slider { Range }
-import ./mixture { Mixture }
+import ./mixture { Mixture, adds_up }
 import ./trips { Gear, Ground, Trip }
-import ./way { Way, all_depths, all_months, band_meters }
+import ./way { Way, all_depths, all_months, band_meters, is_brushed }
 
 pub fn only(value: Int) -> Range { Range { low: value, high: value } }
 
 pub fn by_ground(trips: [Trip], way: Way) -> List<(Ground, Mixture)> {
+  claim result.map(slice => slice.0) == Ground.all
+  claim every (ground, mixture) in result {
+    adds_up(
+      mixture,
+      trips.filter(trip => trip.ground == ground and is_brushed(Way { ..way, grounds: [] }, trip)),
+    )
+  }
+
   Ground.all.map(ground => (ground, Way { ..copy way, grounds: [ground] }.mixture(trips)))
 }
 
 pub fn by_gear(trips: [Trip], way: Way) -> List<(Gear, Mixture)> {
+  claim result.map(slice => slice.0) == Gear.all
+  claim every (gear, mixture) in result {
+    adds_up(
+      mixture,
+      trips.filter(trip => trip.gear == gear and is_brushed(Way { ..way, gears: [] }, trip)),
+    )
+  }
+
   Gear.all.map(gear => (gear, Way { ..copy way, gears: [gear] }.mixture(trips)))
 }
 
 pub fn by_depth(trips: [Trip], way: Way) -> List<(Int, Mixture)> {
+  claim result.map(slice => slice.0) == [0, 20, 40, 60, 80, 100, 120, 140, 160, 180, 200, 220]
+  claim every (band, mixture) in result {
+    adds_up(
+      mixture,
+      trips.filter(
+        trip => band <= trip.depth_meters < band + 20
+          and is_brushed(Way { ..way, depths: all_depths }, trip)
+      ),
+    )
+  }
+
   steps(all_depths, band_meters)
     .map(band => (band, Way { ..copy way, depths: only(band) }.mixture(trips)))
 }
 
 pub fn by_month(trips: [Trip], way: Way) -> List<(Int, Mixture)> {
+  claim result.map(slice => slice.0) == [1, 2, 3, 4, 5, 6, 7, 8]
+  claim every (month, mixture) in result {
+    adds_up(
+      mixture,
+      trips.filter(
+        trip => trip.month == month and is_brushed(Way { ..way, months: all_months }, trip)
+      ),
+    )
+  }
+
   steps(all_months, 1).map(month => (month, Way { ..copy way, months: only(month) }.mixture(trips)))
 }
 

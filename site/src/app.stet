@@ -32,7 +32,7 @@ view Page() {
       if @outlook.projection is some(projection) {
         <Verdict season={books} outlook={@outlook} projection={projection}/>
         <YearChart season={books} projection={projection}/>
-        <Leftovers outlook={@outlook} projection={projection}/>
+        <Leftovers projection={projection}/>
         <LeaseHint
           season={books}
           mixture={@outlook.mixture}

@@ -1,5 +1,7 @@
 import ./mixture { Mixture, adds_up }
-import ./projection { Projection, is_safe_to_follow, project, stops_at_first_exhausted }
+import ./projection {
+  Projection, is_safe_to_follow, names_all_that_run_out, project, stops_at_first_exhausted,
+}
 import ./season { Season }
 import ./species { Species, Weights }
 import ./way { Way, is_brushed }
@@ -18,6 +20,7 @@ pub fn forecast(season: Season, way: Way, leased: Weights = Weights {}) -> Forec
   claim if result.projection is some(projection) {
     stops_at_first_exhausted(projection, result.mixture, season.remaining.plus(leased))
       and is_safe_to_follow(projection, result.mixture, season.remaining.plus(leased))
+      and names_all_that_run_out(projection, result.mixture, season.remaining.plus(leased))
   }
 
   // Whatever is brushed, the landings of every trip still count against the allowance.

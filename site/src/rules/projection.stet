@@ -3,7 +3,15 @@ import ./species { Species, Weights }
 
 // How things stand at the moment that the first allowance runs out. Days and kilograms are whole,
 // and are rounded down so that they never overrun an allowance.
-pub data Projection { stopped_by: Species, days: Int, caught: Weights, uncaught: Weights }
+pub data Projection {
+  // The species that are used up when the boats stop, which is more than one only in an exact tie.
+  exhausted: List<Species>,
+  // The first of those, for where there's room for only one, as in a color.
+  stopped_by: Species,
+  days: Int,
+  caught: Weights,
+  uncaught: Weights,
+}
 
 // Compares the times that two allowances last, by multiplying across so that nothing is rounded.
 fn runs_out_before(one: Species, other: Species, rates: Weights, available: Weights) -> Bool {
@@ -46,13 +54,24 @@ pub fn project(mixture: Mixture, available: Weights) -> Projection? {
   claim (result is none) == mixture.landed.is_empty()
   claim if result is some(projection) { stops_at_first_exhausted(projection, mixture, available) }
   claim if result is some(projection) { is_safe_to_follow(projection, mixture, available) }
+  claim if result is some(projection) { names_all_that_run_out(projection, mixture, available) }
 
   rates = mixture.landed
   stopped_by = try first_exhausted(rates, available)
   (limit, rate) = (available.kg(stopped_by), rates.kg(stopped_by))
   caught = Weights.by(species => limit * rates.kg(species) / rate)
   uncaught = Weights.by(species => available.kg(species) - caught.kg(species))
-  Projection { stopped_by, days: limit * mixture.days / rate, caught, uncaught }
+  prove every species: Species {
+    runs_out_first(species, rates, available)
+      == (rates.kg(species) > 0 and uncaught.kg(species) == 0)
+  } by {
+    if rates.kg(species) > 0 {
+      only_a_tie_leaves_nothing(stopped_by, species, rates, available)
+    }
+  }
+
+  exhausted = Species.all.filter(species => rates.kg(species) > 0 and uncaught.kg(species) == 0)
+  Projection { exhausted, stopped_by, days: limit * mixture.days / rate, caught, uncaught }
 }
 
 // The species that's named is used up, and the rest are caught in the mixture's proportions.
@@ -87,7 +106,32 @@ pub spec fn is_safe_to_follow(
     }
 }
 
-// The species that are used up when the boats stop, which is more than one only in an exact tie.
-pub fn Projection.exhausted(self, mixture: Mixture) -> List<Species> {
-  Species.all.filter(species => mixture.landed.kg(species) > 0 and @uncaught.kg(species) == 0)
+// Every species that runs out first is named, once, and no other is.
+pub spec fn names_all_that_run_out(
+  projection: Projection,
+  mixture: Mixture,
+  available: Weights,
+) -> Bool {
+  projection.exhausted
+      == Species.all.filter(species => runs_out_first(species, mixture.landed, available))
+    and projection.exhausted.has(projection.stopped_by)
+}
+
+// The boats catch this species, and no allowance would be gone before its own.
+spec fn runs_out_first(species: Species, rates: Weights, available: Weights) -> Bool {
+  rates.kg(species) > 0 and every other: Species {
+    available.kg(species) * rates.kg(other) <= available.kg(other) * rates.kg(species)
+  }
+}
+
+// Rounding a catch down never makes a species look used up when it isn't, or hides one that is.
+proof fn only_a_tie_leaves_nothing(
+  first: Species,
+  species: Species,
+  rates: Weights,
+  available: Weights,
+) {
+  require runs_out_first(first, rates, available) and rates.kg(species) > 0
+  claim runs_out_first(species, rates, available)
+    == (available.kg(first) * rates.kg(species) / rates.kg(first) == available.kg(species))
 }

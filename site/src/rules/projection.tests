@@ -8,6 +8,7 @@ test "the species that stops the boats needn't be the scarcest or the most caugh
   mixture = mixture_of(Weights { cod: 10, haddock: 300, hake: 100 }, 4)
   available = Weights { cod: 50, haddock: 3000, plaice: 70, hake: 250 }
   expect project(mixture, available) == Projection {
+    exhausted: [:hake],
     stopped_by: :hake,
     days: 10,
     caught: Weights { cod: 25, haddock: 750, hake: 250 },
@@ -46,7 +47,7 @@ test "in a tie, both species are exhausted" {
   projection =
     project(mixture, Weights { cod: 20, haddock: 11, hake: 30 }) else panic("it catches fish")
   expect projection.stopped_by == :cod
-  expect projection.exhausted(mixture) == [Species.cod, Species.hake]
+  expect projection.exhausted == [Species.cod, Species.hake]
 }
 
 test "it agrees with fishing a day at a time" (daily: [u8; 6], left: [u8; 6]) {

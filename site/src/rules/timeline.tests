@@ -12,6 +12,7 @@ fn steady() -> Season {
 
 fn stopping_after(days: Int) -> Projection {
   Projection {
+    exhausted: [:hake],
     stopped_by: :hake,
     days,
     caught: Weights { cod: 800 },

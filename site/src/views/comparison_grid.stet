@@ -64,8 +64,8 @@ fn name(pairing: Pairing) -> Text {
 
 view Tile(outcome: Outcome, available_value: Int, is_best: Bool, is_picked: Bool, on.pick) {
   if outcome.outlook.projection is some(projection) {
-    exhausted = projection.exhausted(outcome.outlook.mixture)
-    result = "{words.runs_out(exhausted)}, leaving {words.pounds(outcome.uncaught_value)}"
+    result =
+      "{words.runs_out(projection.exhausted)}, leaving {words.pounds(outcome.uncaught_value)}"
     <button
       class="plain tile species-{projection.stopped_by.name}"
       class.unsound={not outcome.is_sound}

@@ -43,7 +43,7 @@ pub view SummaryBar(outlook: Forecast, edit way: Way, edit leased: Weights) {
       if outlook.projection is some(projection) {
         <Fish species={projection.stopped_by}/>
         <span>
-          <strong>{words.runs_out(projection.exhausted(outlook.mixture))}</strong>
+          <strong>{words.runs_out(projection.exhausted)}</strong>
           ", leaving {words.pounds(total_sale_value(projection.uncaught))} uncaught"
         </span>
       } else {

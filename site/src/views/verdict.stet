@@ -12,7 +12,7 @@ pub view Verdict(season: Season, outlook: Forecast, projection: Projection) {
   <header class="species-{projection.stopped_by.name}">
     <Fish species={projection.stopped_by}/>
     <hgroup>
-      <h2 id="verdict">{words.runs_out(projection.exhausted(outlook.mixture))}</h2>
+      <h2 id="verdict">{words.runs_out(projection.exhausted)}</h2>
       <p id="stop">
         "Fishing like this{if outlook.leased.is_empty() { "" } else { " with your leases" }}, "
         "the boats stop "
@@ -41,7 +41,7 @@ pub view Verdict(season: Season, outlook: Forecast, projection: Projection) {
 }
 
 // The bars share one scale, in pounds, which shows how small the allowance that stops the rest is.
-pub view Leftovers(outlook: Forecast, projection: Projection) {
+pub view Leftovers(projection: Projection) {
   live available = projection.caught.plus(projection.uncaught)
   live longest =
     Species.all.map(species => sale_value(species, @available.kg(species))).max() else 0
@@ -65,7 +65,7 @@ pub view Leftovers(outlook: Forecast, projection: Projection) {
             <i class="solid" style.width="{words.percent(caught, @longest)}%"></i>
             <i class="hatched" style.width="{words.percent(uncaught, @longest)}%"></i>
           </span>
-          if projection.exhausted(outlook.mixture).has(species) {
+          if projection.exhausted.has(species) {
             <strong class="amount">"runs out"</strong>
           } else {
             <span class="amount">{words.pounds(uncaught)}</span>

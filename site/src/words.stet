@@ -39,9 +39,16 @@ pub fn capitalized(text: Str) -> Text {
   initial.upper_ascii() + text[initial.size..]
 }
 
+pub fn names(several: [Species]) -> Text { list(several.map(species => species.name)) }
+
+// The species as the subject of a verb, as in "cod runs" or "cod and hake run".
+pub fn with_verb(several: [Species], verb: Str) -> Text {
+  "{names(several)} {verb}{if several.size == 1 { "s" } else { "" }}"
+}
+
 pub fn runs_out(exhausted: [Species]) -> Text {
-  names = capitalized(list(exhausted.map(species => species.name)))
-  if exhausted.size == 1 { "{names} runs out first" } else { "{names} run out together" }
+  order = if exhausted.size == 1 { "first" } else { "together" }
+  capitalized("{with_verb(exhausted, "run")} out {order}")
 }
 
 pub fn leases(leased: Weights) -> Text {

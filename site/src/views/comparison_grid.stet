@@ -75,7 +75,8 @@ view Tile(outcome: Outcome, available_value: Int, is_best: Bool, is_picked: Bool
       on.click={on.pick()}
     >
       <span class="species">
-        <Fish species={projection.stopped_by}/>{projection.stopped_by.label}
+        <Fish species={projection.stopped_by}/>
+        {words.capitalized(words.names(projection.exhausted))}
       </span>
       <strong>
         "{words.thousands_of_pounds(outcome.uncaught_value)}{if is_best { " ★" } else { "" }}"

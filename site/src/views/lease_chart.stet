@@ -28,7 +28,9 @@ pub view LeaseChart(species: Species, curve: Curve, chosen: Deal) {
       <span class="bottom">"£0"</span>
       if curve.useful.leased != curve.whole_offer.leased {
         <div class="unused" style.left="{percent(curve.useful.leased.kg(species), @most_kg)}%">
-          <span>"Unused: {curve.whole_offer.projection.stopped_by.name} runs out"</span>
+          <span>
+            "Unused: {words.with_verb(curve.whole_offer.projection.exhausted, "run")} out"
+          </span>
         </div>
       }
       <svg viewBox="0 0 100 100" preserveAspectRatio="none">

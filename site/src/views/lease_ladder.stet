@@ -21,8 +21,9 @@ pub view LeaseLadder(season: Season, steps: [Deal], edit leased: Weights) {
             <span class="terms">"Lease {words.leases(step.leased)}"</span>
             <strong>{words.pounds(step.gain())}</strong>
             <small>
-              "{words.count(step.extra_days, "more day")}, until {step.projection.stopped_by.name} "
-              "runs out {words.when(season, step.projection.days)}"
+              "{words.count(step.extra_days, "more day")}, until "
+              "{words.with_verb(step.projection.exhausted, "run")} out "
+              "{words.when(season, step.projection.days)}"
             </small>
           </button>
         </li>

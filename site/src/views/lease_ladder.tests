@@ -46,3 +46,19 @@ test "a lease that the fleet has no time to fish is marked, and warned of once i
   tab.click(step(2))
   expect tab.has_text(css("#leasing .caution"), "couldn't be landed by 31 December")
 }
+
+// The 951 kg of cod that this step leases last exactly as long as all the hake that's on offer.
+test "species that run out together are named together, wherever they're named" {
+  tab = open_tab("/")
+  for choice in ["Long Hole", "Gillnet"] { tab.click(choice) }
+  tab.type("Last month", "5")
+  tab.click(step(2))
+  expect tab.texts(css("#verdict")) == ["Cod and hake run out together"]
+  expect tab.has_text(css("#summary"), "Cod and hake run out together")
+  expect tab.has_text(step(2), "until cod and hake run out around")
+  expect tab.texts(css(".tile[aria-pressed=true] .species")) == ["Cod and hake"]
+  expect tab.attribute(css("#year .plot"), "aria-label")
+    == "Each allowance falls until cod and hake run out"
+  expect tab.count(css("#year .stops")) == 2
+  expect tab.has_text(css("#offer"), "could use 50,000 kg before cod and hake stop them.")
+}

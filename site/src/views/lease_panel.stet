@@ -46,12 +46,13 @@ pub view LeasePanel(season: Season, mixture: Mixture, on_offer: Weights, edit le
 fn describe_offer(species: Species, curve: Curve) -> Text {
   offer = words.kg(curve.whole_offer.leased.kg(species))
   terms = "{offer} is on offer at {words.price(species.lease_pence)} a kilogram."
-  next = curve.whole_offer.projection.stopped_by
-  if next == species {
+  next = curve.whole_offer.projection.exhausted
+  if next == [species] {
     return "{terms} Even with all of it, {species.name} still runs out first."
   }
 
-  "{terms} The boats could use {words.kg(curve.useful.leased.kg(species))} before {next.name} stops them."
+  useful = words.kg(curve.useful.leased.kg(species))
+  "{terms} The boats could use {useful} before {words.with_verb(next, "stop")} them."
 }
 
 view Amount(species: Species, kg: Kg, offer: Kg, on.choose: Kg) {

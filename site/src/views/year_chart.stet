@@ -33,7 +33,7 @@ pub view YearChart(season: Season, projection: Projection) {
     <div
       class="plot"
       role="img"
-      aria-label="Each allowance falls until {projection.stopped_by.name} is gone"
+      aria-label="Each allowance falls until {words.with_verb(projection.exhausted, "run")} out"
     >
       <div class="zone past" style.width="{across(today)}%"><span>"Landed"</span></div>
       if @stop_day < year_days {
@@ -71,7 +71,7 @@ view Line(season: Season, species: Species, projection: Projection) {
   live past = timeline.so_far(season, species, first_month)
   live ahead = timeline.ahead(season, species, projection)
 
-  <g class="species-{species.name}" class.stops={species == projection.stopped_by}>
+  <g class="species-{species.name}" class.stops={projection.exhausted.has(species)}>
     <path class="so-far" d={path_through(@past, @allowance)}/>
     // This starts from the end of the past, so that a lease shows as a step up.
     <path class="ahead" d={path_through(@past[@past.size - 1..] + @ahead[..2], @allowance)}/>

@@ -1,4 +1,6 @@
+import ./lemmas { goes_as_far, more_quota_goes_as_far }
 import ./mixture { Mixture, adds_up }
+import ./money { total_sale_value }
 import ./projection {
   Projection, is_safe_to_follow, names_all_that_run_out, project, stops_at_first_exhausted,
 }
@@ -35,4 +37,27 @@ pub fn forecast(season: Season, way: Way, leased: Weights = Weights {}) -> Forec
 
   mixture = way.mixture(season.trips)
   Forecast { mixture, leased, projection: project(mixture, season.remaining.plus(leased)) }
+}
+
+// Leasing more never ends the season sooner, and never lowers the catch of any species or what the
+// whole catch sells for.
+pub proof fn a_lease_never_does_harm(season: Season, way: Way, less: Weights, more: Weights) {
+  require less.fits_in(more)
+
+  spec (before, after) = (forecast(season, way, leased: less), forecast(season, way, leased: more))
+  claim if before.projection is some(sooner) {
+    after.projection is some(later)
+      and goes_as_far(later, sooner)
+      and total_sale_value(later.caught) >= total_sale_value(sooner.caught)
+  }
+
+  if before.projection is some(sooner) and after.projection is some(later) {
+    more_quota_goes_as_far(
+      before.mixture,
+      season.remaining.plus(less),
+      sooner,
+      season.remaining.plus(more),
+      later,
+    )
+  }
 }

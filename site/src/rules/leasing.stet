@@ -14,12 +14,29 @@ pub data Deal {
   cost: Pounds,
 }
 
-pub fn Deal.gain(self) -> Pounds { @extra_value - @cost }
+pub fn Deal.gain(self) -> Pounds {
+  claim result + @cost == @extra_value
+
+  @extra_value - @cost
+}
+
+// A deal's figures are the differences between the projections with its leases and without them.
+// All of a lease is paid for, whether or not it's used.
+spec fn is_fairly_appraised(deal: Deal, mixture: Mixture, remaining: Weights) -> Bool {
+  before = project(mixture, remaining) else return false
+  after = project(mixture, remaining.plus(deal.leased)) else return false
+  deal.projection == after
+    and before.days + deal.extra_days == after.days
+    and total_sale_value(before.caught) + deal.extra_value == total_sale_value(after.caught)
+    and deal.cost == total_lease_cost(deal.leased)
+    and every species: Species {
+      before.caught.kg(species) + deal.extra_catch.kg(species) == after.caught.kg(species)
+    }
+}
 
 pub fn appraise(mixture: Mixture, remaining: Weights, leased: Weights) -> Deal {
   require not mixture.landed.is_empty()
-  claim result.leased == leased
-
+  claim result.leased == leased and is_fairly_appraised(result, mixture, remaining)
   claim stops_at_first_exhausted(result.projection, mixture, remaining.plus(leased))
 
   // A lease never ends the season sooner, and never lowers what the catch sells for.
@@ -40,6 +57,7 @@ pub fn appraise(mixture: Mixture, remaining: Weights, leased: Weights) -> Deal {
 
 fn stop(mixture: Mixture, available: Weights) -> Projection {
   require not mixture.landed.is_empty()
+  claim project(mixture, available) == result
   claim stops_at_first_exhausted(result, mixture, available)
 
   project(mixture, available) else panic("a mixture that catches something runs out")

@@ -19,11 +19,28 @@ pub fn lease_cost(species: Species, kg: Kg) -> Pounds {
 }
 
 pub fn total_sale_value(weights: Weights) -> Pounds {
+  claim result == Species.all.sum(species => sale_value(species, weights.kg(species)))
+  claim is_within_three_pounds(
+    result,
+    Species.all.sum(species => weights.kg(species) * species.sale_pence),
+  )
+
   Species.all.sum(species => sale_value(species, weights.kg(species)))
 }
 
 pub fn total_lease_cost(weights: Weights) -> Pounds {
+  claim result == Species.all.sum(species => lease_cost(species, weights.kg(species)))
+  claim is_within_three_pounds(
+    result,
+    Species.all.sum(species => weights.kg(species) * species.lease_pence),
+  )
+
   Species.all.sum(species => lease_cost(species, weights.kg(species)))
+}
+
+// Six roundings can each be out by 50 pence.
+spec fn is_within_three_pounds(total: Pounds, pence: Int) -> Bool {
+  -300 < total * 100 - pence <= 300
 }
 
 // That's £3.40 and £5.60, which round to £3 and £6.

@@ -1,6 +1,6 @@
 import ./lemmas { goes_as_far, more_quota_goes_as_far }
 import ./mixture { Mixture, adds_up }
-import ./money { total_sale_value }
+import ./money { more_fish_sells_for_no_less, total_sale_value }
 import ./projection {
   Projection, is_safe_to_follow, names_all_that_run_out, project, stops_at_first_exhausted,
 }
@@ -59,5 +59,6 @@ pub proof fn a_lease_never_does_harm(season: Season, way: Way, less: Weights, mo
       season.remaining.plus(more),
       later,
     )
+    more_fish_sells_for_no_less(sooner.caught, later.caught)
   }
 }

@@ -1,7 +1,10 @@
-import ./lemmas { more_quota_goes_as_far, rounding_up_stays_within }
+import ./lemmas {
+  any_first_will_do, the_part_stops_with_the_whole, more_quota_goes_as_far,
+  rounding_up_gives_the_usable_part, just_enough_spares_little,
+}
 import ./mixture { Mixture }
 import ./money { Pounds, total_lease_cost, total_sale_value }
-import ./projection { Projection, project, stops_at_first_exhausted }
+import ./projection { Projection, project, runs_out_first, stops_at_first_exhausted }
 import ./species { Kg, Species, Weights }
 
 // Some leases, and what they change from fishing in the same way without them.
@@ -63,10 +66,46 @@ fn stop(mixture: Mixture, available: Weights) -> Projection {
   project(mixture, available) else panic("a mixture that catches something runs out")
 }
 
+// A part of some leases has, of each species, just enough to last until the whole of them would
+// stop the boats.
+pub spec fn is_usable_part(
+  part: Weights,
+  leased: Weights,
+  rates: Weights,
+  remaining: Weights,
+) -> Bool {
+  part.fits_in(leased) and any first: Species { lasts_until(first, part, leased, rates, remaining) }
+}
+
+pub spec fn lasts_until(
+  first: Species,
+  part: Weights,
+  leased: Weights,
+  rates: Weights,
+  remaining: Weights,
+) -> Bool {
+  limit = remaining.kg(first) + leased.kg(first)
+  runs_out_first(first, rates, remaining.plus(leased)) and every species: Species {
+    is_just_enough(
+      part.kg(species),
+      remaining.kg(species),
+      limit * rates.kg(species),
+      rates.kg(first),
+    )
+  }
+}
+
+// Whether a lease is the least that brings what's owned up to `top / bottom` kilograms.
+pub spec fn is_just_enough(lease: Int, owned: Int, top: Int, bottom: Int) -> Bool {
+  opaque
+
+  (owned + lease) * bottom >= top and (lease == 0 or (owned + lease - 1) * bottom < top)
+}
+
 // Cuts some leases down to the part that the boats could use before they're stopped.
 pub fn usable_part(mixture: Mixture, remaining: Weights, leased: Weights) -> Weights {
   require not mixture.landed.is_empty()
-  claim result.fits_in(leased)
+  claim is_usable_part(result, leased, mixture.landed, remaining)
 
   available = remaining.plus(leased)
   stopped_by = stop(mixture, available).stopped_by
@@ -74,11 +113,48 @@ pub fn usable_part(mixture: Mixture, remaining: Weights, leased: Weights) -> Wei
 
   // This rounds up, since a lease that was a part of a kilogram short would run out first itself.
   needed = Weights.by(species => (limit * mixture.landed.kg(species)).ceil_div(rate))
-  prove every species: Species { needed.kg(species) <= available.kg(species) } by {
-    rounding_up_stays_within(limit * mixture.landed.kg(species), rate, available.kg(species))
-  }
+  usable = Weights.by(species => max(needed.kg(species) - remaining.kg(species), 0))
+  proof rounding_up_gives_the_usable_part(
+    stopped_by, limit, needed, usable, leased, mixture.landed, remaining,
+  )
+  usable
+}
 
-  Weights.by(species => max(needed.kg(species) - remaining.kg(species), 0))
+// Giving back the rest of some leases loses no fish and no days, and leaves at most a kilogram of
+// any species that's still leased.
+pub proof fn the_usable_part_loses_nothing(
+  mixture: Mixture,
+  remaining: Weights,
+  leased: Weights,
+  whole: Projection,
+  usable: Weights,
+  part: Projection,
+) {
+  require is_usable_part(usable, leased, mixture.landed, remaining)
+  require stops_at_first_exhausted(whole, mixture, remaining.plus(leased))
+  require stops_at_first_exhausted(part, mixture, remaining.plus(usable))
+  claim part.caught == whole.caught and part.days == whole.days
+  claim has_little_to_spare(usable, part)
+
+  spec (rates, first) = (mixture.landed, whole.stopped_by)
+  any_first_will_do(first, usable, leased, rates, remaining)
+  the_part_stops_with_the_whole(first, usable, leased, rates, remaining)
+  more_quota_goes_as_far(mixture, remaining.plus(usable), part, remaining.plus(leased), whole)
+  more_quota_goes_as_far(mixture, remaining.plus(leased), whole, remaining.plus(usable), part)
+  prove every species: Species { usable.kg(species) == 0 or part.uncaught.kg(species) <= 1 } by {
+    just_enough_spares_little(
+      usable.kg(species),
+      remaining.kg(species),
+      (remaining.kg(first) + leased.kg(first)) * rates.kg(species),
+      rates.kg(first),
+    )
+  }
+}
+
+pub spec fn has_little_to_spare(leased: Weights, projection: Projection) -> Bool {
+  every species: Species {
+    leased.kg(species) == 0 or projection.uncaught.kg(species) <= 1
+  }
 }
 
 // What leasing one species can do, with any other leases as they are. The catch grows in a straight

@@ -1,6 +1,7 @@
 // Steps that the proofs about leases share. None of this runs.
+import ./leasing { is_just_enough, is_usable_part, lasts_until }
 import ./mixture { Mixture }
-import ./projection { Projection, stops_at_first_exhausted }
+import ./projection { Projection, runs_out_first, stops_at_first_exhausted }
 import ./species { Species, Weights }
 
 pub spec fn goes_as_far(one: Projection, other: Projection) -> Bool {
@@ -8,7 +9,8 @@ pub spec fn goes_as_far(one: Projection, other: Projection) -> Bool {
     and every species: Species { one.caught.kg(species) >= other.caught.kg(species) }
 }
 
-// A projection goes as far as another if it has at least as much of the species that stops it.
+// A projection goes as far as another if the species that stops it would last until the other
+// stops.
 pub proof fn more_quota_goes_as_far(
   mixture: Mixture,
   less: Weights,
@@ -19,6 +21,8 @@ pub proof fn more_quota_goes_as_far(
   require stops_at_first_exhausted(sooner, mixture, less)
   require stops_at_first_exhausted(later, mixture, more)
   require less.kg(later.stopped_by) <= more.kg(later.stopped_by)
+    or less.kg(sooner.stopped_by) * mixture.landed.kg(later.stopped_by)
+      <= more.kg(later.stopped_by) * mixture.landed.kg(sooner.stopped_by)
   claim goes_as_far(later, sooner)
 
   spec (a, b) = (less.kg(sooner.stopped_by), mixture.landed.kg(sooner.stopped_by))
@@ -42,7 +46,121 @@ proof fn rounding_down_keeps_order(a: Int, b: Int, c: Int, d: Int, scale: Int) {
   prove a * scale / b * b <= a * scale
 }
 
-pub proof fn rounding_up_stays_within(a: Int, b: Int, limit: Int) {
-  require a >= 0 and b > 0 and a <= limit * b
-  claim a.ceil_div(b) <= limit
+pub proof fn rounding_up_gives_the_usable_part(
+  first: Species,
+  limit: Int,
+  needed: Weights,
+  part: Weights,
+  leased: Weights,
+  rates: Weights,
+  remaining: Weights,
+) {
+  spec rate = rates.kg(first)
+
+  require runs_out_first(first, rates, remaining.plus(leased))
+  require limit == remaining.kg(first) + leased.kg(first)
+  require every species: Species {
+    needed.kg(species) == (limit * rates.kg(species)).ceil_div(rate)
+  }
+
+  require every species: Species {
+    part.kg(species) == max(needed.kg(species) - remaining.kg(species), 0)
+  }
+
+  claim part.fits_in(leased) and lasts_until(first, part, leased, rates, remaining)
+
+  prove every species: Species {
+    part.kg(species) <= leased.kg(species)
+      and is_just_enough(part.kg(species), remaining.kg(species), limit * rates.kg(species), rate)
+  } by {
+    rounding_up_is_just_enough(
+      limit * rates.kg(species),
+      rate,
+      remaining.kg(species),
+      leased.kg(species),
+    )
+  }
+}
+
+pub proof fn just_enough_spares_little(lease: Int, owned: Int, top: Int, bottom: Int) {
+  require top >= 0 and bottom > 0 and is_just_enough(lease, owned, top, bottom)
+  claim lease == 0 or owned + lease - top / bottom <= 1
+}
+
+proof fn rounding_up_is_just_enough(top: Int, bottom: Int, owned: Int, leased: Int) {
+  require top >= 0
+    and bottom > 0
+    and owned >= 0
+    and leased >= 0
+    and top <= (owned + leased) * bottom
+
+  spec lease = max(top.ceil_div(bottom) - owned, 0)
+  claim lease <= leased and is_just_enough(lease, owned, top, bottom)
+}
+
+// It doesn't matter which of the species that run out first a usable part is measured against.
+pub proof fn any_first_will_do(
+  first: Species,
+  part: Weights,
+  leased: Weights,
+  rates: Weights,
+  remaining: Weights,
+) {
+  spec available = remaining.plus(leased)
+
+  require runs_out_first(first, rates, available) and is_usable_part(part, leased, rates, remaining)
+
+  claim lasts_until(first, part, leased, rates, remaining)
+
+  prove every tied: Species {
+    every species: Species {
+      if lasts_until(tied, part, leased, rates, remaining) {
+        is_just_enough(
+          part.kg(species),
+          remaining.kg(species),
+          available.kg(first) * rates.kg(species),
+          rates.kg(first),
+        )
+      }
+    }
+  } by {
+    if lasts_until(tied, part, leased, rates, remaining) {
+      prove available.kg(tied) == remaining.kg(tied) + leased.kg(tied)
+      prove available.kg(tied) * rates.kg(first) == available.kg(first) * rates.kg(tied)
+      equal_fractions_need_as_much(
+        part.kg(species),
+        remaining.kg(species),
+        rates.kg(species),
+        available.kg(tied),
+        rates.kg(tied),
+        available.kg(first),
+        rates.kg(first),
+      )
+    }
+  }
+}
+
+proof fn equal_fractions_need_as_much(
+  lease: Int,
+  owned: Int,
+  rate: Int,
+  a: Int,
+  b: Int,
+  c: Int,
+  d: Int,
+) {
+  require b > 0 and d > 0 and a * d == c * b and is_just_enough(lease, owned, a * rate, b)
+  claim is_just_enough(lease, owned, c * rate, d)
+}
+
+// All of the species that runs out is usable, and it still runs out first.
+pub proof fn the_part_stops_with_the_whole(
+  first: Species,
+  part: Weights,
+  leased: Weights,
+  rates: Weights,
+  remaining: Weights,
+) {
+  require part.fits_in(leased) and lasts_until(first, part, leased, rates, remaining)
+  claim part.kg(first) == leased.kg(first) and runs_out_first(first, rates, remaining.plus(part))
 }

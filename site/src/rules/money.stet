@@ -38,6 +38,11 @@ pub fn total_lease_cost(weights: Weights) -> Pounds {
   Species.all.sum(species => lease_cost(species, weights.kg(species)))
 }
 
+pub proof fn more_fish_sells_for_no_less(less: Weights, more: Weights) {
+  require less.fits_in(more)
+  claim total_sale_value(less) <= total_sale_value(more)
+}
+
 // Six roundings can each be out by 50 pence.
 spec fn is_within_three_pounds(total: Pounds, pence: Int) -> Bool {
   -300 < total * 100 - pence <= 300

@@ -4,7 +4,7 @@ import ./lemmas {
 }
 import ./mixture { Mixture }
 import ./money { Pounds, total_lease_cost, total_sale_value }
-import ./projection { Projection, project, runs_out_first, stops_at_first_exhausted }
+import ./projection { Projection, project, stops_at_first_exhausted }
 import ./species { Kg, Species, Weights }
 
 // Some leases, and what they change from fishing in the same way without them.
@@ -25,7 +25,7 @@ pub fn Deal.gain(self) -> Pounds {
 
 // A deal's figures are the differences between the projections with its leases and without them.
 // All of a lease is paid for, whether or not it's used.
-spec fn is_fairly_appraised(deal: Deal, mixture: Mixture, remaining: Weights) -> Bool {
+pub spec fn is_fairly_appraised(deal: Deal, mixture: Mixture, remaining: Weights) -> Bool {
   before = project(mixture, remaining) else return false
   after = project(mixture, remaining.plus(deal.leased)) else return false
   deal.projection == after
@@ -58,12 +58,26 @@ pub fn appraise(mixture: Mixture, remaining: Weights, leased: Weights) -> Deal {
   }
 }
 
-fn stop(mixture: Mixture, available: Weights) -> Projection {
+pub fn stop(mixture: Mixture, available: Weights) -> Projection {
   require not mixture.landed.is_empty()
   claim project(mixture, available) == result
   claim stops_at_first_exhausted(result, mixture, available)
 
   project(mixture, available) else panic("a mixture that catches something runs out")
+}
+
+// With these leases added to what remains, the boats catch this species and no other runs out
+// sooner.
+pub spec fn stops_the_boats(
+  species: Species,
+  leased: Weights,
+  rates: Weights,
+  remaining: Weights,
+) -> Bool {
+  rates.kg(species) > 0 and every other: Species {
+    (remaining.kg(species) + leased.kg(species)) * rates.kg(other)
+      <= (remaining.kg(other) + leased.kg(other)) * rates.kg(species)
+  }
 }
 
 // A part of some leases has, of each species, just enough to last until the whole of them would
@@ -85,7 +99,7 @@ pub spec fn lasts_until(
   remaining: Weights,
 ) -> Bool {
   limit = remaining.kg(first) + leased.kg(first)
-  runs_out_first(first, rates, remaining.plus(leased)) and every species: Species {
+  stops_the_boats(first, leased, rates, remaining) and every species: Species {
     is_just_enough(
       part.kg(species),
       remaining.kg(species),
@@ -177,26 +191,4 @@ pub fn curve(
     useful: appraise(mixture, remaining, leased.replacing(species, useful_kg)),
     whole_offer: appraise(mixture, remaining, whole_offer),
   }
-}
-
-// Each step leases the species that stopped the step before, and tops up those that were leased
-// already, until the boats meet the next one. It ends when no more of that one is on offer.
-pub fn ladder(mixture: Mixture, remaining: Weights, on_offer: Weights) -> List<Deal> {
-  require not mixture.landed.is_empty()
-  claim every step in result { step.leased.fits_in(on_offer) }
-
-  var steps = List<Deal>(), offered = Weights {}, previous = Weights {}
-  for _ in Species.all {
-    invariant offered.fits_in(on_offer)
-
-    species = stop(mixture, remaining.plus(offered)).stopped_by
-    offered = offered.replacing(species, on_offer.kg(species))
-    leased = usable_part(mixture, remaining, offered)
-
-    // In a tie, leasing one species gets no further until the other is leased too.
-    if leased != previous { steps.push(appraise(mixture, remaining, leased)) }
-    previous = leased
-  }
-
-  steps
 }

@@ -1,3 +1,4 @@
+import ./ladder { ladder }
 import ./samples { trip }
 
 fn daily(landed: Weights) -> Mixture { Mixture.of_trips([trip(landed)]) }

@@ -1,7 +1,7 @@
 // Steps that the proofs about leases share. None of this runs.
-import ./leasing { is_just_enough, is_usable_part, lasts_until }
+import ./leasing { is_just_enough, is_usable_part, lasts_until, stops_the_boats }
 import ./mixture { Mixture }
-import ./projection { Projection, runs_out_first, stops_at_first_exhausted }
+import ./projection { Projection, stops_at_first_exhausted }
 import ./species { Species, Weights }
 
 pub spec fn goes_as_far(one: Projection, other: Projection) -> Bool {
@@ -57,7 +57,7 @@ pub proof fn rounding_up_gives_the_usable_part(
 ) {
   spec rate = rates.kg(first)
 
-  require runs_out_first(first, rates, remaining.plus(leased))
+  require stops_the_boats(first, leased, rates, remaining)
   require limit == remaining.kg(first) + leased.kg(first)
   require every species: Species {
     needed.kg(species) == (limit * rates.kg(species)).ceil_div(rate)
@@ -106,35 +106,29 @@ pub proof fn any_first_will_do(
   rates: Weights,
   remaining: Weights,
 ) {
-  spec available = remaining.plus(leased)
-
-  require runs_out_first(first, rates, available) and is_usable_part(part, leased, rates, remaining)
-
+  require stops_the_boats(first, leased, rates, remaining)
+  require is_usable_part(part, leased, rates, remaining)
   claim lasts_until(first, part, leased, rates, remaining)
 
+  spec (c, d) = (remaining.kg(first) + leased.kg(first), rates.kg(first))
   prove every tied: Species {
     every species: Species {
       if lasts_until(tied, part, leased, rates, remaining) {
-        is_just_enough(
-          part.kg(species),
-          remaining.kg(species),
-          available.kg(first) * rates.kg(species),
-          rates.kg(first),
-        )
+        is_just_enough(part.kg(species), remaining.kg(species), c * rates.kg(species), d)
       }
     }
   } by {
     if lasts_until(tied, part, leased, rates, remaining) {
-      prove available.kg(tied) == remaining.kg(tied) + leased.kg(tied)
-      prove available.kg(tied) * rates.kg(first) == available.kg(first) * rates.kg(tied)
+      spec (a, b) = (remaining.kg(tied) + leased.kg(tied), rates.kg(tied))
+      prove a * d == c * b
       equal_fractions_need_as_much(
         part.kg(species),
         remaining.kg(species),
         rates.kg(species),
-        available.kg(tied),
-        rates.kg(tied),
-        available.kg(first),
-        rates.kg(first),
+        a,
+        b,
+        c,
+        d,
       )
     }
   }
@@ -162,5 +156,5 @@ pub proof fn the_part_stops_with_the_whole(
   remaining: Weights,
 ) {
   require part.fits_in(leased) and lasts_until(first, part, leased, rates, remaining)
-  claim part.kg(first) == leased.kg(first) and runs_out_first(first, rates, remaining.plus(part))
+  claim part.kg(first) == leased.kg(first) and stops_the_boats(first, part, rates, remaining)
 }

@@ -1,4 +1,4 @@
-import ./leasing { ladder }
+import ./ladder { ladder }
 import ./mixture { Mixture }
 import ./way { Way }
 

@@ -118,7 +118,7 @@ pub spec fn names_all_that_run_out(
 }
 
 // The boats catch this species, and no allowance would be gone before its own.
-pub spec fn runs_out_first(species: Species, rates: Weights, available: Weights) -> Bool {
+spec fn runs_out_first(species: Species, rates: Weights, available: Weights) -> Bool {
   rates.kg(species) > 0 and every other: Species {
     available.kg(species) * rates.kg(other) <= available.kg(other) * rates.kg(species)
   }

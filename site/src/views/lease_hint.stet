@@ -1,6 +1,7 @@
 import icons { Icon }
 import ../rules/calendar
-import ../rules/leasing { appraise, ladder }
+import ../rules/ladder { ladder }
+import ../rules/leasing { appraise }
 import ../rules/mixture { Mixture }
 import ../rules/season { Season }
 import ../rules/species { Weights }

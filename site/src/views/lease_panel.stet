@@ -1,3 +1,4 @@
+import ../rules/ladder { ladder }
 import ../rules/leasing { Curve, Deal, appraise }
 import ../rules/mixture { Mixture }
 import ../rules/projection { project }
@@ -33,7 +34,7 @@ pub view LeasePanel(season: Season, mixture: Mixture, on_offer: Weights, edit le
       <YearEndCaution season={season} projection={deal.projection}/>
       <LeaseLadder
         season={season}
-        steps={leasing.ladder(mixture, season.remaining, on_offer)}
+        steps={ladder(mixture, season.remaining, on_offer)}
         leased={edit @leased}
       />
     } else {

@@ -1,7 +1,7 @@
 import widgets/tooltips
 import ./rules/forecast { forecast }
+import ./rules/leases { no_leases }
 import ./rules/made_up { books, on_offer }
-import ./rules/species { Weights }
 import ./rules/way { Way }
 import ./views/brushes { Brushes }
 import ./views/comparison_grid { ComparisonGrid }
@@ -16,8 +16,8 @@ import ./views/year_chart { YearChart }
 
 view Page() {
   var way = Way {}
-  var leased = Weights {}
-  live outlook = forecast(books, @way, leased: @leased)
+  var leases = no_leases
+  live outlook = forecast(books, @way, leased: @leases.taken)
 
   <header class="masthead">
     <h1>"The Quota That Runs Out"</h1>
@@ -37,23 +37,23 @@ view Page() {
           season={books}
           mixture={@outlook.mixture}
           on_offer={on_offer}
-          leased={edit @leased}
+          leases={edit @leases}
         />
         <Basis season={books} mixture={@outlook.mixture} projection={projection}/>
       } else {
         <NothingToProject mixture={@outlook.mixture} on.reset={@way = Way {}}/>
       }
     </section>
-    <ComparisonGrid season={books} leased={@leased} way={edit @way}/>
+    <ComparisonGrid season={books} leased={@leases.taken} way={edit @way}/>
     <LeasePanel
       season={books}
       mixture={@outlook.mixture}
       on_offer={on_offer}
-      leased={edit @leased}
+      leases={edit @leases}
     />
     <Ledger season={books} outlook={@outlook}/>
     <TripLog trips={@way.brushed(books.trips)}/>
   </main>
-  <SummaryBar outlook={@outlook} way={edit @way} leased={edit @leased}/>
+  <SummaryBar outlook={@outlook} way={edit @way} leases={edit @leases}/>
   <tooltips.Tooltips/>
 }

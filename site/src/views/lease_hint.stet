@@ -1,6 +1,7 @@
 import icons { Icon }
 import ../rules/calendar
 import ../rules/ladder { ladder }
+import ../rules/leases { Leases, no_leases }
 import ../rules/leasing { appraise }
 import ../rules/mixture { Mixture }
 import ../rules/season { Season }
@@ -8,10 +9,11 @@ import ../rules/species { Weights }
 import ../words
 
 // The short answer on leasing, for beside the projection. The leasing panel has the long one.
-pub view LeaseHint(season: Season, mixture: Mixture, on_offer: Weights, edit leased: Weights) {
-  live is_leasing = not @leased.is_empty()
+pub view LeaseHint(season: Season, mixture: Mixture, on_offer: Weights, edit leases: Leases) {
+  live is_leasing = not @leases.taken.is_empty()
   live suggested = ladder(mixture, season.remaining, on_offer).first()?.leased else Weights {}
-  live deal = appraise(mixture, season.remaining, if @is_leasing { @leased } else { @suggested })
+  live deal =
+    appraise(mixture, season.remaining, if @is_leasing { @leases.taken } else { @suggested })
 
   <div id="hint">
     <Icon name={icons.lock_open}/>
@@ -31,7 +33,7 @@ pub view LeaseHint(season: Season, mixture: Mixture, on_offer: Weights, edit lea
     <button
       class="small"
       class.primary={not @is_leasing}
-      on.click={@leased = if @is_leasing { Weights {} } else { @suggested }}
+      on.click={@leases = if @is_leasing { no_leases } else { Leases(@suggested) }}
     >
       if @is_leasing { "Drop them" } else { "Try it" }
     </button>

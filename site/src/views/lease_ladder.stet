@@ -1,22 +1,22 @@
 import ../rules/calendar
+import ../rules/leases { Leases, no_leases }
 import ../rules/leasing { Deal }
 import ../rules/season { Season }
-import ../rules/species { Weights }
 import ../words
 
 // Pressing a step takes its leases in place of any others, and pressing it again gives them up.
-pub view LeaseLadder(season: Season, steps: [Deal], edit leased: Weights) {
+pub view LeaseLadder(season: Season, steps: [Deal], edit leases: Leases) {
   <div id="ladder">
     <h3>"Ready-made leases" <small>", each with its gain"</small></h3>
     <ol>
       for at, step in steps key at {
-        is_taken = step.leased == @leased
+        is_taken = step.leased == @leases.taken
         <li>
           <button
             class="plain"
             class.too-late={not calendar.fits_in_year(season, step.projection.days)}
             aria-pressed={is_taken}
-            on.click={@leased = if is_taken { Weights {} } else { step.leased }}
+            on.click={@leases = if is_taken { no_leases } else { Leases(step.leased) }}
           >
             <span class="terms">"Lease {words.leases(step.leased)}"</span>
             <strong>{words.pounds(step.gain())}</strong>

@@ -1,4 +1,5 @@
 import ../rules/ladder { ladder }
+import ../rules/leases { Leases }
 import ../rules/leasing { Curve, Deal, appraise }
 import ../rules/mixture { Mixture }
 import ../rules/projection { project }
@@ -9,13 +10,13 @@ import ./cautions { YearEndCaution }
 import ./lease_chart { LeaseChart }
 import ./lease_ladder { LeaseLadder }
 
-pub view LeasePanel(season: Season, mixture: Mixture, on_offer: Weights, edit leased: Weights) {
+pub view LeasePanel(season: Season, mixture: Mixture, on_offer: Weights, edit leases: Leases) {
   <section class="panel" id="leasing" aria-label="Leasing">
     // The species is the one that runs out with no leases, so it doesn't change under the slider.
     if project(mixture, season.remaining)?.stopped_by is some(species) {
       offer = on_offer.kg(species)
-      curve = leasing.curve(mixture, season.remaining, @leased, species, offer)
-      deal = appraise(mixture, season.remaining, @leased)
+      curve = leasing.curve(mixture, season.remaining, @leases.taken, species, offer)
+      deal = appraise(mixture, season.remaining, @leases.taken)
       <header class="heading">
         <hgroup>
           <h2>"What would leasing more {species.name} unlock?"</h2>
@@ -26,16 +27,16 @@ pub view LeasePanel(season: Season, mixture: Mixture, on_offer: Weights, edit le
       <Amount
         key={species}
         species={species}
-        kg={@leased.kg(species)}
+        kg={@leases.taken.kg(species)}
         offer={offer}
-        on.choose={@leased = @leased.replacing(species, value)}
+        on.choose={@leases.choose(species, value)}
       />
       <Figures deal={deal}/>
       <YearEndCaution season={season} projection={deal.projection}/>
       <LeaseLadder
         season={season}
         steps={ladder(mixture, season.remaining, on_offer)}
-        leased={edit @leased}
+        leases={edit @leases}
       />
     } else {
       <header class="heading"><h2>"What would leasing unlock?"</h2></header>
@@ -56,7 +57,7 @@ fn describe_offer(species: Species, curve: Curve) -> Text {
   "{terms} The boats could use {useful} before {words.with_verb(next, "stop")} them."
 }
 
-view Amount(species: Species, kg: Kg, offer: Kg, on.choose: Kg) {
+view Amount(species: Species, kg: Kg, offer: Kg, on.choose: Int) {
   <div class="amount species-{species.name}">
     <input
       type="range"
@@ -64,7 +65,7 @@ view Amount(species: Species, kg: Kg, offer: Kg, on.choose: Kg) {
       max={offer}
       step="100"
       value={Int(kg)}
-      on.input={on.choose(value.clamp(0, offer))}
+      on.input={on.choose(value)}
     />
     <label>
       "Lease"
@@ -72,7 +73,7 @@ view Amount(species: Species, kg: Kg, offer: Kg, on.choose: Kg) {
         inputmode="numeric"
         aria-label="Lease in kilograms"
         value={Int(kg)}
-        on.change={on.choose(value.clamp(0, offer))}
+        on.change={on.choose(value)}
       />
       "kg of {species.name}"
     </label>

@@ -1,18 +1,19 @@
 import icons { Icon }
 import ../rules/forecast { Forecast }
+import ../rules/leases { Leases, no_leases }
 import ../rules/money { total_sale_value }
-import ../rules/species { Species, Weights }
+import ../rules/species { Species }
 import ../rules/way { Way, all_depths, all_months }
 import ../words
 import ./fish { Fish }
 
 // This stays in view wherever the page is scrolled to, so that a change is never made blind.
-pub view SummaryBar(outlook: Forecast, edit way: Way, edit leased: Weights) {
-  live is_untouched = @way == Way {} and @leased.is_empty()
+pub view SummaryBar(outlook: Forecast, edit way: Way, edit leases: Leases) {
+  live is_untouched = @way == Way {} and @leases.taken.is_empty()
 
   fn start_over() {
     @way = Way {}
-    @leased = Weights {}
+    @leases = no_leases
   }
 
   <aside aria-label="Your choices" tabindex="-1">
@@ -32,10 +33,10 @@ pub view SummaryBar(outlook: Forecast, edit way: Way, edit leased: Weights) {
       if @way.months != all_months {
         <Chip text={words.months(@way.months)} on.remove={@way.months = all_months}/>
       }
-      for species in Species.all if @leased.kg(species) > 0 {
+      for species in Species.all if @leases.taken.kg(species) > 0 {
         <Chip
-          text="{words.kg(@leased.kg(species))} of {species.name} leased"
-          on.remove={@leased = @leased.replacing(species, 0)}
+          text="{words.kg(@leases.taken.kg(species))} of {species.name} leased"
+          on.remove={@leases.choose(species, 0)}
         />
       }
     </div>

@@ -1,0 +1,26 @@
+import ./made_up { on_offer }
+import ./species { Species, Weights }
+
+// The leases that are being tried out. The page keeps them in this type, and no other file can
+// write `taken`, so nothing that's pressed or typed can lease more than is on offer.
+pub type Leases { pub readonly taken: Weights }
+  claim @taken.fits_in(on_offer)
+
+pub const no_leases = Leases(Weights {})
+
+// Takes all that's wanted, as far as it's on offer.
+pub fn Leases.new(wanted: Weights) -> Leases {
+  claim if wanted.fits_in(on_offer) { result.taken == wanted }
+
+  Leases { taken: Weights.by(species => min(wanted.kg(species), on_offer.kg(species))) }
+}
+
+// Changes one species' lease. A weight outside the offer is moved to its nearest end.
+pub fn Leases.choose(edit self, species: Species, kg: Int) {
+  claim @taken.kg(species) == max(0, min(kg, on_offer.kg(species)))
+  claim every other: Species {
+    other == species or @taken.kg(other) == (old @taken).kg(other)
+  }
+
+  @taken = @taken.replacing(species, kg.clamp(0, on_offer.kg(species)))
+}

@@ -1,36 +1,10 @@
-import fields
 import extra/data_table { column }
+import ../rules/accounts { account }
 import ../rules/forecast { Forecast }
 import ../rules/season { Season }
 import ../rules/species { Species }
 import ../words
 import ./fish { Fish }
-
-data Account {
-  species: Species,
-  allowance: Int,
-  landed: Int,
-  remaining: Int,
-  leased: Int,
-  caught: Int,
-  uncaught: Int,
-}
-
-Account is fields.Fields
-
-// With no projection, nothing more is caught.
-fn account(season: Season, outlook: Forecast, species: Species) -> Account {
-  (remaining, leased) = (season.remaining.kg(species), outlook.leased.kg(species))
-  Account {
-    species,
-    allowance: season.allowance.kg(species),
-    landed: season.landed.kg(species),
-    remaining,
-    leased,
-    caught: outlook.projection?.caught.kg(species) else 0,
-    uncaught: outlook.projection?.uncaught.kg(species) else (remaining + leased),
-  }
-}
 
 pub view Ledger(season: Season, outlook: Forecast) {
   live columns = [

@@ -1,4 +1,5 @@
 import test_tabs { BrowserTab, css, open_tab }
+import ../rules/made_up { on_offer }
 
 with test_tabs
 
@@ -26,19 +27,32 @@ test "no brush or lease gives back quota that's been used" {
   expect rows(tab)[0] == "Cod 128,000 110,471 17,529 5,000 0 22,529"
 }
 
-fn figures(tab: BrowserTab, column: Int) -> List<Int> {
-  cells = tab.texts(css("#ledger tbody td:nth-child({column})"))
-  cells.map(cell => cell.replace(",", "").to_int() else panic("{cell} isn't a number")).sorted()
+// A species' figures, wherever its row has been sorted to.
+fn figures(tab: BrowserTab, species: Species) -> List<Int> {
+  row = tab.texts(css("#ledger tbody tr:has(.species-{species.name}) td"))
+  row[1..].map(cell => cell.replace(",", "").to_int() else panic("{cell} isn't a number"))
 }
 
-test "whatever is clicked and typed, the books stay as they were, and balance" {
+table allowance_landed_and_remaining(species: Species) -> (Int, Int, Int) {
+  :cod      => (128_000, 110_471, 17_529)
+  :haddock  => (790_000, 520_183, 269_817)
+  :plaice   => (195_000, 131_101, 63_899)
+  :saithe   => (570_000, 399_770, 170_230)
+  :hake     => (220_000, 168_105, 51_895)
+  :monkfish => (182_000, 132_829, 49_171)
+}
+
+test "whatever is clicked and typed, each species' row stays as it was, and balances" {
   set_time_limit(120s)
   tab = open_tab("/")
   for _ in 0..5 {
     tab.run_random_steps(10)
-    expect figures(tab, 3) == [110_471, 131_101, 132_829, 168_105, 399_770, 520_183]
-    expect figures(tab, 4) == [17_529, 49_171, 51_895, 63_899, 170_230, 269_817]
-    expect figures(tab, 4).sum() + figures(tab, 5).sum()
-      == figures(tab, 6).sum() + figures(tab, 7).sum()
+    for species in Species.all {
+      [allowance, landed, remaining, leased, caught, uncaught] =
+        figures(tab, species) else panic("a row has six figures")
+      expect (allowance, landed, remaining) == allowance_landed_and_remaining(species)
+      expect remaining + leased == caught + uncaught
+      expect 0 <= leased <= on_offer.kg(species)
+    }
   }
 }

@@ -23,6 +23,8 @@ pub fn month_start(month: Int) -> Int { month_starts[month - 1] }
 
 pub fn month_and_day(day_of_year: Int) -> (Int, Int) {
   require 0 <= day_of_year < year_days
+  claim month_start(result.0) + result.1 - 1 == day_of_year
+  claim result.1 >= 1 and day_of_year < month_start(result.0 + 1)
 
   month = month_starts.count(start => start <= day_of_year)
   (month, day_of_year - month_start(month) + 1)
@@ -33,9 +35,20 @@ pub fn month_and_day(day_of_year: Int) -> (Int, Int) {
 pub fn day_reached(season: Season, days_at_sea: Int) -> Int {
   require not season.trips.is_empty()
 
+  // January to August is 243 days. The pace counts every trip, even one that caught nothing.
+  spec fished = season.trips.sum(trip => trip.days)
+  claim if days_at_sea >= 0 {
+    (result - 243) * fished <= days_at_sea * 243 < (result - 242) * fished
+  }
+
   today + days_at_sea * today / season.trips.sum(trip => trip.days)
 }
 
 pub fn fits_in_year(season: Season, days_at_sea: Int) -> Bool {
+  // September to December is 122 days.
+  claim if days_at_sea >= 0 {
+    result == (days_at_sea * 243 < 122 * season.trips.sum(trip => trip.days))
+  }
+
   day_reached(season, days_at_sea) < year_days
 }

@@ -3,8 +3,8 @@ import ./forecast { Forecast, forecast }
 import ./money { Pounds, total_sale_value }
 import ./season { Season }
 import ./species { Weights }
-import ./trips { Gear, Ground }
-import ./way { Way }
+import ./trips { Gear, Ground, Trip }
+import ./way { Way, is_brushed }
 
 // One ground fished with one gear. None stands for all of them, as the fleet has used them so far.
 pub data Pairing { ground: Ground?, gear: Gear? }
@@ -14,6 +14,13 @@ pub const columns: List<Gear?> = [none] + Gear.all.map(gear => some(gear))
 
 // The pairing takes the place of the way's grounds and gear, and keeps its depths and months.
 pub fn Pairing.applied_to(self, way: Way) -> Way {
+  claim every trip: Trip {
+    is_brushed(result, trip)
+      == ((@ground is none or @ground == trip.ground)
+        and (@gear is none or @gear == trip.gear)
+        and is_brushed(Way { depths: way.depths, months: way.months }, trip))
+  }
+
   Way {
     grounds: Ground.all.filter(ground => ground == @ground),
     gears: Gear.all.filter(gear => gear == @gear),
@@ -24,8 +31,29 @@ pub fn Pairing.applied_to(self, way: Way) -> Way {
 
 pub data Outcome { pairing: Pairing, outlook: Forecast, uncaught_value: Pounds, is_sound: Bool }
 
+// A tile has its own pairing's forecast, and values what that leaves. It counts if it has five
+// trips to go by, and its boats would stop before the year's end.
+spec fn is_right(tile: Outcome, season: Season, way: Way, leased: Weights) -> Bool {
+  tile.outlook == forecast(season, tile.pairing.applied_to(way), leased: leased)
+    and if tile.outlook.projection is some(projection) {
+      tile.uncaught_value == total_sale_value(projection.uncaught)
+        and tile.is_sound
+          == (tile.outlook.mixture.trips >= 5 and calendar.fits_in_year(season, projection.days))
+    } else {
+      not tile.is_sound
+    }
+}
+
 // Forecasts every pairing, row by row.
 pub fn compare(season: Season, way: Way, leased: Weights) -> List<Outcome> {
+  claim every ground in rows {
+    every gear in columns {
+      any tile in result { tile.pairing == Pairing { ground, gear } }
+    }
+  }
+
+  claim every tile in result { is_right(tile, season, way, leased) }
+
   rows.flat_map(ground => columns.map(gear => outcome(season, way, leased, Pairing {
     ground,
     gear,
@@ -33,6 +61,8 @@ pub fn compare(season: Season, way: Way, leased: Weights) -> List<Outcome> {
 }
 
 fn outcome(season: Season, way: Way, leased: Weights, pairing: Pairing) -> Outcome {
+  claim result.pairing == pairing and is_right(result, season, way, leased)
+
   outlook = forecast(season, pairing.applied_to(way), leased: leased)
   uncaught = outlook.projection?.uncaught else season.remaining.plus(leased)
   is_sound = outlook.projection is some(projection)

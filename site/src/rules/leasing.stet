@@ -183,6 +183,14 @@ pub fn curve(
   on_offer: Kg,
 ) -> Curve {
   require not mixture.landed.is_empty()
+  claim result.without.leased.kg(species) == 0 and result.whole_offer.leased.kg(species) == on_offer
+  claim result.useful.leased.kg(species)
+    == usable_part(mixture, remaining, result.whole_offer.leased).kg(species)
+  claim every corner in [result.without, result.useful, result.whole_offer] {
+    is_fairly_appraised(corner, mixture, remaining) and every other: Species {
+      other == species or corner.leased.kg(other) == leased.kg(other)
+    }
+  }
 
   whole_offer = leased.replacing(species, on_offer)
   useful_kg = usable_part(mixture, remaining, whole_offer).kg(species)

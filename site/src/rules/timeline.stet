@@ -9,6 +9,9 @@ pub data Point { day: Int, kg: Int }
 
 // What was left at the start of each month, up to today. This is history, so it takes no brush.
 pub fn so_far(season: Season, species: Species, first_month: Int) -> List<Point> {
+  require 1 <= first_month <= months_fished + 1
+  claim result.last() == Point { day: today, kg: season.remaining.kg(species) }
+
   var points = List<Point>()
   for month in first_month..=months_fished + 1 {
     landed = total_landed(season.trips.filter(trip => trip.month < month))
@@ -24,6 +27,17 @@ pub fn so_far(season: Season, species: Species, first_month: Int) -> List<Point>
 // There are always three points: today, with any lease added, the day that the boats stop, and the
 // year's end. If the boats are still fishing then, the last two are the same.
 pub fn ahead(season: Season, species: Species, projection: Projection) -> List<Point> {
+  claim result.size == 3 and result[0].day == today and result[2].day == year_days
+  claim result[0].kg == projection.caught.kg(species) + projection.uncaught.kg(species)
+
+  // A line never rises, and never falls below what's left uncaught.
+  claim result[0].kg >= result[1].kg
+    and result[1].kg == result[2].kg >= projection.uncaught.kg(species)
+  claim if day_reached(season, projection.days) < year_days {
+    result[1]
+      == Point { day: day_reached(season, projection.days), kg: projection.uncaught.kg(species) }
+  }
+
   (caught, uncaught) = (projection.caught.kg(species), projection.uncaught.kg(species))
   start = Point { day: today, kg: caught + uncaught }
   stop_day = day_reached(season, projection.days)

@@ -1,0 +1,110 @@
+// A slow, plain version of the rules, written from SPEC.md and README.md. It shares the trips and
+// the prices with the page, and none of its sums. Keep it that way, or one slip would change both.
+import ../rules/species { Species, Weights }
+import ../rules/trips { Gear, Ground, Trip }
+
+// All that a person has picked. Depths are in metres, and both ends of each range are included.
+pub data Choices {
+  grounds: List<Ground> = [],
+  gears: List<Gear> = [],
+  depths: (Int, Int) = (0, 239),
+  months: (Int, Int) = (1, 8),
+  leased: Weights = Weights {},
+}
+
+pub fn picked(trips: [Trip], choices: Choices) -> List<Trip> {
+  var kept = List<Trip>()
+  for trip in trips {
+    if choices.grounds.size > 0 and not choices.grounds.has(trip.ground) { continue }
+    if choices.gears.size > 0 and not choices.gears.has(trip.gear) { continue }
+    if trip.depth_meters < choices.depths.0 or trip.depth_meters > choices.depths.1 { continue }
+    if trip.month < choices.months.0 or trip.month > choices.months.1 { continue }
+    kept.push(trip)
+  }
+
+  kept
+}
+
+pub fn landed(trips: [Trip], species: Species) -> Int { trips.sum(trip => trip.landed.kg(species)) }
+
+pub fn days_at_sea(trips: [Trip]) -> Int { trips.sum(trip => trip.days) }
+
+pub fn left_of(allowance: Weights, trips: [Trip]) -> Weights {
+  Weights.by(species => allowance.kg(species) - landed(trips, species))
+}
+
+pub fn weight(weights: Weights) -> Int { Species.all.sum(species => weights.kg(species)) }
+
+pub fn in_pounds(pence: Int) -> Int {
+  pence / 100 + (if pence % 100 >= 50 { 1 } else { 0 })
+}
+
+pub fn worth(weights: Weights) -> Int {
+  Species.all.sum(species => in_pounds(weights.kg(species) * species.sale_pence))
+}
+
+pub fn cost(leased: Weights) -> Int {
+  Species.all.sum(species => in_pounds(leased.kg(species) * species.lease_pence))
+}
+
+// How many times over the fleet repeats the picked trips, as an exact fraction.
+data Repeats { top: Int, bottom: Int }
+
+fn is_fewer(one: Repeats, other: Repeats) -> Bool {
+  one.top * other.bottom < other.top * one.bottom
+}
+
+// When each species that the trips catch would run out, soonest first.
+fn ends(trips: [Trip], own: Weights, leased: Weights) -> List<(Species, Repeats)> {
+  var found = Species.all
+    .filter(species => landed(trips, species) > 0)
+    .map(
+      species => (
+        species,
+        Repeats { top: own.kg(species) + leased.kg(species), bottom: landed(trips, species) },
+      )
+    )
+  found.sort_with((one, other) => is_fewer(one.1, other.1))
+  found
+}
+
+pub data Stop { run_out: List<Species>, days: Int, caught: Weights, uncaught: Weights }
+
+pub fn stop(trips: [Trip], own: Weights, leased: Weights) -> Stop? {
+  all = ends(trips, own, leased)
+  (_, soonest) = try all.first()
+  caught = Weights.by(species => landed(trips, species) * soonest.top / soonest.bottom)
+  Stop {
+    run_out: all.filter(end => not is_fewer(soonest, end.1)).map(end => end.0),
+    days: days_at_sea(trips) * soonest.top / soonest.bottom,
+    caught,
+    uncaught: Weights.by(species => own.kg(species) + leased.kg(species) - caught.kg(species)),
+  }
+}
+
+fn lease_to_last(trips: [Trip], own: Weights, until: Repeats) -> Weights {
+  Weights.by(
+    species => max(0, (landed(trips, species) * until.top).ceil_div(until.bottom) - own.kg(species))
+  )
+}
+
+// The trips have to have caught something, here and below.
+pub fn usable(trips: [Trip], own: Weights, leased: Weights) -> Weights {
+  lease_to_last(trips, own, ends(trips, own, leased)[0].1)
+}
+
+// There's a lease to reach each moment at which another of the cooperative's own allowances runs
+// out, and one to reach the moment at which the whole offer does.
+pub fn ready_made(trips: [Trip], own: Weights, on_offer: Weights) -> List<Weights> {
+  last = ends(trips, own, on_offer)[0].1
+  moments =
+    ends(trips, own, Weights {}).map(end => end.1).filter(moment => is_fewer(moment, last)) + [last]
+  var leases = List<Weights>()
+  for at in 1..moments.size {
+    if is_fewer(moments[at - 1], moments[at]) {
+      leases.push(lease_to_last(trips, own, moments[at]))
+    }
+  }
+
+  leases
+}

@@ -1,0 +1,99 @@
+// Compares the rules with the plain model, on books whose weights are small enough that species
+// often tie, aren't caught at all, or have nothing left.
+import widgets/range_slider { Range }
+import ../rules/forecast { forecast }
+import ../rules/ladder { ladder }
+import ../rules/leasing { appraise, usable_part }
+import ../rules/samples { trip }
+import ../rules/season { Season }
+import ../rules/species { Weights }
+import ../rules/trips { Gear, Ground, Meters, Month, Trip }
+import ../rules/way { Way }
+import ./plain { Choices, Stop }
+
+type Few = Int where 0 <= it <= 6
+type Band = Int where 0 <= it < 12
+
+data Voyage {
+  kg: [Few; 6],
+  extra_days: Few,
+  ground: Ground,
+  gear: Gear,
+  depth: Meters,
+  month: Month,
+}
+
+fn weights(kg: [Few; 6], times: Int = 1) -> Weights {
+  Weights.by(species => kg[Int(species)] * times)
+}
+
+fn books(voyages: [Voyage], left: Weights) -> Season {
+  trips: List<Trip> = voyages.map(
+    each => trip(
+      weights(each.kg),
+      days: 1 + each.extra_days,
+      ground: each.ground,
+      gear: each.gear,
+      depth_meters: each.depth,
+      month: each.month,
+    )
+  )
+  Season(Weights.by(species => plain.landed(trips, species) + left.kg(species)), trips)
+}
+
+test "a brush picks the model's trips" (
+  voyages: List<Voyage>,
+  grounds: List<Ground>,
+  gears: List<Gear>,
+  bands: (Band, Band),
+  months: (Month, Month),
+) {
+  trips = books(voyages, Weights {}).trips
+  depths = Range { low: min(bands.0, bands.1) * 20, high: max(bands.0, bands.1) * 20 }
+  span = Range { low: min(months.0, months.1), high: max(months.0, months.1) }
+  choices = Choices {
+    grounds,
+    gears,
+    depths: (depths.low, depths.high + 19),
+    months: (span.low, span.high),
+  }
+
+  expect Way { grounds, gears, depths, months: span }.brushed(trips) == plain.picked(trips, choices)
+}
+
+test "a forecast stops where the model does" (
+  voyages: List<Voyage>,
+  gears: List<Gear>,
+  left: [Few; 6],
+  lease: [Few; 6],
+) {
+  (own, leased) = (weights(left, times: 5), weights(lease))
+  season = books(voyages, own)
+  projected = forecast(season, Way { gears }, leased: leased).projection
+  expect projected.map(it => Stop {
+    run_out: it.exhausted,
+    days: it.days,
+    caught: it.caught,
+    uncaught: it.uncaught,
+  }) == plain.stop(plain.picked(season.trips, Choices { gears }), own, leased)
+}
+
+test "leases unlock what the model says, and the ready-made ones are the model's" (
+  voyage: Voyage,
+  left: [Few; 6],
+  offer: [Few; 6],
+) {
+  (own, on_offer) = (weights(left, times: 2), weights(offer, times: 7))
+  trips = books([voyage], own).trips
+  before = plain.stop(trips, own, Weights {}) else return
+  after = plain.stop(trips, own, on_offer) else panic("the trip caught something")
+
+  mixture = Way {}.mixture(trips)
+  deal = appraise(mixture, own, on_offer)
+  expect deal.extra_days == after.days - before.days
+  expect deal.gain()
+    == plain.worth(after.caught) - plain.worth(before.caught) - plain.cost(on_offer)
+  expect usable_part(mixture, own, on_offer) == plain.usable(trips, own, on_offer)
+  expect ladder(mixture, own, on_offer).map(step => step.leased)
+    == plain.ready_made(trips, own, on_offer)
+}

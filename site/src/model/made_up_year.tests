@@ -1,0 +1,43 @@
+// The plain model, applied to the page's own trips.
+import time
+import ../rules/made_up { books }
+import ../rules/species { Weights }
+import ../rules/trips { Gear, Ground, Trip }
+import ./plain { Choices, Stop }
+
+pub const own = plain.left_of(books.allowance, books.trips)
+
+pub fn brushed(choices: Choices) -> List<Trip> { plain.picked(books.trips, choices) }
+
+pub fn stop_with(choices: Choices, leased: Weights) -> Stop? { plain.stop(brushed(choices), own, leased) }
+
+// Days are counted from 0, so this is 1 September.
+pub const first_day = 243
+
+pub fn day_of(stop: Stop) -> Int { first_day + stop.days * first_day / plain.days_at_sea(books.trips) }
+
+pub fn is_too_late(stop: Stop) -> Bool { day_of(stop) >= 365 }
+
+pub fn date_of(stop: Stop) -> time.Date {
+  time.Date.parse("2027-01-01")?.plus_days(day_of(stop)) else panic("that's a date")
+}
+
+pub data Tile { ground: Ground?, gear: Gear?, choices: Choices, trips: Int, stop: Stop? }
+
+pub fn tile(choices: Choices, ground: Ground?, gear: Gear?) -> Tile {
+  var paired = Choices { depths: choices.depths, months: choices.months, leased: choices.leased }
+  if ground is some(picked) { paired.grounds.push(picked) }
+  if gear is some(picked) { paired.gears.push(picked) }
+  Tile { ground, gear, choices: paired, trips: brushed(paired).size, stop: stop_with(paired, choices.leased) }
+}
+
+pub fn tiles(choices: Choices) -> List<Tile> {
+  var all = List<Tile>()
+  for row in 0..7 {
+    for column in 0..5 { all.push(tile(choices, Ground.all.get(row - 1), Gear.all.get(column - 1))) }
+  }
+
+  all
+}
+
+pub fn Tile.counts(self) -> Bool { @trips >= 5 and @stop is some(stop) and not is_too_late(stop) }

@@ -1,0 +1,116 @@
+// What a person can do on the page, and what the model expects it to do to their choices.
+import random { Rng }
+import test_tabs { BrowserTab, css }
+import ../rules/made_up { on_offer }
+import ../rules/species { Species, Weights }
+import ../rules/trips { Gear, Ground, Month }
+import ./made_up_year { brushed, own, stop_with, tile }
+import ./plain { Choices }
+
+// The bands of depth are counted from 0, and the ready-made leases from 1.
+pub type Band = Int where 0 <= it < 12
+pub type Rung = Int where 1 <= it <= 6
+
+pub type Step = ground(Ground) | gear(Gear) | bands(Band, Band) | months(Month, Month) | tile(Ground?, Gear?) | lease(Int) | ready_made(Rung) | hint | drop_lease(Species) | start_over
+
+// A test with generated steps would open the page 200 times, which takes minutes.
+pub fn random_step(edit rng: Rng) -> Step {
+  match rng.below(14) {
+    0 | 1 => :ground(Ground.all[rng.below(6)])
+    2 | 3 => :gear(Gear.all[rng.below(4)])
+    4 => :bands(rng.below(12), rng.below(12))
+    5 => :months(1 + rng.below(8), 1 + rng.below(8))
+    6 => :tile(Ground.all.get(rng.below(8)), Gear.all.get(rng.below(6)))
+    7 | 8 => :lease(rng.below(70_000) - 10_000)
+    9 | 10 => :ready_made(1 + rng.below(3))
+    11 => :hint
+    12 => :drop_lease(Species.all[rng.below(6)])
+    else => :start_over
+  }
+}
+
+pub fn choices_after(steps: [Step]) -> Choices {
+  var choices = Choices {}
+  for step in steps { choices = after(step, choices) else choices }
+  choices
+}
+
+// Gives none if the page has no control for the step.
+pub fn after(step: Step, before: Choices) -> Choices? {
+  var choices = before
+  match step {
+    :ground(picked) => choices.grounds = Ground.all.filter(each => before.grounds.has(each) != (each == picked))
+    :gear(picked) => choices.gears = Gear.all.filter(each => before.gears.has(each) != (each == picked))
+    :bands(one, other) => choices.depths = (min(one, other) * 20, max(one, other) * 20 + 19)
+    :months(one, other) => choices.months = (min(one, other), max(one, other))
+    :tile(ground, gear) => {
+      pressed = tile(before, ground, gear)
+      if pressed.stop is none { return none }
+      choices = pressed.choices
+    }
+    :lease(kg) => {
+      species = (try stop_with(before, Weights {})).run_out[0]
+      choices.leased = with_one(before.leased, species, min(max(kg, 0), on_offer.kg(species)))
+    }
+    :ready_made(number) => {
+      leases = try ready_made(before).get(number - 1)
+      choices.leased = if leases == before.leased { Weights {} } else { leases }
+    }
+    :hint => {
+      suggested = try ready_made(before).first()
+      choices.leased = if before.leased == Weights {} { suggested } else { Weights {} }
+    }
+    :drop_lease(species) => {
+      if before.leased.kg(species) == 0 { return none }
+      choices.leased = with_one(before.leased, species, 0)
+    }
+    :start_over => {
+      if before == Choices {} { return none }
+      choices = Choices {}
+    }
+  }
+
+  choices
+}
+
+pub fn with_one(weights: Weights, changed: Species, kg: Int) -> Weights {
+  Weights.by(species => if species == changed { kg } else { weights.kg(species) })
+}
+
+pub fn ready_made(choices: Choices) -> List<Weights> {
+  if stop_with(choices, Weights {}) is none { return [] }
+  plain.ready_made(brushed(choices), own, on_offer)
+}
+
+// The grid has six headings, and then a heading and five tiles for each row.
+pub fn tile_selector(ground: Ground?, gear: Gear?) -> Text {
+  row = ground.map(it => Int(it) + 1) else 0
+  column = gear.map(it => Int(it) + 1) else 0
+  ".tiles > :nth-child({8 + row * 6 + column})"
+}
+
+pub fn perform(tab: BrowserTab, step: Step) {
+  match step {
+    :ground(picked) => tab.click(picked.label)
+    :gear(picked) => tab.click(picked.label)
+    :bands(one, other) => {
+      tab.type("Shallowest band", "0")
+      tab.type("Deepest band", "{max(one, other) * 20}")
+      tab.type("Shallowest band", "{min(one, other) * 20}")
+    }
+    :months(one, other) => {
+      tab.type("First month", "1")
+      tab.type("Last month", "{max(one, other)}")
+      tab.type("First month", "{min(one, other)}")
+    }
+    :tile(ground, gear) => tab.click(css(tile_selector(ground, gear)))
+    :lease(kg) => {
+      tab.type("Lease in kilograms", "{kg}")
+      tab.press("enter")
+    }
+    :ready_made(number) => tab.click(css("#ladder li:nth-child({number}) button"))
+    :hint => tab.click(css("#hint button"))
+    :drop_lease(species) => tab.click(css(".choice[aria-label$=' of {species.name} leased']"))
+    :start_over => tab.click("Start over")
+  }
+}

@@ -1,28 +1,16 @@
 import random
 import test_tabs { BrowserTab, css, open_tab }
-import ../rules/species { Species }
-import ./made_up_year { own, stop_with }
+import ./figures { figures }
 import ./plain { Choices }
 import ./steps { after, perform, random_step }
-import ../rules/made_up { books }
 
 with test_tabs
 
+// The selector is on both sides so that a failure names it.
 fn expect_as_modeled(tab: BrowserTab, choices: Choices) {
-  stop = stop_with(choices, choices.leased)
-  for species in Species.all {
-    (left, leased) = (own.kg(species), choices.leased.kg(species))
-    caught = stop?.caught.kg(species) else 0
-    row = [
-      books.allowance.kg(species),
-      plain.landed(books.trips, species),
-      left,
-      leased,
-      caught,
-      left + leased - caught,
-    ]
-    expect tab.texts(css("#ledger tbody tr:has(.species-{species.name}) td"))[1..]
-      == row.map(kg => kg.with_commas())
+  for (selector, texts) in figures(choices) {
+    shown: List<Text> = tab.texts(css(selector)).map(text => text.trim())
+    expect (selector, shown) == (selector, texts)
   }
 }
 

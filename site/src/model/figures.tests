@@ -1,0 +1,211 @@
+// Every figure that the page should print for some choices, worked out by the model.
+import ../rules/made_up { books, on_offer }
+import ../rules/species { Species, Weights }
+import ../rules/trips { Gear, Ground, Trip }
+import ./made_up_year { Tile, brushed, day_of, is_too_late, own, stop_with, tiles }
+import ./plain { Choices, Stop, cost, weight, worth }
+import ./steps { ready_made, with_one }
+import ./wording { headline, kilograms, money, so_many, thousands, tonnes }
+
+// The texts of all that a selector matches.
+pub type Figures = List<(Text, List<Text>)>
+
+pub fn figures(choices: Choices) -> Figures {
+  var all = charts(choices) + grid(choices) + tables(choices)
+  if stop_with(choices, choices.leased) is some(stop) {
+    all += verdict(choices, stop) + leasing(choices) + ladder(choices)
+  } else {
+    all += nothing_to_project(brushed(choices))
+  }
+
+  all.push((".choice", chips(choices)))
+  all
+}
+
+pub fn at_ground(choices: Choices, ground: Ground) -> List<Trip> { brushed(Choices { ..choices, grounds: [ground] }) }
+
+pub fn with_gear(choices: Choices, gear: Gear) -> List<Trip> { brushed(Choices { ..choices, gears: [gear] }) }
+
+pub fn by_band(choices: Choices) -> List<List<Trip>> {
+  List.filled_by(12, band => brushed(Choices { ..copy choices, depths: (band * 20, band * 20 + 19) }))
+}
+
+pub fn by_month(choices: Choices) -> List<List<Trip>> {
+  List.filled_by(8, at => brushed(Choices { ..copy choices, months: (at + 1, at + 1) }))
+}
+
+fn charts(choices: Choices) -> Figures {
+  [
+    ("#grounds small", Ground.all.map(ground => "{tonnes(at_ground(choices, ground))} t")),
+    ("#gears small", Gear.all.map(gear => "{tonnes(with_gear(choices, gear))} t")),
+    (".by-depth small", by_band(choices).map(trips => tonnes(trips))),
+    (".by-month small", by_month(choices).map(trips => tonnes(trips))),
+  ]
+}
+
+fn only_if(is_shown: Bool, text: Str) -> List<Text> { if is_shown { [text] } else { [] } }
+
+const too_late = "At the fleet's pace, some of this catch couldn't be landed by 31 December."
+
+fn verdict(choices: Choices, stop: Stop) -> Figures {
+  trips = brushed(choices)
+  empty = trips.count(trip => weight(trip.landed) == 0)
+  including = if empty == 0 { "" } else { ", including {so_many(empty, "trip")} that caught nothing" }
+  leasing = if choices.leased == Weights {} { "" } else { " with your leases" }
+  [
+    ("#verdict", [headline(stop)]),
+    ("#summary", ["{headline(stop)}, leaving {money(worth(stop.uncaught))} uncaught"]),
+    ("#stop", ["Fishing like this{leasing}, the boats stop {wording.when(stop)}."]),
+    ("#figures dd", [money(worth(stop.uncaught)), kilograms(weight(stop.uncaught)), money(worth(stop.caught)), kilograms(weight(stop.caught)), stop.days.with_commas(), "shared by all the boats"]),
+    ("#leftovers .amount", Species.all.map(species => {
+      if stop.run_out.has(species) { "runs out" } else { money(plain.in_pounds(stop.uncaught.kg(species) * species.sale_pence)) }
+    })),
+    (".tied-up", only_if(not is_too_late(stop), "Tied up for {so_many(365 - day_of(stop), "day")}")),
+    ("#basis", ["Based on {wording.trips_and_days(trips)}{including}."]),
+    ("footer .caution", only_if(trips.size < 5, "That's too few trips to plan a season on.") + only_if(is_too_late(stop), too_late)),
+  ]
+}
+
+fn nothing_to_project(trips: [Trip]) -> Figures {
+  (title, why) = if trips.is_empty() {
+    ("Nobody has fished this way", "No trip matches all that you've picked, so there's no catch to run forward.")
+  } else {
+    ("The nets came up empty", "The boats spent {so_many(plain.days_at_sea(trips), "day")} at sea this way, and landed nothing. No allowance would run out, and all that remains would go uncaught.")
+  }
+
+  [("#nothing :is(h2, p)", [title, why]), ("#summary", ["There's no catch to run forward"]), ("#verdict, #hint, #deal, #ladder", [])]
+}
+
+pub fn tile_name(tile: Tile) -> Text {
+  place = if tile.ground is some(ground) { "at {ground.label}" } else { "across all grounds" }
+  "{tile.gear?.label else "All gear"} {place}"
+}
+
+fn grid(choices: Choices) -> Figures {
+  all = tiles(choices)
+  best = all.filter(tile => tile.counts()).min_by(tile => tile.stop.map(stop => worth(stop.uncaught)) else 0)
+  var names = List<Text>(), values = List<Text>(), blank = List<Text>(), dashed = List<Text>(), pressed = List<Text>(), advice = List<Text>()
+  for tile in all {
+    stop = tile.stop else {
+      blank.push(if tile.trips == 0 { "No trips" } else { "No catch" })
+      continue
+    }
+
+    value = thousands(worth(stop.uncaught)) + (if best == tile { " ★" } else { "" })
+    names.push(wording.labels(stop))
+    values.push(value)
+    if not tile.counts() { dashed.push(value) }
+    if tile.choices == choices { pressed.push(value) }
+    if best == tile { advice.push("★ {tile_name(tile)} leaves the least uncaught: {money(worth(stop.uncaught))}.") }
+  }
+
+  advice += only_if(not dashed.is_empty(), "Dashed tiles don't count, since they have too few trips or would outlast the year.")
+  [
+    (".tile .species", names),
+    (".tile strong", values),
+    (".tile.blank", blank),
+    (".tile.unsound strong", dashed),
+    (".tile[aria-pressed=true] strong", pressed),
+    ("#advice", [advice.join(" ")]),
+  ]
+}
+
+pub data Unlocked { leased: Weights, stop: Stop, days: Int, kg: Int, pounds: Int }
+
+// The brushed trips have to have caught something.
+pub fn unlocked(choices: Choices, leased: Weights) -> Unlocked {
+  before = stop_with(choices, Weights {}) else panic("there's no catch")
+  stop = stop_with(choices, leased) else panic("there's no catch")
+  Unlocked { leased, stop, days: stop.days - before.days, kg: weight(stop.caught) - weight(before.caught), pounds: worth(stop.caught) - worth(before.caught) }
+}
+
+// The species on the slider, and what none of it, the useful part and the whole offer would unlock.
+pub fn slider(choices: Choices) -> (Species, Unlocked, Unlocked, Unlocked) {
+  species = unlocked(choices, Weights {}).stop.run_out[0]
+  whole = with_one(choices.leased, species, on_offer.kg(species))
+  useful_kg = plain.usable(brushed(choices), own, whole).kg(species)
+  (species, unlocked(choices, with_one(whole, species, 0)), unlocked(choices, with_one(whole, species, useful_kg)), unlocked(choices, whole))
+}
+
+fn leasing(choices: Choices) -> Figures {
+  (species, _, useful, whole) = slider(choices)
+  price = (F64(species.lease_pence) / 100.0).to_fixed(2)
+  stops = if whole.stop.run_out.size == 1 { "stops" } else { "stop" }
+  reach = if whole.stop.run_out == [species] {
+    "Even with all of it, {species.name} still runs out first."
+  } else {
+    "The boats could use {kilograms(useful.leased.kg(species))} before {wording.names(whole.stop)} {stops} them."
+  }
+
+  deal = unlocked(choices, choices.leased)
+  var all: Figures = [
+    ("#leasing h2", ["What would leasing more {species.name} unlock?"]),
+    ("#offer", ["{kilograms(on_offer.kg(species))} is on offer at £{price} a kilogram. {reach}"]),
+    ("#lease-chart .top", [thousands(max(whole.pounds, cost(whole.leased)))]),
+    ("#deal dd", [money(deal.pounds), "{kilograms(deal.kg)} in {so_many(deal.days, "more day")}", money(cost(deal.leased)), "for {kilograms(weight(deal.leased))} in all", money(deal.pounds - cost(deal.leased)), "before fuel and crew"]),
+    ("#leasing .caution", only_if(is_too_late(deal.stop), too_late)),
+  ]
+
+  // The style sheet hides this label where the unused stretch is too narrow for it.
+  if useful.leased.kg(species) * 4 < on_offer.kg(species) * 3 {
+    all.push((".unused", ["Unused: {wording.run_out(whole.stop)}"]))
+  }
+
+  all
+}
+
+fn hint(choices: Choices, suggested: Weights) -> Text {
+  is_leasing = choices.leased != Weights {}
+  deal = unlocked(choices, if is_leasing { choices.leased } else { suggested })
+  price = money(cost(deal.leased))
+  start = if is_leasing { "Your leases cost {price}, and" } else { "Leasing {wording.leases(suggested)} for {price} would" }
+  end = if is_too_late(deal.stop) { ", but too late for all of it to be landed" } else { "" }
+  "{start} unlock {money(deal.pounds)} of fish{end}."
+}
+
+fn terms(deal: Unlocked) -> Text { "Lease {wording.leases(deal.leased)}" }
+
+fn ladder(choices: Choices) -> Figures {
+  rungs = ready_made(choices).map(leased => unlocked(choices, leased))
+  [
+    ("#hint p", [hint(choices, rungs[0].leased)]),
+    ("#ladder .terms", rungs.map(terms)),
+    ("#ladder strong", rungs.map(rung => money(rung.pounds - cost(rung.leased)))),
+    ("#ladder button small", rungs.map(rung => "{so_many(rung.days, "more day")}, until {wording.run_out(rung.stop)} {wording.when(rung.stop)}")),
+    ("#ladder .too-late .terms", rungs.filter(rung => is_too_late(rung.stop)).map(terms)),
+    ("#ladder [aria-pressed=true] .terms", rungs.filter(rung => rung.leased == choices.leased).map(terms)),
+  ]
+}
+
+fn account(choices: Choices, species: Species) -> List<Text> {
+  (left, leased) = (own.kg(species), choices.leased.kg(species))
+  caught = stop_with(choices, choices.leased)?.caught.kg(species) else 0
+  var row: List<Text> = [species.label]
+  for kg in [books.allowance.kg(species), plain.landed(books.trips, species), left, leased, caught, left + leased - caught] { row.push(kg.with_commas()) }
+  row
+}
+
+fn log_entry(trip: Trip) -> List<Text> {
+  total = if weight(trip.landed) == 0 { "Nothing" } else { weight(trip.landed).with_commas() }
+  details: List<Text> = ["{trip.day} {wording.months[trip.month - 1][..3]}", trip.boat, trip.ground.label, trip.gear.label, "{trip.depth_meters}", "{trip.days}", total]
+  details + Species.all.map(species => trip.landed.kg(species).with_commas())
+}
+
+fn tables(choices: Choices) -> Figures {
+  latest = brushed(choices).reversed()
+  [
+    ("#ledger tbody td", Species.all.flat_map(species => account(choices, species))),
+    ("#trips h2", ["The {so_many(latest.size, "trip")} that you've brushed"]),
+    ("#trips tbody td:not([colspan])", latest[..min(8, latest.size)].flat_map(log_entry)),
+  ]
+}
+
+fn chips(choices: Choices) -> List<Text> {
+  (first, last) = (wording.months[choices.months.0 - 1], wording.months[choices.months.1 - 1])
+  var all = List<Text>()
+  for ground in choices.grounds { all.push(ground.label) }
+  for gear in choices.gears { all.push(gear.label) }
+  all += only_if(choices.depths != (0, 239), "{choices.depths.0}–{choices.depths.1} m")
+  all += only_if(choices.months != (1, 8), if first == last { first } else { "{first} to {last}" })
+  all + wording.each_lease(choices.leased).map(lease => "{lease} leased")
+}

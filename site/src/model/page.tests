@@ -1,16 +1,23 @@
 import random
 import test_tabs { BrowserTab, css, open_tab }
 import ./figures { figures }
+import ./marks { marks }
 import ./plain { Choices }
 import ./steps { after, perform, random_step }
 
 with test_tabs
 
 // The selector is on both sides so that a failure names it.
-fn expect_as_modeled(tab: BrowserTab, choices: Choices) {
+fn expect_figures(tab: BrowserTab, choices: Choices) {
   for (selector, texts) in figures(choices) {
     shown: List<Text> = tab.texts(css(selector)).map(text => text.trim())
     expect (selector, shown) == (selector, texts)
+  }
+}
+
+fn expect_marks(tab: BrowserTab, choices: Choices) {
+  for (selector, name, value) in marks(choices) {
+    expect (selector, tab.attribute(css(selector), name)) == (selector, some(value))
   }
 }
 
@@ -22,6 +29,8 @@ test "after each of many random steps, the page shows what the model works out" 
     step = random_step(edit rng)
     choices = after(step, choices) else continue
     perform(tab, step)
-    expect_as_modeled(tab, choices)
+    expect_figures(tab, choices)
   }
+
+  expect_marks(tab, choices)
 }

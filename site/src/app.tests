@@ -1,4 +1,4 @@
-// The figures in the page tests were worked out from the made-up trips by a separate program.
+// The plain model in model/ works out the figures that are written out in the page tests.
 import test_tabs { css, open_tab }
 
 with test_tabs

@@ -22,12 +22,19 @@ pub fn figures(choices: Choices) -> Figures {
   all
 }
 
-pub fn at_ground(choices: Choices, ground: Ground) -> List<Trip> { brushed(Choices { ..choices, grounds: [ground] }) }
+pub fn at_ground(choices: Choices, ground: Ground) -> List<Trip> {
+  brushed(Choices { ..choices, grounds: [ground] })
+}
 
-pub fn with_gear(choices: Choices, gear: Gear) -> List<Trip> { brushed(Choices { ..choices, gears: [gear] }) }
+pub fn with_gear(choices: Choices, gear: Gear) -> List<Trip> {
+  brushed(Choices { ..choices, gears: [gear] })
+}
 
 pub fn by_band(choices: Choices) -> List<List<Trip>> {
-  List.filled_by(12, band => brushed(Choices { ..copy choices, depths: (band * 20, band * 20 + 19) }))
+  List.filled_by(12, band => brushed(Choices {
+    ..copy choices,
+    depths: (band * 20, band * 20 + 19),
+  }))
 }
 
 pub fn by_month(choices: Choices) -> List<List<Trip>> {
@@ -43,37 +50,80 @@ fn charts(choices: Choices) -> Figures {
   ]
 }
 
-fn only_if(is_shown: Bool, text: Str) -> List<Text> { if is_shown { [text] } else { [] } }
+fn only_if(is_shown: Bool, text: Str) -> List<Text> {
+  if is_shown { [text] } else { [] }
+}
 
 const too_late = "At the fleet's pace, some of this catch couldn't be landed by 31 December."
 
 fn verdict(choices: Choices, stop: Stop) -> Figures {
   trips = brushed(choices)
   empty = trips.count(trip => weight(trip.landed) == 0)
-  including = if empty == 0 { "" } else { ", including {so_many(empty, "trip")} that caught nothing" }
+  including = if empty == 0 {
+    ""
+  } else {
+    ", including {so_many(empty, "trip")} that caught nothing"
+  }
+
   leasing = if choices.leased == Weights {} { "" } else { " with your leases" }
-  [
+  var all: Figures = [
     ("#verdict", [headline(stop)]),
     ("#summary", ["{headline(stop)}, leaving {money(worth(stop.uncaught))} uncaught"]),
     ("#stop", ["Fishing like this{leasing}, the boats stop {wording.when(stop)}."]),
-    ("#figures dd", [money(worth(stop.uncaught)), kilograms(weight(stop.uncaught)), money(worth(stop.caught)), kilograms(weight(stop.caught)), stop.days.with_commas(), "shared by all the boats"]),
-    ("#leftovers .amount", Species.all.map(species => {
-      if stop.run_out.has(species) { "runs out" } else { money(plain.in_pounds(stop.uncaught.kg(species) * species.sale_pence)) }
-    })),
-    (".tied-up", only_if(not is_too_late(stop), "Tied up for {so_many(365 - day_of(stop), "day")}")),
+    (
+      "#figures dd",
+      [
+        money(worth(stop.uncaught)),
+        kilograms(weight(stop.uncaught)),
+        money(worth(stop.caught)),
+        kilograms(weight(stop.caught)),
+        stop.days.with_commas(),
+        "shared by all the boats",
+      ],
+    ),
+    (
+      "#leftovers .amount",
+      Species.all.map(species => {
+        if stop.run_out.has(species) {
+          "runs out"
+        } else {
+          money(plain.in_pounds(stop.uncaught.kg(species) * species.sale_pence))
+        }
+      }),
+    ),
     ("#basis", ["Based on {wording.trips_and_days(trips)}{including}."]),
-    ("footer .caution", only_if(trips.size < 5, "That's too few trips to plan a season on.") + only_if(is_too_late(stop), too_late)),
+    (
+      "footer .caution",
+      only_if(trips.size < 5, "That's too few trips to plan a season on.")
+        + only_if(is_too_late(stop), too_late),
+    ),
   ]
+
+  // The style sheet hides this label where the days tied up are too few to hold it.
+  tied_up = 365 - day_of(stop)
+  if tied_up <= 0 { all.push((".tied-up", [])) }
+  if tied_up > 30 { all.push((".tied-up", ["Tied up for {tied_up} days"])) }
+  all
 }
 
 fn nothing_to_project(trips: [Trip]) -> Figures {
   (title, why) = if trips.is_empty() {
-    ("Nobody has fished this way", "No trip matches all that you've picked, so there's no catch to run forward.")
+    (
+      "Nobody has fished this way",
+      "No trip matches all that you've picked, so there's no catch to run forward.",
+    )
   } else {
-    ("The nets came up empty", "The boats spent {so_many(plain.days_at_sea(trips), "day")} at sea this way, and landed nothing. No allowance would run out, and all that remains would go uncaught.")
+    (
+      "The nets came up empty",
+      "The boats spent {so_many(plain.days_at_sea(trips), "day")} at sea this way, and landed nothing. No allowance would run out, and all that remains would go uncaught.",
+    )
   }
 
-  [("#nothing :is(h2, p)", [title, why]), ("#summary", ["There's no catch to run forward"]), ("#verdict, #hint, #deal, #ladder", [])]
+  [
+    ("#nothing :is(h2, p)", [title, why]),
+    ("#summary", ["There's no catch to run forward"]),
+    ("#verdict, #hint, #deal, #ladder", []),
+  ]
 }
 
 pub fn tile_name(tile: Tile) -> Text {
@@ -83,8 +133,15 @@ pub fn tile_name(tile: Tile) -> Text {
 
 fn grid(choices: Choices) -> Figures {
   all = tiles(choices)
-  best = all.filter(tile => tile.counts()).min_by(tile => tile.stop.map(stop => worth(stop.uncaught)) else 0)
-  var names = List<Text>(), values = List<Text>(), blank = List<Text>(), dashed = List<Text>(), pressed = List<Text>(), advice = List<Text>()
+  best = all
+    .filter(tile => tile.counts())
+    .min_by(tile => tile.stop.map(stop => worth(stop.uncaught)) else 0)
+  var names = List<Text>()
+  var values = List<Text>()
+  var blank = List<Text>()
+  var dashed = List<Text>()
+  var pressed = List<Text>()
+  var advice = List<Text>()
   for tile in all {
     stop = tile.stop else {
       blank.push(if tile.trips == 0 { "No trips" } else { "No catch" })
@@ -96,10 +153,15 @@ fn grid(choices: Choices) -> Figures {
     values.push(value)
     if not tile.counts() { dashed.push(value) }
     if tile.choices == choices { pressed.push(value) }
-    if best == tile { advice.push("★ {tile_name(tile)} leaves the least uncaught: {money(worth(stop.uncaught))}.") }
+    if best == tile {
+      advice.push("★ {tile_name(tile)} leaves the least uncaught: {money(worth(stop.uncaught))}.")
+    }
   }
 
-  advice += only_if(not dashed.is_empty(), "Dashed tiles don't count, since they have too few trips or would outlast the year.")
+  advice += only_if(
+    not dashed.is_empty(),
+    "Dashed tiles don't count, since they have too few trips or would outlast the year.",
+  )
   [
     (".tile .species", names),
     (".tile strong", values),
@@ -116,7 +178,13 @@ pub data Unlocked { leased: Weights, stop: Stop, days: Int, kg: Int, pounds: Int
 pub fn unlocked(choices: Choices, leased: Weights) -> Unlocked {
   before = stop_with(choices, Weights {}) else panic("there's no catch")
   stop = stop_with(choices, leased) else panic("there's no catch")
-  Unlocked { leased, stop, days: stop.days - before.days, kg: weight(stop.caught) - weight(before.caught), pounds: worth(stop.caught) - worth(before.caught) }
+  Unlocked {
+    leased,
+    stop,
+    days: stop.days - before.days,
+    kg: weight(stop.caught) - weight(before.caught),
+    pounds: worth(stop.caught) - worth(before.caught),
+  }
 }
 
 // The species on the slider, and what none of it, the useful part and the whole offer would unlock.
@@ -124,7 +192,12 @@ pub fn slider(choices: Choices) -> (Species, Unlocked, Unlocked, Unlocked) {
   species = unlocked(choices, Weights {}).stop.run_out[0]
   whole = with_one(choices.leased, species, on_offer.kg(species))
   useful_kg = plain.usable(brushed(choices), own, whole).kg(species)
-  (species, unlocked(choices, with_one(whole, species, 0)), unlocked(choices, with_one(whole, species, useful_kg)), unlocked(choices, whole))
+  (
+    species,
+    unlocked(choices, with_one(whole, species, 0)),
+    unlocked(choices, with_one(whole, species, useful_kg)),
+    unlocked(choices, whole),
+  )
 }
 
 fn leasing(choices: Choices) -> Figures {
@@ -142,7 +215,17 @@ fn leasing(choices: Choices) -> Figures {
     ("#leasing h2", ["What would leasing more {species.name} unlock?"]),
     ("#offer", ["{kilograms(on_offer.kg(species))} is on offer at £{price} a kilogram. {reach}"]),
     ("#lease-chart .top", [thousands(max(whole.pounds, cost(whole.leased)))]),
-    ("#deal dd", [money(deal.pounds), "{kilograms(deal.kg)} in {so_many(deal.days, "more day")}", money(cost(deal.leased)), "for {kilograms(weight(deal.leased))} in all", money(deal.pounds - cost(deal.leased)), "before fuel and crew"]),
+    (
+      "#deal dd",
+      [
+        money(deal.pounds),
+        "{kilograms(deal.kg)} in {so_many(deal.days, "more day")}",
+        money(cost(deal.leased)),
+        "for {kilograms(weight(deal.leased))} in all",
+        money(deal.pounds - cost(deal.leased)),
+        "before fuel and crew",
+      ],
+    ),
     ("#leasing .caution", only_if(is_too_late(deal.stop), too_late)),
   ]
 
@@ -158,7 +241,12 @@ fn hint(choices: Choices, suggested: Weights) -> Text {
   is_leasing = choices.leased != Weights {}
   deal = unlocked(choices, if is_leasing { choices.leased } else { suggested })
   price = money(cost(deal.leased))
-  start = if is_leasing { "Your leases cost {price}, and" } else { "Leasing {wording.leases(suggested)} for {price} would" }
+  start = if is_leasing {
+    "Your leases cost {price}, and"
+  } else {
+    "Leasing {wording.leases(suggested)} for {price} would"
+  }
+
   end = if is_too_late(deal.stop) { ", but too late for all of it to be landed" } else { "" }
   "{start} unlock {money(deal.pounds)} of fish{end}."
 }
@@ -171,9 +259,17 @@ fn ladder(choices: Choices) -> Figures {
     ("#hint p", [hint(choices, rungs[0].leased)]),
     ("#ladder .terms", rungs.map(terms)),
     ("#ladder strong", rungs.map(rung => money(rung.pounds - cost(rung.leased)))),
-    ("#ladder button small", rungs.map(rung => "{so_many(rung.days, "more day")}, until {wording.run_out(rung.stop)} {wording.when(rung.stop)}")),
+    (
+      "#ladder button small",
+      rungs.map(
+        rung => "{so_many(rung.days, "more day")}, until {wording.run_out(rung.stop)} {wording.when(rung.stop)}"
+      ),
+    ),
     ("#ladder .too-late .terms", rungs.filter(rung => is_too_late(rung.stop)).map(terms)),
-    ("#ladder [aria-pressed=true] .terms", rungs.filter(rung => rung.leased == choices.leased).map(terms)),
+    (
+      "#ladder [aria-pressed=true] .terms",
+      rungs.filter(rung => rung.leased == choices.leased).map(terms),
+    ),
   ]
 }
 
@@ -181,13 +277,31 @@ fn account(choices: Choices, species: Species) -> List<Text> {
   (left, leased) = (own.kg(species), choices.leased.kg(species))
   caught = stop_with(choices, choices.leased)?.caught.kg(species) else 0
   var row: List<Text> = [species.label]
-  for kg in [books.allowance.kg(species), plain.landed(books.trips, species), left, leased, caught, left + leased - caught] { row.push(kg.with_commas()) }
+  for kg in [
+    books.allowance.kg(species),
+    plain.landed(books.trips, species),
+    left,
+    leased,
+    caught,
+    left + leased - caught,
+  ] {
+    row.push(kg.with_commas())
+  }
+
   row
 }
 
 fn log_entry(trip: Trip) -> List<Text> {
   total = if weight(trip.landed) == 0 { "Nothing" } else { weight(trip.landed).with_commas() }
-  details: List<Text> = ["{trip.day} {wording.months[trip.month - 1][..3]}", trip.boat, trip.ground.label, trip.gear.label, "{trip.depth_meters}", "{trip.days}", total]
+  details: List<Text> = [
+    "{trip.day} {wording.months[trip.month - 1][..3]}",
+    trip.boat,
+    trip.ground.label,
+    trip.gear.label,
+    "{trip.depth_meters}",
+    "{trip.days}",
+    total,
+  ]
   details + Species.all.map(species => trip.landed.kg(species).with_commas())
 }
 

@@ -9,12 +9,16 @@ pub const own = plain.left_of(books.allowance, books.trips)
 
 pub fn brushed(choices: Choices) -> List<Trip> { plain.picked(books.trips, choices) }
 
-pub fn stop_with(choices: Choices, leased: Weights) -> Stop? { plain.stop(brushed(choices), own, leased) }
+pub fn stop_with(choices: Choices, leased: Weights) -> Stop? {
+  plain.stop(brushed(choices), own, leased)
+}
 
 // Days are counted from 0, so this is 1 September.
 pub const first_day = 243
 
-pub fn day_of(stop: Stop) -> Int { first_day + stop.days * first_day / plain.days_at_sea(books.trips) }
+pub fn day_of(stop: Stop) -> Int {
+  first_day + stop.days * first_day / plain.days_at_sea(books.trips)
+}
 
 pub fn is_too_late(stop: Stop) -> Bool { day_of(stop) >= 365 }
 
@@ -28,16 +32,26 @@ pub fn tile(choices: Choices, ground: Ground?, gear: Gear?) -> Tile {
   var paired = Choices { depths: choices.depths, months: choices.months, leased: choices.leased }
   if ground is some(picked) { paired.grounds.push(picked) }
   if gear is some(picked) { paired.gears.push(picked) }
-  Tile { ground, gear, choices: paired, trips: brushed(paired).size, stop: stop_with(paired, choices.leased) }
+  Tile {
+    ground,
+    gear,
+    choices: paired,
+    trips: brushed(paired).size,
+    stop: stop_with(paired, choices.leased),
+  }
 }
 
 pub fn tiles(choices: Choices) -> List<Tile> {
   var all = List<Tile>()
   for row in 0..7 {
-    for column in 0..5 { all.push(tile(choices, Ground.all.get(row - 1), Gear.all.get(column - 1))) }
+    for column in 0..5 {
+      all.push(tile(choices, Ground.all.get(row - 1), Gear.all.get(column - 1)))
+    }
   }
 
   all
 }
 
-pub fn Tile.counts(self) -> Bool { @trips >= 5 and @stop is some(stop) and not is_too_late(stop) }
+pub fn Tile.counts(self) -> Bool {
+  @trips >= 5 and @stop is some(stop) and not is_too_late(stop)
+}

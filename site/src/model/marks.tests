@@ -1,4 +1,5 @@
-// The size and place of the marks that the page should draw for some choices, worked out by the model.
+// The size and place of the marks that the page should draw for some choices, worked out by the
+// model.
 import ../rules/made_up { books, on_offer }
 import ../rules/species { Species, Weights }
 import ../rules/trips { Gear, Ground, Trip }
@@ -13,7 +14,11 @@ pub type Marks = List<(Text, Text, Text)>
 
 pub fn marks(choices: Choices) -> Marks {
   var all = rings(choices) + gear_bars(choices) + grid(choices)
-  all += columns("depth", by_band(choices), List.filled_by(12, band => "{band * 20}–{band * 20 + 19} m"))
+  all += columns(
+    "depth",
+    by_band(choices),
+    List.filled_by(12, band => "{band * 20}–{band * 20 + 19} m"),
+  )
   all += columns("month", by_month(choices), wording.months)
   if stop_with(choices, choices.leased) is some(stop) {
     all += leftovers(stop) + year(stop) + lease_chart(choices)
@@ -66,7 +71,9 @@ fn gear_bars(choices: Choices) -> Marks {
     all.push((button, "data-tip", landings(gear.label, trips)))
     all.push(sized("{button} .bar", "width", total_kg(trips), most))
     for species in Species.all {
-      all.push(("{button} .species-{species.name}", "style", "flex-grow: {landed(trips, species)};"))
+      all.push(
+        ("{button} .species-{species.name}", "style", "flex-grow: {landed(trips, species)};")
+      )
     }
   }
 
@@ -91,7 +98,13 @@ fn grid(choices: Choices) -> Marks {
   for tile in tiles(choices) {
     stop = tile.stop else continue
     (button, left) = (tile_selector(tile.ground, tile.gear), worth(stop.uncaught))
-    all.push((button, "aria-label", "{tile_name(tile)}: {wording.headline(stop)}, leaving {wording.money(left)}"))
+    all.push(
+      (
+        button,
+        "aria-label",
+        "{tile_name(tile)}: {wording.headline(stop)}, leaving {wording.money(left)}",
+      )
+    )
     all.push(sized("{button} .hatched", "width", left, everything))
   }
 
@@ -99,11 +112,28 @@ fn grid(choices: Choices) -> Marks {
 }
 
 fn leftovers(stop: Stop) -> Marks {
-  longest = Species.all.map(species => in_pounds((stop.caught.kg(species) + stop.uncaught.kg(species)) * species.sale_pence)).max() else 0
+  longest = Species.all
+      .map(
+        species => in_pounds(
+          (stop.caught.kg(species) + stop.uncaught.kg(species)) * species.sale_pence
+        )
+      )
+      .max()
+    else 0
   var all: Marks = []
   for species in Species.all {
-    for (part, kg) in [(".solid", stop.caught.kg(species)), (".hatched", stop.uncaught.kg(species))] {
-      all.push(sized("#leftovers .species-{species.name} {part}", "width", in_pounds(kg * species.sale_pence), longest))
+    for (part, kg) in [
+      (".solid", stop.caught.kg(species)),
+      (".hatched", stop.uncaught.kg(species)),
+    ] {
+      all.push(
+        sized(
+          "#leftovers .species-{species.name} {part}",
+          "width",
+          in_pounds(kg * species.sale_pence),
+          longest,
+        )
+      )
     }
   }
 
@@ -114,7 +144,15 @@ fn leftovers(stop: Stop) -> Marks {
 const july_first = 181
 
 fn line(species: Species, points: [(Int, Int)]) -> Text {
-  "M" + points.map(((day, kg)) => "{share(day - july_first, 184)} {share(kg * 10, books.allowance.kg(species) * 6)}").join("L")
+  "M"
+    + points
+      .map(
+        ((
+          day,
+          kg,
+        )) => "{share(day - july_first, 184)} {share(kg * 10, books.allowance.kg(species) * 6)}"
+      )
+      .join("L")
 }
 
 fn left_before(month: Int, species: Species) -> Int {
@@ -124,14 +162,33 @@ fn left_before(month: Int, species: Species) -> Int {
 fn year(stop: Stop) -> Marks {
   last_day = min(day_of(stop), 365)
   var all: Marks = []
-  if last_day < 365 { all.push(sized(".tied-up", "left", last_day - july_first, 184)) }
+  if last_day < 365 {
+    all.push(sized(".tied-up", "left", last_day - july_first, 184))
+  }
+
   for species in Species.all {
     group = "#year .species-{species.name}"
     today = (first_day, own.kg(species))
     caught = stop.caught.kg(species)
     start = caught + stop.uncaught.kg(species)
-    end = start - (if last_day < 365 { caught } else { caught * (365 - first_day) / (day_of(stop) - first_day) })
-    all.push(("{group} .so-far", "d", line(species, [(july_first, left_before(7, species)), (july_first + 31, left_before(8, species)), today])))
+    end = start
+      - (if last_day < 365 {
+        caught
+      } else {
+        caught * (365 - first_day) / (day_of(stop) - first_day)
+      })
+
+    all.push(
+      (
+        "{group} .so-far",
+        "d",
+        line(species, [
+          (july_first, left_before(7, species)),
+          (july_first + 31, left_before(8, species)),
+          today,
+        ]),
+      )
+    )
     all.push(("{group} .ahead", "d", line(species, [today, (first_day, start), (last_day, end)])))
     all.push(("{group} .idle", "d", line(species, [(last_day, end), (365, end)])))
   }
@@ -156,6 +213,9 @@ fn lease_chart(choices: Choices) -> Marks {
     sized(".chosen .solid", "bottom", unlocked(choices, choices.leased).pounds, height),
     sized(".chosen .cost", "bottom", cost(choices.leased), height),
   ]
-  if useful != whole { all.push(sized(".unused", "left", useful.leased.kg(species), width)) }
+  if useful != whole {
+    all.push(sized(".unused", "left", useful.leased.kg(species), width))
+  }
+
   all
 }

@@ -3,9 +3,16 @@ import test_tabs { BrowserTab, css, open_tab }
 import ./figures { figures }
 import ./marks { marks }
 import ./plain { Choices }
-import ./steps { after, perform, random_step }
+import ./steps { Step, after, choices_after, perform, random_step }
 
 with test_tabs
+
+// With no transitions, a label's room doesn't depend on how soon it's read.
+fn open_still_page() -> BrowserTab {
+  tab = open_tab("/")
+  tab.set_reduced_motion(true)
+  tab
+}
 
 // The selector is on both sides so that a failure names it.
 fn expect_figures(tab: BrowserTab, choices: Choices) {
@@ -24,7 +31,7 @@ fn expect_marks(tab: BrowserTab, choices: Choices) {
 test "after each of many random steps, the page shows what the model works out" {
   set_time_limit(120s)
   var rng = random.new(each(1, 2, 3)), choices = Choices {}
-  tab = open_tab("/")
+  tab = open_still_page()
   for _ in 0..25 {
     step = random_step(edit rng)
     choices = after(step, choices) else continue
@@ -34,3 +41,53 @@ test "after each of many random steps, the page shows what the model works out" 
 
   expect_marks(tab, choices)
 }
+
+// The steps that lead to each screen whose figures another page test has written out. When you pin
+// the figures of a new screen, add it here.
+const pinned: List<List<Step>> = [
+  [],
+  [:ground(:long_hole)],
+  [:ground(:long_hole), :gear(:seine)],
+  [:ground(:long_hole), :gear(:seine), :ground(:sandwick_bay)],
+  [:ground(:long_hole), :bands(0, 1)],
+  [:ground(:the_ridges), :gear(:seine)],
+  [:ground(:the_edge), :bands(0, 0)],
+  [:ground(:north_reef), :gear(:seine), :months(4, 4)],
+  [:ground(:north_reef), :gear(:selective_trawl), :bands(0, 4)],
+  [:bands(8, 10)],
+  [:bands(8, 11)],
+  [:months(1, 1)],
+  [:months(6, 8)],
+  [:months(8, 8)],
+  [:tile(none, :selective_trawl)],
+  [:hint],
+  [:lease(5000)],
+  [:lease(5000), :ground(:long_hole)],
+  [:lease(5000), :ground(:long_hole), :bands(0, 1)],
+  [:lease(999_999_999)],
+  [:ready_made(2)],
+  [:ready_made(2), :lease(0)],
+  [:gear(:seine), :ground(:fair_bank), :ground(:the_edge), :ready_made(1)],
+  [:gear(:seine), :ground(:fair_bank), :ground(:the_edge), :ready_made(2)],
+  [:ground(:long_hole), :gear(:gillnet), :months(1, 5), :ready_made(2)],
+]
+
+test "the model works out the figures that the other page tests pin" {
+  set_time_limit(120s)
+  steps = pinned[each(0..pinned.size)]
+  tab = open_still_page()
+  for step in steps { perform(tab, step) }
+  expect_figures(tab, choices_after(steps))
+  expect_marks(tab, choices_after(steps))
+}
+
+// For working out a page test's figures, with no browser. README.md has the command.
+fn worked_out(steps: [Step], selector: Str) -> List<Text> {
+  choices = choices_after(steps)
+  printed =
+    figures(choices).filter(figure => figure.0.contains(selector)).flat_map(figure => figure.1)
+  printed + marks(choices).filter(mark => mark.0.contains(selector)).map(mark => mark.2)
+}
+
+expect worked_out([:ground(:long_hole)], "#summary")
+  == ["Hake runs out first, leaving £750,879 uncaught"]

@@ -11,7 +11,17 @@ import ./plain { Choices }
 pub type Band = Int where 0 <= it < 12
 pub type Rung = Int where 1 <= it <= 6
 
-pub type Step = ground(Ground) | gear(Gear) | bands(Band, Band) | months(Month, Month) | tile(Ground?, Gear?) | lease(Int) | ready_made(Rung) | hint | drop_lease(Species) | start_over
+pub type Step =
+  | ground(Ground)
+  | gear(Gear)
+  | bands(Band, Band)
+  | months(Month, Month)
+  | tile(Ground?, Gear?)
+  | lease(Int)
+  | ready_made(Rung)
+  | hint
+  | drop_lease(Species)
+  | start_over
 
 // A test with generated steps would open the page 200 times, which takes minutes.
 pub fn random_step(edit rng: Rng) -> Step {
@@ -39,8 +49,10 @@ pub fn choices_after(steps: [Step]) -> Choices {
 pub fn after(step: Step, before: Choices) -> Choices? {
   var choices = before
   match step {
-    :ground(picked) => choices.grounds = Ground.all.filter(each => before.grounds.has(each) != (each == picked))
-    :gear(picked) => choices.gears = Gear.all.filter(each => before.gears.has(each) != (each == picked))
+    :ground(picked) =>
+      choices.grounds = Ground.all.filter(each => before.grounds.has(each) != (each == picked))
+    :gear(picked) =>
+      choices.gears = Gear.all.filter(each => before.gears.has(each) != (each == picked))
     :bands(one, other) => choices.depths = (min(one, other) * 20, max(one, other) * 20 + 19)
     :months(one, other) => choices.months = (min(one, other), max(one, other))
     :tile(ground, gear) => {

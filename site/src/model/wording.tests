@@ -9,7 +9,9 @@ pub const months: List<Text> = [
   "November", "December",
 ]
 
-pub fn money(pounds: Int) -> Text { "{if pounds < 0 { "−" } else { "" }}£{pounds.abs().with_commas()}" }
+pub fn money(pounds: Int) -> Text {
+  "{if pounds < 0 { "−" } else { "" }}£{pounds.abs().with_commas()}"
+}
 
 pub fn thousands(pounds: Int) -> Text {
   "{money(pounds / 1000 + (if pounds % 1000 >= 500 { 1 } else { 0 }))}k"
@@ -43,14 +45,20 @@ fn listed(items: [Text]) -> Text {
 
 pub fn names(stop: Stop) -> Text { listed(stop.run_out.map(species => species.name)) }
 
-pub fn labels(stop: Stop) -> Text { stop.run_out[0].label + names(stop)[stop.run_out[0].name.size..] }
+pub fn labels(stop: Stop) -> Text {
+  stop.run_out[0].label + names(stop)[stop.run_out[0].name.size..]
+}
 
 pub fn run_out(stop: Stop) -> Text {
   if stop.run_out.size == 1 { "{names(stop)} runs out" } else { "{names(stop)} run out" }
 }
 
 pub fn headline(stop: Stop) -> Text {
-  if stop.run_out.size == 1 { "{labels(stop)} runs out first" } else { "{labels(stop)} run out together" }
+  if stop.run_out.size == 1 {
+    "{labels(stop)} runs out first"
+  } else {
+    "{labels(stop)} run out together"
+  }
 }
 
 pub fn when(stop: Stop) -> Text {
@@ -59,7 +67,9 @@ pub fn when(stop: Stop) -> Text {
 }
 
 pub fn each_lease(leased: Weights) -> List<Text> {
-  Species.all.filter(species => leased.kg(species) > 0).map(species => "{kilograms(leased.kg(species))} of {species.name}")
+  Species.all
+    .filter(species => leased.kg(species) > 0)
+    .map(species => "{kilograms(leased.kg(species))} of {species.name}")
 }
 
 pub fn leases(leased: Weights) -> Text { listed(each_lease(leased)) }

@@ -17,6 +17,8 @@ pub fn ladder(mixture: Mixture, remaining: Weights, on_offer: Weights) -> List<D
   spec rates = mixture.landed
   claim every step in result { step.leased.fits_in(on_offer) }
   claim every step in result { is_fairly_appraised(step, mixture, remaining) }
+
+  // The boats could use all of every step.
   claim every step in result { is_usable_part(step.leased, step.leased, rates, remaining) }
   claim every at, step in result {
     is_next_step(leases_after(result, at), step.leased, rates, remaining, on_offer)
@@ -30,13 +32,6 @@ pub fn ladder(mixture: Mixture, remaining: Weights, on_offer: Weights) -> List<D
     invariant is_on_the_way(offered, previous, rates, remaining, on_offer)
     invariant round == 0 or is_usable_part(previous, offered, rates, remaining)
     invariant previous == leases_after(steps, steps.size)
-    invariant every step in steps { step.leased.fits_in(on_offer) }
-    invariant every step in steps { is_fairly_appraised(step, mixture, remaining) }
-    invariant every step in steps { is_usable_part(step.leased, step.leased, rates, remaining) }
-    invariant every at, step in steps {
-      is_next_step(leases_after(steps, at), step.leased, rates, remaining, on_offer)
-    }
-
     invariant is_dead_end(offered, rates, remaining, on_offer)
       or fully_offered(offered, on_offer) >= round
 
@@ -128,7 +123,8 @@ pub proof fn a_dead_end_goes_as_far_as_the_whole_offer(
   )
 }
 
-// The rest of this file is the proof.
+// The rest of this file is the proof. Each round of the loop either finds a dead end, which stays
+// one, or has one more species on offer in full. So six rounds are enough.
 
 spec fn fully_offered(offered: Weights, on_offer: Weights) -> Int {
   Species.all.count(species => offered.kg(species) == on_offer.kg(species))
@@ -182,13 +178,10 @@ proof fn each_round_is_a_step(
   claim is_usable_part(after, after, rates, remaining)
   claim after == before or is_next_step(before, after, rates, remaining, on_offer)
 
-  prove offered.fits_in(more)
-
   if is_usable_part(before, offered, rates, remaining) {
     any_first_will_do(first, before, offered, rates, remaining)
   }
 
-  prove lasts_until(first, before, offered, rates, remaining)
   prove every next: Species {
     if lasts_until(next, after, more, rates, remaining) {
       is_usable_part(after, after, rates, remaining)
@@ -232,6 +225,7 @@ proof fn each_round_offers_another(
   }
 }
 
+// A larger offer either stops the boats at the same moment, in a tie, or makes a proper step.
 proof fn a_larger_offer_is_a_step(
   first: Species,
   offered: Weights,
@@ -258,7 +252,6 @@ proof fn a_larger_offer_is_a_step(
   spec (c, d) = (remaining.kg(next) + more.kg(next), rates.kg(next))
   prove a * d <= c * b
   the_part_stops_with_the_whole(first, before, offered, rates, remaining)
-  the_part_stops_with_the_whole(next, after, more, rates, remaining)
   prove every species: Species {
     before.kg(species) <= after.kg(species)
       and if a * d == c * b {
@@ -297,6 +290,7 @@ proof fn a_tie_is_exact(
         <= (remaining.kg(first) + leased.kg(first)) * rates.kg(species))
 }
 
+// For one species, when the boats stop at c / d of the mixture in place of a / b.
 proof fn going_further_needs_more(
   before: Int,
   after: Int,

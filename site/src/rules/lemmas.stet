@@ -72,30 +72,12 @@ pub proof fn rounding_up_gives_the_usable_part(
   prove every species: Species {
     part.kg(species) <= leased.kg(species)
       and is_just_enough(part.kg(species), remaining.kg(species), limit * rates.kg(species), rate)
-  } by {
-    rounding_up_is_just_enough(
-      limit * rates.kg(species),
-      rate,
-      remaining.kg(species),
-      leased.kg(species),
-    )
   }
 }
 
 pub proof fn just_enough_spares_little(lease: Int, owned: Int, top: Int, bottom: Int) {
   require top >= 0 and bottom > 0 and is_just_enough(lease, owned, top, bottom)
   claim lease == 0 or owned + lease - top / bottom <= 1
-}
-
-proof fn rounding_up_is_just_enough(top: Int, bottom: Int, owned: Int, leased: Int) {
-  require top >= 0
-    and bottom > 0
-    and owned >= 0
-    and leased >= 0
-    and top <= (owned + leased) * bottom
-
-  spec lease = max(top.ceil_div(bottom) - owned, 0)
-  claim lease <= leased and is_just_enough(lease, owned, top, bottom)
 }
 
 // It doesn't matter which of the species that run out first a usable part is measured against.
@@ -109,42 +91,6 @@ pub proof fn any_first_will_do(
   require stops_the_boats(first, leased, rates, remaining)
   require is_usable_part(part, leased, rates, remaining)
   claim lasts_until(first, part, leased, rates, remaining)
-
-  spec (c, d) = (remaining.kg(first) + leased.kg(first), rates.kg(first))
-  prove every tied: Species {
-    every species: Species {
-      if lasts_until(tied, part, leased, rates, remaining) {
-        is_just_enough(part.kg(species), remaining.kg(species), c * rates.kg(species), d)
-      }
-    }
-  } by {
-    if lasts_until(tied, part, leased, rates, remaining) {
-      spec (a, b) = (remaining.kg(tied) + leased.kg(tied), rates.kg(tied))
-      prove a * d == c * b
-      equal_fractions_need_as_much(
-        part.kg(species),
-        remaining.kg(species),
-        rates.kg(species),
-        a,
-        b,
-        c,
-        d,
-      )
-    }
-  }
-}
-
-proof fn equal_fractions_need_as_much(
-  lease: Int,
-  owned: Int,
-  rate: Int,
-  a: Int,
-  b: Int,
-  c: Int,
-  d: Int,
-) {
-  require b > 0 and d > 0 and a * d == c * b and is_just_enough(lease, owned, a * rate, b)
-  claim is_just_enough(lease, owned, c * rate, d)
 }
 
 // All of the species that runs out is usable, and it still runs out first.

@@ -207,6 +207,7 @@ fn lease_chart(choices: Choices) -> Marks {
   }
 
   var all: Marks = [
+    ("[aria-label='Lease of {species.name}']", "max", "{width}"),
     ("path.landings", "d", "M{gains.join("L")}"),
     ("path.cost", "d", "M{costs.join("L")}"),
     sized(".chosen", "left", choices.leased.kg(species), width),

@@ -71,6 +71,14 @@ test "words are no lease, and a negative weight is none at all" {
   expect deal(tab) == ["£0", "£0", "£0"]
 }
 
+test "a weight may have commas, but a fraction or twenty digits leaves the lease as it was" {
+  tab = open_tab("/")
+  for typed in ["5,000", "12.5", "99999999999999999999"] {
+    lease(tab, typed)
+    expect tab.texts(css(".choice")) == ["5,000 kg of cod leased"]
+  }
+}
+
 test "a lease of cod is a loss on a ground where hake runs out" {
   tab = open_tab("/")
   lease(tab, "5000")

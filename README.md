@@ -24,29 +24,51 @@ The rules are in site/src/rules, which has no vars or views, and the views are i
 
 ## The rules that it keeps
 
-These are proved for any trips, allowances, brush and leases. The proofs cover calls that return,
-so they don't rule out a panic, as from a sum that's too large for 64 bits.
+These are proved for any trips, allowances, brush and leases.
 
 | Rule | Proved in |
 |-|-|
 | For each species, what all the trips landed and what remains add up to its allowance exactly. Books that are over an allowance are refused, and no others are. | season.stet |
-| Filters never restore quota. Whatever is brushed, the landings of all trips, the projected catch and the uncaught fish add up to the allowance and the lease. | forecast.stet |
+| Filters never restore quota. Whatever is brushed, the landings of all trips, the projected catch and the uncaught fish add up to the allowance and the lease, in each species' row of the books. | forecast.stet, accounts.stet |
+| A brush picks exactly the trips at its grounds, gear, depths and months, with both ends included. Each ring, bar and column adds up its own trips, and no trip is in two bands of depth. | way.stet, slices.stet |
+| A trip that caught nothing still adds its days to a mixture and to the fleet's pace, and what a trip caught never decides whether it's brushed. | mixture.stet, calendar.stet, way.stet |
 | A projection stops at the first exhausted species. That one is used up, none would have run out sooner, and the rest are caught in the mixture's proportions. There's a projection whenever the brushed trips landed anything. | projection.stet, forecast.stet |
+| A projection names every species that runs out at that moment, and no other. | projection.stet, forecast.stet |
 | Fishing at the mixture's rate for the days given breaks no allowance, and one more day would. | projection.stet, forecast.stet |
-| A trip that caught nothing still adds its days to a mixture, and what a trip caught never decides whether it's brushed. | mixture.stet, way.stet |
-| A lease never shortens the season or lowers what the catch sells for, and a ready-made lease is never for more than is on offer. | leasing.stet |
-| The value or lease cost of a weight of one species is right to the nearest pound. | money.stet |
+| A larger lease never shortens the season, or lowers the catch of any species or what the catch sells for. | forecast.stet |
+| A lease's extra days, catch and value are the differences between the projections with it and without it. Its cost is for all of it. | leasing.stet |
+| The part of a lease that the boats could use catches as much as the whole, and has at most a kilogram of any species to spare. | leasing.stet |
+| Each ready-made lease is on offer, and the boats could use all of it. It has more of the species that stopped the one before, and brings in no other. The last goes as far as the whole offer would, and there are none only if the offer unlocks nothing. | ladder.stet |
+| The page's leases are never for more than is on offer, whatever is pressed or typed. Setting one species' lease changes no other. | leases.stet |
+| Every ground and gear has a tile, with its own forecast. The starred one leaves the least of those that have five trips and fit in the year. | comparison.stet |
+| The value or lease cost of one species is right to the nearest pound. A total is the sum of those, and so is within £3. | money.stet |
+| The day that the boats stop follows from the fleet's pace, rounded down. In the chart of the year, the past ends at what remains, and the line ahead never falls below what's left uncaught. | calendar.stet, timeline.stet |
 
-The rest is only tested:
+### Where the proofs stop
 
-- which trips a brush picks, apart from the rule above, and that the charts count each trip once
-- the totals in pounds, the size of what a lease unlocks, and that a ready-made lease has at most a
-  kilogram to spare
-- the dates, and the figures on the tiles. The starred tile is proved to leave the least of those
-  that count, but deciding which ones count is only tested
-- all that the page draws, and its handlers. Page tests read back figures, tables, bars and lines,
-  and compare them with answers from a separate program. They also interrupt drags, type bad
-  leases, and click at random while checking the books
+- They cover calls that return, so they don't rule out a panic. One could come from a sum that's too
+  large for 64 bits, or from appraising a lease for trips that caught nothing. That's checked at run
+  time, as is that no weight is negative.
+- They end at the values in site/src/rules. No claim says that a view passes a rule the right
+  arguments, or draws its answer. The limit on the leases is the one rule that covers the handlers.
+- The prices, the allowances, the offer and the lengths of the months are taken as given.
+
+### What's only tested
+
+- all that the page prints and draws, and what its controls do
+- the order of the tiles, which species gets the slider in a tie, the names of dates, and the
+  earlier points of the year's lines
+- that a ready-made lease gains money, which is tested for each single trip and depends on the prices
+
+site/src/model has a slow, plain version of the rules, which shares the trips and prices with the
+page and none of its sums. The rules are compared with it on small generated books. So are the page's
+figures and the sizes of its marks, on random walks and on each screen whose figures a page test has
+written out. To work such figures out again, give the steps and a part of a selector:
+
+    stet eval site/src/model/page.tests 'worked_out([:ground(:long_hole), :lease(5000)], "#deal")'
+
+Other page tests interrupt drags, type bad leases, and click at random while checking each row of
+the books.
 
 ## What was decided
 
@@ -55,12 +77,14 @@ The rest is only tested:
 - Days and kilograms are rounded down. Each species' value is rounded to the pound before it's added.
 - Dates suppose that the fleet goes to sea as often as it has so far. A projection isn't cut short
   at 31 December, but the page warns when one would outlast the year.
-- Species that run out at exactly the same moment are named together. An allowance that's used up
-  doesn't stop a way of fishing that never catches that species.
+- Species that run out at exactly the same moment are named together, and the one that's listed
+  first gives the color and gets the lease slider. An allowance that's used up doesn't stop a way of
+  fishing that never catches that species.
 - A tile can't be starred if it has fewer than five trips, or would outlast the year.
 - Leases are only tried out, and never change the books. They stay when the brush changes. One is
   paid for in full, and any of it that's unused counts as uncaught. A weight typed outside the offer
-  is moved to its nearest end. Gains are before fuel and crew, and prices are fixed.
+  is moved to its nearest end, and one that isn't a whole number, or doesn't fit in 64 bits, is
+  refused. Gains are before fuel and crew, and prices are fixed.
 - Nothing is saved, so a reload starts over.
 
 ## Stet's parts

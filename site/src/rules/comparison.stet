@@ -46,8 +46,8 @@ spec fn is_right(tile: Outcome, season: Season, way: Way, leased: Weights) -> Bo
 
 // Forecasts every pairing, row by row.
 pub fn compare(season: Season, way: Way, leased: Weights) -> List<Outcome> {
-  claim every ground in rows {
-    every gear in columns {
+  claim every ground: Ground? {
+    every gear: Gear? {
       any tile in result { tile.pairing == Pairing { ground, gear } }
     }
   }

@@ -1,4 +1,4 @@
-import test_tabs { BrowserTab, css, open_tab }
+import test_tabs { BrowserTab, css, open_blank_tab, open_tab }
 
 with test_tabs
 
@@ -92,4 +92,22 @@ test "a weight that's typed and left is for the species that it was typed for" {
   tab.type("Lease in kilograms", "5000")
   tab.click("Long Hole")
   expect deal(tab) == ["£0", "£14,500", "−£14,500"]
+}
+
+test "a weight that's typed and left by a finger on a chart isn't lost" {
+  tab = open_blank_tab()
+  tab.add_touch_screen()
+  tab.visit("/")
+  tab.type("Lease in kilograms", "5000")
+  tab.tap(css(".by-depth .column:nth-child(9)"))
+  expect tab.texts(css(".choice")) == ["160–179 m", "5,000 kg of cod leased"]
+}
+
+test "with a weight still in the field, the hint's button does what it says" {
+  tab = open_tab("/")
+  tab.type("Lease of cod", "5000")
+  tab.type("Lease in kilograms", each("0", "700"))
+  promised: List<Text> = if tab.is_visible("Drop them") { [] } else { ["16,575 kg of cod leased"] }
+  tab.click(css("#hint button"))
+  expect tab.texts(css(".choice")) == promised
 }

@@ -1,9 +1,11 @@
 import random
-import test_tabs { BrowserTab, css, open_tab }
+import test_tabs { BrowserTab, css, open_blank_tab, open_tab }
+import ../rules/species { Weights }
 import ./figures { figures }
+import ./made_up_year { stop_with }
 import ./marks { marks }
 import ./plain { Choices }
-import ./steps { Step, after, choices_after, perform, random_step }
+import ./steps { Pointer, Step, after, choices_after, perform, random_step }
 
 with test_tabs
 
@@ -19,6 +21,10 @@ fn expect_figures(tab: BrowserTab, choices: Choices) {
   for (selector, texts) in figures(choices) {
     shown: List<Text> = tab.texts(css(selector)).map(text => text.trim())
     expect (selector, shown) == (selector, texts)
+  }
+
+  if stop_with(choices, Weights {}) is some(stop) {
+    expect tab.value("Lease in kilograms") == "{choices.leased.kg(stop.run_out[0])}"
   }
 }
 
@@ -40,6 +46,38 @@ test "after each of many random steps, the page shows what the model works out" 
   }
 
   expect_marks(tab, choices)
+}
+
+// One of each kind of press. Several of them put another species on the lease slider.
+const presses: List<Step> = [
+  :hint,
+  :ready_made(1),
+  :drop_lease(:cod),
+  :column(8),
+  :gear(:seine),
+  :start_over,
+  :ground(:long_hole),
+  :tile(:sandwick_bay, none),
+]
+
+test "a weight that's still being typed is what the page shows, and what any press acts on" {
+  set_time_limit(120s)
+  pointer = each(Pointer.mouse, Pointer.finger)
+  var rng = random.new(Int(pointer)), choices = Choices {}
+  tab = open_blank_tab()
+  if pointer == :finger { tab.add_touch_screen() }
+  tab.visit("/")
+  tab.set_reduced_motion(true)
+  for press in presses {
+    kg = 1 + rng.below(999)
+    tab.type("Lease in kilograms", "{kg}")
+    choices = after(:lease(kg), choices) else panic("there's a catch, so there's a field")
+    expect_figures(tab, choices)
+
+    perform(tab, press, pointer: pointer)
+    choices = after(press, choices) else panic("the page has this control")
+    expect_figures(tab, choices)
+  }
 }
 
 // The steps that lead to each screen whose figures another page test has written out. When you pin

@@ -15,6 +15,7 @@ pub type Step =
   | ground(Ground)
   | gear(Gear)
   | bands(Band, Band)
+  | column(Band)
   | months(Month, Month)
   | tile(Ground?, Gear?)
   | lease(Int)
@@ -54,6 +55,10 @@ pub fn after(step: Step, before: Choices) -> Choices? {
     :gear(picked) =>
       choices.gears = Gear.all.filter(each => before.gears.has(each) != (each == picked))
     :bands(one, other) => choices.depths = (min(one, other) * 20, max(one, other) * 20 + 19)
+    :column(band) => {
+      depths = (band * 20, band * 20 + 19)
+      choices.depths = if before.depths == depths { (0, 239) } else { depths }
+    }
     :months(one, other) => choices.months = (min(one, other), max(one, other))
     :tile(ground, gear) => {
       pressed = tile(before, ground, gear)
@@ -101,28 +106,36 @@ pub fn tile_selector(ground: Ground?, gear: Gear?) -> Text {
   ".tiles > :nth-child({8 + row * 6 + column})"
 }
 
-pub fn perform(tab: BrowserTab, step: Step) {
+pub type Pointer = mouse | finger
+
+fn Pointer.press(self, tab: BrowserTab, target: Str) {
+  if self == :finger { tab.tap(target) } else { tab.click(target) }
+}
+
+pub fn perform(tab: BrowserTab, step: Step, pointer: Pointer = :mouse) {
   match step {
-    :ground(picked) => tab.click(picked.label)
-    :gear(picked) => tab.click(picked.label)
+    :ground(picked) => pointer.press(tab, picked.label)
+    :gear(picked) => pointer.press(tab, picked.label)
     :bands(one, other) => {
       tab.type("Shallowest band", "0")
       tab.type("Deepest band", "{max(one, other) * 20}")
       tab.type("Shallowest band", "{min(one, other) * 20}")
     }
+    :column(band) => pointer.press(tab, css(".by-depth .column:nth-child({band + 1})"))
     :months(one, other) => {
       tab.type("First month", "1")
       tab.type("Last month", "{max(one, other)}")
       tab.type("First month", "{min(one, other)}")
     }
-    :tile(ground, gear) => tab.click(css(tile_selector(ground, gear)))
+    :tile(ground, gear) => pointer.press(tab, css(tile_selector(ground, gear)))
     :lease(kg) => {
       tab.type("Lease in kilograms", "{kg}")
       tab.press("enter")
     }
-    :ready_made(number) => tab.click(css("#ladder li:nth-child({number}) button"))
-    :hint => tab.click(css("#hint button"))
-    :drop_lease(species) => tab.click(css(".choice[aria-label$=' of {species.name} leased']"))
-    :start_over => tab.click("Start over")
+    :ready_made(number) => pointer.press(tab, css("#ladder li:nth-child({number}) button"))
+    :hint => pointer.press(tab, css("#hint button"))
+    :drop_lease(species) =>
+      pointer.press(tab, css(".choice[aria-label$=' of {species.name} leased']"))
+    :start_over => pointer.press(tab, "Start over")
   }
 }

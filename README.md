@@ -63,7 +63,8 @@ These are proved for any trips, allowances, brush and leases.
 site/src/model has a slow, plain version of the rules, which shares the trips and prices with the
 page and none of its sums. The rules are compared with it on small generated books. So are the page's
 figures and the sizes of its marks, on random walks and on each screen whose figures a page test has
-written out. To work such figures out again, give the steps and a part of a selector:
+written out. The figures are also compared while a weight is being typed, and after each kind of
+press that follows. To work such figures out again, give the steps and a part of a selector:
 
     stet eval site/src/model/page.tests 'worked_out([:ground(:long_hole), :lease(5000)], "#deal")'
 
@@ -82,9 +83,10 @@ the books.
   fishing that never catches that species.
 - A tile can't be starred if it has fewer than five trips, or would outlast the year.
 - Leases are only tried out, and never change the books. They stay when the brush changes. One is
-  paid for in full, and any of it that's unused counts as uncaught. A weight typed outside the offer
-  is moved to its nearest end, and one that isn't a whole number, or doesn't fit in 64 bits, is
-  refused. Gains are before fuel and crew, and prices are fixed.
+  paid for in full, and any of it that's unused counts as uncaught. Gains are before fuel and crew,
+  and prices are fixed.
+- A weight counts as it's typed. One outside the offer is moved to its nearest end. One that isn't a
+  whole number, or doesn't fit in 64 bits, is refused, and the lease goes back to what it was.
 - Nothing is saved, so a reload starts over.
 
 ## Stet's parts

@@ -57,7 +57,18 @@ fn describe_offer(species: Species, curve: Curve) -> Text {
   "{terms} The boats could use {useful} before {words.with_verb(next, "stop")} them."
 }
 
+// A weight counts as it's typed. If it waited for the field to be left, the press that left it
+// would act on a page that the person hadn't seen.
 view Amount(species: Species, kg: Kg, offer: Kg, on.choose: Int) {
+  var typed = Int(kg)
+
+  // A weight outside the offer stays in the field until it's entered, so that it can be corrected.
+  task follow_other_controls {
+    restart on kg
+
+    if @typed.clamp(0, offer) != kg { @typed = kg }
+  }
+
   <div class="amount species-{species.name}">
     <input
       type="range"
@@ -72,8 +83,9 @@ view Amount(species: Species, kg: Kg, offer: Kg, on.choose: Int) {
       <input
         inputmode="numeric"
         aria-label="Lease in kilograms"
-        value={Int(kg)}
-        on.change={on.choose(value)}
+        value={edit @typed}
+        on.input={on.choose(@typed)}
+        on.change={@typed = kg}
       />
       "kg of {species.name}"
     </label>

@@ -62,6 +62,15 @@ test "a lease is held to what's on offer, and the part that goes unused is still
   expect tab.texts(css("#leasing h2")) == ["What would leasing more cod unlock?"]
 }
 
+test "a weight over the offer stays in the field until it's entered, so it can be corrected" {
+  tab = open_tab("/")
+  tab.type("Lease in kilograms", "30000")
+  expect tab.texts(css(".choice")) == ["25,000 kg of cod leased"]
+  expect tab.value("Lease in kilograms") == "30000"
+  tab.press("backspace")
+  expect tab.texts(css(".choice")) == ["3,000 kg of cod leased"]
+}
+
 test "words are no lease, and a negative weight is none at all" {
   tab = open_tab("/")
   lease(tab, "5000")

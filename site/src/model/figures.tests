@@ -2,7 +2,7 @@
 import ../rules/made_up { books, on_offer }
 import ../rules/species { Species, Weights }
 import ../rules/trips { Gear, Ground, Trip }
-import ./made_up_year { Tile, brushed, day_of, is_too_late, own, stop_with, tiles }
+import ./made_up_year { Tile, brushed, day_of, is_own_enough, is_too_late, own, stop_with, tiles }
 import ./plain { Choices, Stop, cost, weight, worth }
 import ./steps { ready_made, with_one }
 import ./wording { headline, kilograms, money, so_many, thousands, tonnes }
@@ -55,6 +55,9 @@ fn only_if(is_shown: Bool, text: Str) -> List<Text> {
 }
 
 const too_late = "At the fleet's pace, some of this catch couldn't be landed by 31 December."
+
+const no_use_leasing =
+  "At the fleet's pace, nothing runs out by 31 December, so no lease would add to this year's catch."
 
 fn verdict(choices: Choices, stop: Stop) -> Figures {
   trips = brushed(choices)
@@ -211,6 +214,12 @@ fn leasing(choices: Choices) -> Figures {
   }
 
   deal = unlocked(choices, choices.leased)
+  caution: List<Text> = if is_own_enough(choices) {
+    [no_use_leasing]
+  } else {
+    only_if(is_too_late(deal.stop), too_late)
+  }
+
   var all: Figures = [
     ("#leasing h2", ["What would leasing more {species.name} unlock?"]),
     ("#offer", ["{kilograms(on_offer.kg(species))} is on offer at £{price} a kilogram. {reach}"]),
@@ -226,7 +235,7 @@ fn leasing(choices: Choices) -> Figures {
         "before fuel and crew",
       ],
     ),
-    ("#leasing .caution", only_if(is_too_late(deal.stop), too_late)),
+    ("#leasing .caution", caution),
   ]
 
   // The style sheet hides this label where the unused stretch is too narrow for it.
@@ -247,7 +256,8 @@ fn hint(choices: Choices, suggested: Weights) -> Text {
     "Leasing {wording.leases(suggested)} for {price} would"
   }
 
-  end = if is_too_late(deal.stop) { ", but too late for all of it to be landed" } else { "" }
+  how_much = if is_own_enough(choices) { "any" } else { "all" }
+  end = if is_too_late(deal.stop) { ", but too late for {how_much} of it to be landed" } else { "" }
   "{start} unlock {money(deal.pounds)} of fish{end}."
 }
 

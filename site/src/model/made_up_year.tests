@@ -22,6 +22,11 @@ pub fn day_of(stop: Stop) -> Int {
 
 pub fn is_too_late(stop: Stop) -> Bool { day_of(stop) >= 365 }
 
+// The year ends before the boats need any lease, so none of what one unlocks is landed in it.
+pub fn is_own_enough(choices: Choices) -> Bool {
+  stop_with(choices, Weights {}) is some(stop) and is_too_late(stop)
+}
+
 pub fn date_of(stop: Stop) -> time.Date {
   time.Date.parse("2027-01-01")?.plus_days(day_of(stop)) else panic("that's a date")
 }

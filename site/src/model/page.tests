@@ -1,8 +1,9 @@
 import random
 import test_tabs { BrowserTab, css, open_blank_tab, open_tab }
 import ../rules/species { Weights }
+import ../rules/trips { Gear, Ground }
 import ./figures { figures }
-import ./made_up_year { stop_with }
+import ./made_up_year { is_own_enough, is_too_late, stop_with }
 import ./marks { marks }
 import ./plain { Choices }
 import ./steps { Pointer, Step, after, choices_after, perform, random_step }
@@ -77,6 +78,32 @@ test "a weight that's still being typed is what the page shows, and what any pre
     perform(tab, press, pointer: pointer)
     choices = after(press, choices) else panic("the page has this control")
     expect_figures(tab, choices)
+  }
+}
+
+// Few brushes are slow enough to meet the year's end, so the walks seldom find one.
+test "a lease that outlasts the year is shown as the model says, whether some or all of it is late" {
+  set_time_limit(120s)
+  is_all_late = each(false, true)
+  var rng = random.new(each(1, 2))
+  loop {
+    band = rng.below(12)
+    brush: List<Step> = [
+      :ground(Ground.all[rng.below(6)]),
+      :gear(Gear.all[rng.below(4)]),
+      :bands(band, band),
+    ]
+    before = choices_after(brush)
+    leasing = after(:hint, before) else continue
+    is_late = stop_with(leasing, leasing.leased) is some(stop) and is_too_late(stop)
+    if not is_late or is_own_enough(before) != is_all_late { continue }
+
+    tab = open_still_page()
+    for step in brush { perform(tab, step) }
+    expect_figures(tab, before)
+    perform(tab, :hint)
+    expect_figures(tab, leasing)
+    return
   }
 }
 

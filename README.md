@@ -37,6 +37,7 @@ These are proved for any trips, allowances, brush and leases.
 | Fishing at the mixture's rate for the days given breaks no allowance, and one more day would. | projection.stet, forecast.stet |
 | A larger lease never shortens the season, or lowers the catch of any species or what the catch sells for. | forecast.stet |
 | A lease's extra days, catch and value are the differences between the projections with it and without it. Its cost is for all of it. | leasing.stet |
+| A lease counts as too late for any of its fish exactly when the boats' own allowances would outlast the year, and as in time when the boats would stop within it. | leasing.stet |
 | The part of a lease that the boats could use catches as much as the whole, and has at most a kilogram of any species to spare. | leasing.stet |
 | Each ready-made lease is on offer, and the boats could use all of it. It has more of the species that stopped the one before, and brings in no other. The last goes as far as the whole offer would, and there are none only if the offer unlocks nothing. | ladder.stet |
 | The page's leases are never for more than is on offer, whatever is pressed or typed. Setting one species' lease changes no other. | leases.stet |
@@ -77,7 +78,8 @@ the books.
   catch per day at sea of the brushed trips. Brushing months only chooses those trips.
 - Days and kilograms are rounded down. Each species' value is rounded to the pound before it's added.
 - Dates suppose that the fleet goes to sea as often as it has so far. A projection isn't cut short
-  at 31 December, but the page warns when one would outlast the year.
+  at 31 December, but the page warns when one would outlast the year, and says so when no lease could
+  add to this year's catch.
 - Species that run out at exactly the same moment are named together, and the one that's listed
   first gives the color and gets the lease slider. An allowance that's used up doesn't stop a way of
   fishing that never catches that species.

@@ -1,3 +1,4 @@
+import ./calendar { fits_in_year }
 import ./lemmas {
   any_first_will_do, the_part_stops_with_the_whole, more_quota_goes_as_far,
   rounding_up_gives_the_usable_part, just_enough_spares_little,
@@ -5,6 +6,7 @@ import ./lemmas {
 import ./mixture { Mixture }
 import ./money { Pounds, total_lease_cost, total_sale_value }
 import ./projection { Projection, project, stops_at_first_exhausted }
+import ./season { Season }
 import ./species { Kg, Species, Weights }
 
 // Some leases, and what they change from fishing in the same way without them.
@@ -21,6 +23,21 @@ pub fn Deal.gain(self) -> Pounds {
   claim result + @cost == @extra_value
 
   @extra_value - @cost
+}
+
+// How much of what a deal unlocks would be landed after 31 December, at the fleet's pace.
+pub type Lateness = in_time | partly_late | all_late
+
+pub fn Deal.lateness(self, season: Season) -> Lateness {
+  // The 122 days from September to December have room for 122 / 243 of the days fished so far.
+  spec room = 122 * season.trips.sum(trip => trip.days)
+  claim if 0 <= @extra_days <= @projection.days {
+    (result == :in_time) == (@projection.days * 243 < room)
+      and (result == :all_late) == ((@projection.days - @extra_days) * 243 >= room)
+  }
+
+  if fits_in_year(season, @projection.days) { return :in_time }
+  if fits_in_year(season, @projection.days - @extra_days) { :partly_late } else { :all_late }
 }
 
 // A deal's figures are the differences between the projections with its leases and without them.

@@ -25,6 +25,18 @@ test "leasing any other species only costs money" {
   expect appraise(daily(rates), remaining, Weights { hake: 100 }).gain() == -170
 }
 
+test "a lease is all late once the boats' own allowances last the 122 days to the year's end" {
+  season = Season(Weights {}, [trip(Weights {}, days: 243)])
+  for (own, leased, lateness) in [
+    (120, 1, Lateness.in_time),
+    (121, 1, Lateness.partly_late),
+    (122, 1, Lateness.all_late),
+  ] {
+    deal = appraise(daily(Weights { cod: 1 }), Weights { cod: own }, Weights { cod: leased })
+    expect deal.lateness(season) == lateness
+  }
+}
+
 test "the ladder leases its way past one species at a time" {
   steps = ladder(daily(rates), remaining, Weights { cod: 400, haddock: 5000, hake: 900 })
   expect steps.map(step => (step.leased, step.projection.days)) == [

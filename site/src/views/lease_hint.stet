@@ -1,5 +1,4 @@
 import icons { Icon }
-import ../rules/calendar
 import ../rules/ladder { ladder }
 import ../rules/leases { Leases, no_leases }
 import ../rules/leasing { appraise }
@@ -25,10 +24,11 @@ pub view LeaseHint(season: Season, mixture: Mixture, on_offer: Weights, edit lea
       }
       <strong>{words.pounds(@deal.extra_value)}</strong>
       " of fish"
-      if not calendar.fits_in_year(season, @deal.projection.days) {
-        ", but too late for all of it to be landed"
+      match @deal.lateness(season) {
+        :in_time => "."
+        :partly_late => ", but too late for all of it to be landed."
+        :all_late => ", but too late for any of it to be landed."
       }
-      "."
     </p>
     <button
       class="small"

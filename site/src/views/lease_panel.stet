@@ -6,7 +6,7 @@ import ../rules/projection { project }
 import ../rules/season { Season }
 import ../rules/species { Kg, Species, Weights }
 import ../words
-import ./cautions { YearEndCaution }
+import ./cautions { Caution, YearEndCaution }
 import ./lease_chart { LeaseChart }
 import ./lease_ladder { LeaseLadder }
 
@@ -32,7 +32,14 @@ pub view LeasePanel(season: Season, mixture: Mixture, on_offer: Weights, edit le
         on.choose={@leases.choose(species, value)}
       />
       <Figures deal={deal}/>
-      <YearEndCaution season={season} projection={deal.projection}/>
+      if deal.lateness(season) == :all_late {
+        <Caution>
+          "At the fleet's pace, nothing runs out by 31 December, "
+          "so no lease would add to this year's catch."
+        </Caution>
+      } else {
+        <YearEndCaution season={season} projection={deal.projection}/>
+      }
       <LeaseLadder
         season={season}
         steps={ladder(mixture, season.remaining, on_offer)}

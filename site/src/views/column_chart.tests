@@ -121,3 +121,9 @@ test "a way that only ever caught nothing still shows its days at sea" {
   expect tab.texts(css("#nothing h2")) == ["The nets came up empty"]
   expect tab.has_text(css("#nothing"), "spent 3 days at sea")
 }
+
+test "a column's exact weight can be found with no pointer" {
+  tab = open_tab("/")
+  tab.press_in("First month", "end")
+  expect tab.has_text(css("main"), "159,944 kg")
+}

@@ -127,3 +127,21 @@ test "a column's exact weight can be found with no pointer" {
   tab.press_in("First month", "end")
   expect tab.has_text(css("main"), "159,944 kg")
 }
+
+// A tooltip on a button also opens when the button has the focus.
+test "all that a tooltip says can be read with only a keyboard" {
+  set_time_limit(120s)
+  tab = open_tab("/")
+  tab.click("Seine")
+  expect tab.count(css("[data-tip]:not(button, .column)")) == 0
+
+  (chart, low, high) =
+    each(("depth", "Shallowest band", "Deepest band"), ("month", "First month", "Last month"))
+  tab.press_in(high, "home")
+  for number in 1..=tab.count(css(".by-{chart} .column")) {
+    tip = tab.attribute(column(chart, number), "data-tip") else panic("a column has a tooltip")
+    (_, some(landings)) = tip.cut_text(": ") else panic("a tooltip begins with a name")
+    expect tab.has_text(css("#projection"), landings)
+    for thumb in [high, low] { tab.press_in(thumb, "right") }
+  }
+}

@@ -69,8 +69,8 @@ press that follows. To work such figures out again, give the steps and a part of
 
     stet eval site/src/model/page.tests 'worked_out([:ground(:long_hole), :lease(5000)], "#deal")'
 
-Other page tests interrupt drags, type bad leases, and click at random while checking each row of
-the books.
+Other page tests interrupt drags, type bad leases, reach each column's figures by keyboard, and click
+at random while checking each row of the books.
 
 ## What was decided
 

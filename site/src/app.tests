@@ -9,8 +9,9 @@ test "at first the page projects the whole fleet's mixture" {
   expect tab.texts(css("#stop")) == ["Fishing like this, the boats stop around 9 October."]
   expect tab.texts(css("#figures dd"))
     == ["£698,493", "390,487 kg", "£468,350", "232,054 kg", "245", "shared by all the boats"]
-  expect tab.texts(css("#basis"))
-    == ["Based on 521 trips and 1,548 days at sea, including 42 trips that caught nothing."]
+  expect tab.texts(css("#basis")) == [
+    "Based on 1,462,459 kg from 521 trips and 1,548 days at sea, including 42 trips that caught nothing.",
+  ]
 }
 
 test "each species' bar is split into what's landed and what's left, on one scale" {

@@ -94,7 +94,7 @@ fn verdict(choices: Choices, stop: Stop) -> Figures {
         }
       }),
     ),
-    ("#basis", ["Based on {wording.trips_and_days(trips)}{including}."]),
+    ("#basis", ["Based on {wording.landings(trips)}{including}."]),
     (
       "footer .caution",
       only_if(trips.size < 5, "That's too few trips to plan a season on.")

@@ -36,10 +36,7 @@ fn sized(selector: Str, property: Str, part: Int, whole: Int) -> (Text, Text, Te
   (selector, "style", "{property}: {share(part, whole)}%;")
 }
 
-fn landings(name: Str, trips: [Trip]) -> Text {
-  if trips.is_empty() { return "{name}: no trips" }
-  "{name}: {wording.kilograms(total_kg(trips))} from {wording.trips_and_days(trips)}"
-}
+fn landings(name: Str, trips: [Trip]) -> Text { "{name}: {wording.landings(trips)}" }
 
 // A ring's area is in proportion to its catch, and the widest is 19% of the sea chart.
 fn rings(choices: Choices) -> Marks {

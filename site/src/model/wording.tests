@@ -30,8 +30,9 @@ pub fn so_many(number: Int, noun: Str) -> Text {
   if number == 1 { "1 {noun}" } else { "{number.with_commas()} {noun}s" }
 }
 
-pub fn trips_and_days(trips: [Trip]) -> Text {
-  "{so_many(trips.size, "trip")} and {so_many(plain.days_at_sea(trips), "day")} at sea"
+pub fn landings(trips: [Trip]) -> Text {
+  if trips.is_empty() { return "no trips" }
+  "{kilograms(total_kg(trips))} from {so_many(trips.size, "trip")} and {so_many(plain.days_at_sea(trips), "day")} at sea"
 }
 
 fn listed(items: [Text]) -> Text {

@@ -18,8 +18,9 @@ test "several grounds can be fished together with one gear" {
   for choice in ["Long Hole", "Sandwick Bay", "Seine"] { tab.click(choice) }
   expect tab.texts(css("#verdict")) == ["Plaice runs out first"]
   expect tab.texts(css("#figures dt + dd")) == ["£797,229", "£369,614", "198"]
-  expect tab.texts(css("#basis"))
-    == ["Based on 44 trips and 116 days at sea, including 1 trip that caught nothing."]
+  expect tab.texts(css("#basis")) == [
+    "Based on 110,996 kg from 44 trips and 116 days at sea, including 1 trip that caught nothing.",
+  ]
 }
 
 test "the ground and gear charts follow each other's picks" {

@@ -79,7 +79,7 @@ pub view Leftovers(projection: Projection) {
 pub view Basis(season: Season, mixture: Mixture, projection: Projection) {
   <footer>
     <p id="basis">
-      "Based on {words.count(mixture.trips, "trip")} and {words.count(mixture.days, "day")} at sea"
+      "Based on {words.landings(mixture)}"
       if mixture.empty_trips > 0 {
         ", including {words.count(mixture.empty_trips, "trip")} that caught nothing"
       }

@@ -29,3 +29,10 @@ test "a brush that shortens the log doesn't leave it on a page that's gone" {
   expect rows(tab)
     == ["25 Apr | Harvest Moon | North Reef | Seine | 135 | 3 | Nothing | 0 | 0 | 0 | 0 | 0 | 0"]
 }
+
+test "the log can go back to the number of rows that it began with" {
+  tab = open_tab("/")
+  at_first = tab.value("Rows per page")
+  tab.type("Rows per page", "25")
+  expect tab.texts(css("#trips option")).has(at_first)
+}

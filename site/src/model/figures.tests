@@ -320,7 +320,7 @@ fn tables(choices: Choices) -> Figures {
   [
     ("#ledger tbody td", Species.all.flat_map(species => account(choices, species))),
     ("#trips h2", ["The {so_many(latest.size, "trip")} that you've brushed"]),
-    ("#trips tbody td:not([colspan])", latest[..min(8, latest.size)].flat_map(log_entry)),
+    ("#trips tbody td:not([colspan])", latest[..min(10, latest.size)].flat_map(log_entry)),
   ]
 }
 

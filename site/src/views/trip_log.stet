@@ -48,7 +48,7 @@ fn all_columns() -> List<Column> {
 }
 
 pub view TripLog(trips: [Trip]) {
-  var query = Query { page_size: 8 }
+  var query = Query { page_size: 10 }
   live table = data_table.table(
     trips.map(entry),
     row => "{row.id}",

@@ -30,7 +30,7 @@ These are proved for any trips, allowances, brush and leases.
 |-|-|
 | For each species, what all the trips landed and what remains add up to its allowance exactly. Books that are over an allowance are refused, and no others are. | season.stet |
 | Filters never restore quota. Whatever is brushed, the landings of all trips, the projected catch and the uncaught fish add up to the allowance and the lease, in each species' row of the books. | forecast.stet, accounts.stet |
-| A brush picks exactly the trips at its grounds, gear, depths and months, with both ends included. Each ring, bar and column adds up its own trips, and no trip is in two bands of depth. | way.stet, slices.stet |
+| A brush picks exactly the trips at its grounds, gear, depths and months, with both ends included. Each ring, bar and column adds up its own trips, with each species counted once, and no trip is in two bands of depth. | way.stet, slices.stet, species.stet |
 | A trip that caught nothing still adds its days to a mixture and to the fleet's pace, and what a trip caught never decides whether it's brushed. | mixture.stet, calendar.stet, way.stet |
 | A projection stops at the first exhausted species. That one is used up, none would have run out sooner, and the rest are caught in the mixture's proportions. There's a projection whenever the brushed trips landed anything. | projection.stet, forecast.stet |
 | A projection names every species that runs out at that moment, and no other. | projection.stet, forecast.stet |
@@ -43,7 +43,7 @@ These are proved for any trips, allowances, brush and leases.
 | The page's leases are never for more than is on offer, whatever is pressed or typed. Setting one species' lease changes no other. | leases.stet |
 | Every ground and gear has a tile, with its own forecast. The starred one leaves the least of those that have five trips and fit in the year. | comparison.stet |
 | The value or lease cost of one species is right to the nearest pound. A total is the sum of those, and so is within £3. | money.stet |
-| The day that the boats stop follows from the fleet's pace, rounded down. In the chart of the year, the past ends at what remains, and the line ahead never falls below what's left uncaught. | calendar.stet, timeline.stet |
+| The day that the boats stop follows from the fleet's pace, rounded down. In the chart of the year, each month starts at what was left then, and the past ends at what remains. The line ahead never falls below what's left uncaught, and one that outlasts the year falls by the year's share of the catch. | calendar.stet, timeline.stet |
 
 ### Where the proofs stop
 
@@ -57,8 +57,7 @@ These are proved for any trips, allowances, brush and leases.
 ### What's only tested
 
 - all that the page prints and draws, and what its controls do
-- the order of the tiles, which species gets the slider in a tie, the names of dates, and the
-  earlier points of the year's lines
+- the order of the tiles, which species gets the slider in a tie, and the names of dates
 - that a ready-made lease gains money, which is tested for each single trip and depends on the prices
 
 site/src/model has a slow, plain version of the rules, which shares the trips and prices with the

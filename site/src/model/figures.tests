@@ -56,8 +56,7 @@ fn only_if(is_shown: Bool, text: Str) -> List<Text> {
 
 const too_late = "At the fleet's pace, some of this catch couldn't be landed by 31 December."
 
-const no_use_leasing =
-  "At the fleet's pace, nothing runs out by 31 December, so no lease would add to this year's catch."
+const no_use_leasing = "At the fleet's pace, nothing runs out by 31 December, so no lease would add to this year's catch."
 
 fn verdict(choices: Choices, stop: Stop) -> Figures {
   trips = brushed(choices)

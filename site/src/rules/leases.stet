@@ -11,6 +11,10 @@ pub const no_leases = Leases(Weights {})
 // Takes all that's wanted, as far as it's on offer.
 pub fn Leases.new(wanted: Weights) -> Leases {
   claim if wanted.fits_in(on_offer) { result.taken == wanted }
+  claim every species: Species {
+    result.taken.kg(species) == wanted.kg(species)
+      or result.taken.kg(species) == on_offer.kg(species) < wanted.kg(species)
+  }
 
   Leases { taken: Weights.by(species => min(wanted.kg(species), on_offer.kg(species))) }
 }

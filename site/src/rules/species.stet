@@ -56,6 +56,10 @@ pub fn Weights.replacing(self, changed: Species, kg: Kg) -> Weights {
 
 pub fn Weights.total(self) -> Kg { @cod + @haddock + @plaice + @saithe + @hake + @monkfish }
 
+pub proof fn a_total_counts_each_species_once(weights: Weights) {
+  claim weights.total() == Species.all.sum(species => weights.kg(species))
+}
+
 pub fn Weights.is_empty(self) -> Bool {
   claim result == every species: Species { @kg(species) == 0 }
 

@@ -11,6 +11,12 @@ pub data Point { day: Int, kg: Int }
 pub fn so_far(season: Season, species: Species, first_month: Int) -> List<Point> {
   require 1 <= first_month <= months_fished + 1
   claim result.last() == Point { day: today, kg: season.remaining.kg(species) }
+  claim result.size == months_fished + 2 - first_month
+  claim every at, point in result {
+    point.day == month_start(first_month + at)
+      and point.kg + landed_before(first_month + at, season, species)
+        == season.allowance.kg(species)
+  }
 
   var points = List<Point>()
   for month in first_month..=months_fished + 1 {
@@ -22,6 +28,10 @@ pub fn so_far(season: Season, species: Species, first_month: Int) -> List<Point>
   }
 
   points
+}
+
+spec fn landed_before(month: Int, season: Season, species: Species) -> Int {
+  season.trips.filter(trip => trip.month < month).sum(trip => trip.landed.kg(species))
 }
 
 // There are always three points: today, with any lease added, the day that the boats stop, and the
@@ -36,6 +46,15 @@ pub fn ahead(season: Season, species: Species, projection: Projection) -> List<P
   claim if day_reached(season, projection.days) < year_days {
     result[1]
       == Point { day: day_reached(season, projection.days), kg: projection.uncaught.kg(species) }
+  }
+
+  // If the boats are still fishing at the year's end, they've landed 122 days' share of the catch.
+  spec days_needed = day_reached(season, projection.days) - 243
+  claim if days_needed >= 122 {
+    result[1] == result[2]
+      and (result[0].kg - result[2].kg) * days_needed
+        <= projection.caught.kg(species) * 122
+        < (result[0].kg - result[2].kg + 1) * days_needed
   }
 
   (caught, uncaught) = (projection.caught.kg(species), projection.uncaught.kg(species))

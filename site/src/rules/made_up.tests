@@ -15,6 +15,9 @@ test "some trips caught nothing, and every allowance has something left" {
   expect Species.all.all(species => books.remaining.kg(species) > 0)
 }
 
+// The hint beside the projection always has a lease to suggest.
+expect Species.all.all(species => on_offer.kg(species) > 0)
+
 test "the trips are numbered in the order that they came home" {
   expect books.trips.map(trip => trip.id) == List.filled_by(521, at => at + 1)
   expect books.trips == books.trips.sorted_by(trip => (trip.month, trip.day))

@@ -10,7 +10,8 @@ import ../words
 // The short answer on leasing, for beside the projection. The leasing panel has the long one.
 pub view LeaseHint(season: Season, mixture: Mixture, on_offer: Weights, edit leases: Leases) {
   live is_leasing = not @leases.taken.is_empty()
-  live suggested = ladder(mixture, season.remaining, on_offer).first()?.leased else Weights {}
+  live suggested = ladder(mixture, season.remaining, on_offer).first()?.leased
+    else panic("some of every species is on offer, so a lease always gets further")
   live deal =
     appraise(mixture, season.remaining, if @is_leasing { @leases.taken } else { @suggested })
 

@@ -22,6 +22,21 @@ only in Chromium. These commands need Node 22.15 or later.
 
 The rules are in site/src/rules, which has no vars or views, and the views are in site/src/views.
 
+## Open questions for the owner
+
+SPEC.md doesn't settle these. Please answer the first before anyone plans a season on this page.
+
+1. **Should projections stop at 31 December?** They run until an allowance is gone, so one that
+   outlasts the year counts fish that there's no time to land. The projection and the leasing panel
+   warn of that, but the bar at the bottom and the books don't. Such a tile also can't be starred,
+   which can make the advice worse. Pick Selective trawl and the last ready-made lease, and the star
+   moves to a tile that leaves £685,509, though carrying on until 31 December would leave about
+   £263,000. The alternative is to stop at the year's end too, and then sometimes name no species.
+2. **Should a reload keep the brush and the leases?** It starts over. They could be kept in the
+   address, which would also let a plan be shared.
+3. **Should any species be leasable by hand?** The slider is for the one that runs out with no
+   leases. Once cod is leased and hake runs out first, hake comes only in a ready-made lease.
+
 ## The rules that it keeps
 
 These are proved for any trips, allowances, brush and leases.
@@ -49,7 +64,8 @@ These are proved for any trips, allowances, brush and leases.
 
 - They cover calls that return, so they don't rule out a panic. One could come from a sum that's too
   large for 64 bits, or from appraising a lease for trips that caught nothing. That's checked at run
-  time, as is that no weight is negative.
+  time, as is that no weight is negative. The made-up books are over a million times too small to
+  overflow.
 - They end at the values in site/src/rules. No claim says that a view passes a rule the right
   arguments, or draws its answer. The limit on the leases is the one rule that covers the handlers.
 - The prices, the allowances, the offer and the lengths of the months are taken as given.
@@ -89,6 +105,8 @@ at random while checking each row of the books.
 - A weight counts as it's typed. One outside the offer is moved to its nearest end. One that isn't a
   whole number, or doesn't fit in 64 bits, is refused, and the lease goes back to what it was.
 - Nothing is saved, so a reload starts over.
+- Figures are always printed in the English way, but a typed weight is read in the browser's
+  language. In German or French, "5,000" is refused, and "5000" works.
 
 ## Stet's parts
 

@@ -2,9 +2,9 @@
 import ../rules/made_up { books, on_offer }
 import ../rules/species { Species, Weights }
 import ../rules/trips { Gear, Ground, Trip }
-import ./made_up_year { Tile, brushed, day_of, is_own_enough, is_too_late, own, stop_with, tiles }
+import ./made_up_year { Tile, brushed, day_of, days_left, own, stop_with, tiles }
 import ./plain { Choices, Stop, cost, weight, worth }
-import ./steps { ready_made, with_one }
+import ./steps { on_slider, ready_made, with_one }
 import ./wording { headline, kilograms, money, so_many, thousands, tonnes }
 
 // The texts of all that a selector matches.
@@ -54,10 +54,6 @@ fn only_if(is_shown: Bool, text: Str) -> List<Text> {
   if is_shown { [text] } else { [] }
 }
 
-const too_late = "At the fleet's pace, some of this catch couldn't be landed by 31 December."
-
-const no_use_leasing = "At the fleet's pace, nothing runs out by 31 December, so no lease would add to this year's catch."
-
 fn verdict(choices: Choices, stop: Stop) -> Figures {
   trips = brushed(choices)
   empty = trips.count(trip => weight(trip.landed) == 0)
@@ -96,8 +92,7 @@ fn verdict(choices: Choices, stop: Stop) -> Figures {
     ("#basis", ["Based on {wording.landings(trips)}{including}."]),
     (
       "footer .caution",
-      only_if(trips.size < 5, "That's too few trips to plan a season on.")
-        + only_if(is_too_late(stop), too_late),
+      only_if(trips.size < 5, "That's too few trips to plan a season on."),
     ),
   ]
 
@@ -162,7 +157,7 @@ fn grid(choices: Choices) -> Figures {
 
   advice += only_if(
     not dashed.is_empty(),
-    "Dashed tiles don't count, since they have too few trips or would outlast the year.",
+    "Dashed tiles don't count, since they have too few trips.",
   )
   [
     (".tile .species", names),
@@ -191,9 +186,9 @@ pub fn unlocked(choices: Choices, leased: Weights) -> Unlocked {
 
 // The species on the slider, and what none of it, the useful part and the whole offer would unlock.
 pub fn slider(choices: Choices) -> (Species, Unlocked, Unlocked, Unlocked) {
-  species = unlocked(choices, Weights {}).stop.run_out[0]
+  species = on_slider(choices) else panic("there's no catch")
   whole = with_one(choices.leased, species, on_offer.kg(species))
-  useful_kg = plain.usable(brushed(choices), own, whole).kg(species)
+  useful_kg = plain.usable(brushed(choices), own, whole, days_left).kg(species)
   (
     species,
     unlocked(choices, with_one(whole, species, 0)),
@@ -208,17 +203,13 @@ fn leasing(choices: Choices) -> Figures {
   stops = if whole.stop.run_out.size == 1 { "stops" } else { "stop" }
   reach = if whole.stop.run_out == [species] {
     "Even with all of it, {species.name} still runs out first."
+  } else if whole.stop.run_out.is_empty() {
+    "The boats could use {kilograms(useful.leased.kg(species))} before the year ends."
   } else {
     "The boats could use {kilograms(useful.leased.kg(species))} before {wording.names(whole.stop)} {stops} them."
   }
 
   deal = unlocked(choices, choices.leased)
-  caution: List<Text> = if is_own_enough(choices) {
-    [no_use_leasing]
-  } else {
-    only_if(is_too_late(deal.stop), too_late)
-  }
-
   var all: Figures = [
     ("#leasing h2", ["What would leasing more {species.name} unlock?"]),
     ("#offer", ["{kilograms(on_offer.kg(species))} is on offer at £{price} a kilogram. {reach}"]),
@@ -234,7 +225,7 @@ fn leasing(choices: Choices) -> Figures {
         "before fuel and crew",
       ],
     ),
-    ("#leasing .caution", caution),
+    ("#leasing .caution", []),
   ]
 
   // The style sheet hides this label where the unused stretch is too narrow for it.
@@ -245,19 +236,21 @@ fn leasing(choices: Choices) -> Figures {
   all
 }
 
-fn hint(choices: Choices, suggested: Weights) -> Text {
-  is_leasing = choices.leased != Weights {}
-  deal = unlocked(choices, if is_leasing { choices.leased } else { suggested })
-  price = money(cost(deal.leased))
-  start = if is_leasing {
-    "Your leases cost {price}, and"
-  } else {
-    "Leasing {wording.leases(suggested)} for {price} would"
+const no_use_leasing = "No lease would add to this year's catch."
+
+fn hint(choices: Choices, suggested: Weights?) -> Text {
+  if choices.leased != Weights {} {
+    deal = unlocked(choices, choices.leased)
+    return "Your leases cost {money(cost(deal.leased))}, and unlock {money(deal.pounds)} of fish."
   }
 
-  how_much = if is_own_enough(choices) { "any" } else { "all" }
-  end = if is_too_late(deal.stop) { ", but too late for {how_much} of it to be landed" } else { "" }
-  "{start} unlock {money(deal.pounds)} of fish{end}."
+  deal = unlocked(choices, suggested else return no_use_leasing)
+  "Leasing {wording.leases(deal.leased)} for {money(cost(deal.leased))} would unlock {money(deal.pounds)} of fish."
+}
+
+fn outcome(deal: Unlocked) -> Text {
+  date = if deal.stop.run_out.is_empty() { "" } else { " {wording.when(deal.stop)}" }
+  "{so_many(deal.days, "more day")}, until {wording.run_out(deal.stop)}{date}"
 }
 
 fn terms(deal: Unlocked) -> Text { "Lease {wording.leases(deal.leased)}" }
@@ -265,16 +258,11 @@ fn terms(deal: Unlocked) -> Text { "Lease {wording.leases(deal.leased)}" }
 fn ladder(choices: Choices) -> Figures {
   rungs = ready_made(choices).map(leased => unlocked(choices, leased))
   [
-    ("#hint p", [hint(choices, rungs[0].leased)]),
+    ("#hint p", [hint(choices, rungs.first()?.leased)]),
     ("#ladder .terms", rungs.map(terms)),
     ("#ladder strong", rungs.map(rung => money(rung.pounds - cost(rung.leased)))),
-    (
-      "#ladder button small",
-      rungs.map(
-        rung => "{so_many(rung.days, "more day")}, until {wording.run_out(rung.stop)} {wording.when(rung.stop)}"
-      ),
-    ),
-    ("#ladder .too-late .terms", rungs.filter(rung => is_too_late(rung.stop)).map(terms)),
+    ("#ladder button small", rungs.map(outcome)),
+    ("#ladder p", only_if(rungs.is_empty(), no_use_leasing)),
     (
       "#ladder [aria-pressed=true] .terms",
       rungs.filter(rung => rung.leased == choices.leased).map(terms),

@@ -6,25 +6,21 @@ import ../rules/trips { Gear, Ground, Trip }
 import ./plain { Choices, Stop }
 
 pub const own = plain.left_of(books.allowance, books.trips)
+pub const days_left = plain.days_left(books.trips)
 
 pub fn brushed(choices: Choices) -> List<Trip> { plain.picked(books.trips, choices) }
 
 pub fn stop_with(choices: Choices, leased: Weights) -> Stop? {
-  plain.stop(brushed(choices), own, leased)
+  plain.stop(brushed(choices), own, leased, days_left)
 }
 
 // Days are counted from 0, so this is 1 September.
 pub const first_day = 243
 
+// The first day that the boats aren't fishing, which is New Year's Day if nothing runs out.
 pub fn day_of(stop: Stop) -> Int {
+  if stop.run_out.is_empty() { return 365 }
   first_day + stop.days * first_day / plain.days_at_sea(books.trips)
-}
-
-pub fn is_too_late(stop: Stop) -> Bool { day_of(stop) >= 365 }
-
-// The year ends before the boats need any lease, so none of what one unlocks is landed in it.
-pub fn is_own_enough(choices: Choices) -> Bool {
-  stop_with(choices, Weights {}) is some(stop) and is_too_late(stop)
 }
 
 pub fn date_of(stop: Stop) -> time.Date {
@@ -58,5 +54,5 @@ pub fn tiles(choices: Choices) -> List<Tile> {
 }
 
 pub fn Tile.counts(self) -> Bool {
-  @trips >= 5 and @stop is some(stop) and not is_too_late(stop)
+  @trips >= 5 and @stop is not none
 }

@@ -157,7 +157,7 @@ fn left_before(month: Int, species: Species) -> Int {
 }
 
 fn year(stop: Stop) -> Marks {
-  last_day = min(day_of(stop), 365)
+  last_day = day_of(stop)
   var all: Marks = []
   if last_day < 365 {
     all.push(sized(".tied-up", "left", last_day - july_first, 184))
@@ -166,14 +166,8 @@ fn year(stop: Stop) -> Marks {
   for species in Species.all {
     group = "#year .species-{species.name}"
     today = (first_day, own.kg(species))
-    caught = stop.caught.kg(species)
-    start = caught + stop.uncaught.kg(species)
-    end = start
-      - (if last_day < 365 {
-        caught
-      } else {
-        caught * (365 - first_day) / (day_of(stop) - first_day)
-      })
+    end = stop.uncaught.kg(species)
+    start = stop.caught.kg(species) + end
 
     all.push(
       (

@@ -3,10 +3,10 @@ import test_tabs { BrowserTab, css, open_blank_tab, open_tab }
 import ../rules/species { Weights }
 import ../rules/trips { Gear, Ground }
 import ./figures { figures }
-import ./made_up_year { is_own_enough, is_too_late, stop_with }
+import ./made_up_year { stop_with }
 import ./marks { marks }
 import ./plain { Choices }
-import ./steps { Pointer, Step, after, choices_after, perform, random_step }
+import ./steps { Pointer, Step, after, choices_after, on_slider, perform, random_step }
 
 with test_tabs
 
@@ -24,8 +24,8 @@ fn expect_figures(tab: BrowserTab, choices: Choices) {
     expect (selector, shown) == (selector, texts)
   }
 
-  if stop_with(choices, Weights {}) is some(stop) {
-    expect tab.value("Lease in kilograms") == "{choices.leased.kg(stop.run_out[0])}"
+  if on_slider(choices) is some(species) {
+    expect tab.value("Lease in kilograms") == "{choices.leased.kg(species)}"
   }
 }
 
@@ -82,9 +82,9 @@ test "a weight that's still being typed is what the page shows, and what any pre
 }
 
 // Few brushes are slow enough to meet the year's end, so the walks seldom find one.
-test "a lease that outlasts the year is shown as the model says, whether some or all of it is late" {
+test "the year's end is shown as the model says, whether or not it takes a lease to reach it" {
   set_time_limit(120s)
-  is_all_late = each(false, true)
+  is_own_enough = each(false, true)
   var rng = random.new(each(1, 2))
   loop {
     band = rng.below(12)
@@ -94,15 +94,18 @@ test "a lease that outlasts the year is shown as the model says, whether some or
       :bands(band, band),
     ]
     before = choices_after(brush)
-    leasing = after(:hint, before) else continue
-    is_late = stop_with(leasing, leasing.leased) is some(stop) and is_too_late(stop)
-    if not is_late or is_own_enough(before) != is_all_late { continue }
+    unaided = stop_with(before, Weights {}) else continue
+    lease: Step = if is_own_enough { :lease(1 + rng.below(9999)) } else { :hint }
+    leasing = after(lease, before) else continue
+    reaches_the_end = stop_with(leasing, leasing.leased) is some(stop) and stop.run_out.is_empty()
+    if not reaches_the_end or unaided.run_out.is_empty() != is_own_enough { continue }
 
     tab = open_still_page()
     for step in brush { perform(tab, step) }
     expect_figures(tab, before)
-    perform(tab, :hint)
+    perform(tab, lease)
     expect_figures(tab, leasing)
+    expect_marks(tab, leasing)
     return
   }
 }

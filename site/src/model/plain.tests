@@ -68,15 +68,33 @@ fn ends(trips: [Trip], own: Weights, leased: Weights) -> List<(Species, Repeats)
   found
 }
 
+// Counts the days at sea that the fleet can add, at its pace, before the date is in the next year.
+// Days of the year are counted from 0, so 243 is 1 September.
+pub fn days_left(all_trips: [Trip]) -> Int {
+  fished = days_at_sea(all_trips)
+  var days = 0
+  while fished > 0 and 243 + (days + 1) * 243 / fished < 365 { days += 1 }
+  days
+}
+
+// The trips have to have caught something, here and in all that uses this.
+fn last_moment(trips: [Trip], own: Weights, leased: Weights, days: Int) -> Repeats {
+  year_end = Repeats { top: days, bottom: days_at_sea(trips) }
+  (_, soonest) = ends(trips, own, leased)[0]
+  if is_fewer(year_end, soonest) { year_end } else { soonest }
+}
+
+// Nothing has run out if the year ends first.
 pub data Stop { run_out: List<Species>, days: Int, caught: Weights, uncaught: Weights }
 
-pub fn stop(trips: [Trip], own: Weights, leased: Weights) -> Stop? {
+pub fn stop(trips: [Trip], own: Weights, leased: Weights, days: Int) -> Stop? {
   all = ends(trips, own, leased)
-  (_, soonest) = try all.first()
-  caught = Weights.by(species => landed(trips, species) * soonest.top / soonest.bottom)
+  if all.is_empty() { return none }
+  last = last_moment(trips, own, leased, days)
+  caught = Weights.by(species => landed(trips, species) * last.top / last.bottom)
   Stop {
-    run_out: all.filter(end => not is_fewer(soonest, end.1)).map(end => end.0),
-    days: days_at_sea(trips) * soonest.top / soonest.bottom,
+    run_out: all.filter(end => not is_fewer(last, end.1)).map(end => end.0),
+    days: days_at_sea(trips) * last.top / last.bottom,
     caught,
     uncaught: Weights.by(species => own.kg(species) + leased.kg(species) - caught.kg(species)),
   }
@@ -88,15 +106,14 @@ fn lease_to_last(trips: [Trip], own: Weights, until: Repeats) -> Weights {
   )
 }
 
-// The trips have to have caught something, here and below.
-pub fn usable(trips: [Trip], own: Weights, leased: Weights) -> Weights {
-  lease_to_last(trips, own, ends(trips, own, leased)[0].1)
+pub fn usable(trips: [Trip], own: Weights, leased: Weights, days: Int) -> Weights {
+  lease_to_last(trips, own, last_moment(trips, own, leased, days))
 }
 
 // There's a lease to reach each moment at which another of the cooperative's own allowances runs
-// out, and one to reach the moment at which the whole offer does.
-pub fn ready_made(trips: [Trip], own: Weights, on_offer: Weights) -> List<Weights> {
-  last = ends(trips, own, on_offer)[0].1
+// out, and one to reach the moment at which the whole offer does or the year ends.
+pub fn ready_made(trips: [Trip], own: Weights, on_offer: Weights, days: Int) -> List<Weights> {
+  last = last_moment(trips, own, on_offer, days)
   moments =
     ends(trips, own, Weights {}).map(end => end.1).filter(moment => is_fewer(moment, last)) + [last]
   var leases = List<Weights>()

@@ -1,5 +1,5 @@
 // Compares the rules with the plain model, on books whose weights are small enough that species
-// often tie, aren't caught at all, or have nothing left.
+// often tie with each other or the year's end, aren't caught at all, or have nothing left.
 import widgets/range_slider { Range }
 import ../rules/forecast { forecast }
 import ../rules/ladder { ladder }
@@ -75,25 +75,39 @@ test "a forecast stops where the model does" (
     days: it.days,
     caught: it.caught,
     uncaught: it.uncaught,
-  }) == plain.stop(plain.picked(season.trips, Choices { gears }), own, leased)
+  })
+    == plain.stop(
+      plain.picked(season.trips, Choices { gears }),
+      own,
+      leased,
+      plain.days_left(season.trips),
+    )
 }
 
 test "leases unlock what the model says, and the ready-made ones are the model's" (
   voyage: Voyage,
   left: [Few; 6],
   offer: [Few; 6],
+  idle_days: Few,
 ) {
   (own, on_offer) = (weights(left, times: 2), weights(offer, times: 7))
   trips = books([voyage], own).trips
-  before = plain.stop(trips, own, Weights {}) else return
-  after = plain.stop(trips, own, on_offer) else panic("the trip caught something")
+
+  // Another boat's empty trip sets the pace, so that the year may end at any step, or after them.
+  season = Season(
+    books([voyage], own).allowance,
+    trips + [trip(Weights {}, days: 1 + idle_days * idle_days)],
+  )
+  days = plain.days_left(season.trips)
+  before = plain.stop(trips, own, Weights {}, days) else return
+  after = plain.stop(trips, own, on_offer, days) else panic("the trip caught something")
 
   mixture = Way {}.mixture(trips)
   deal = appraise(mixture, own, on_offer)
   expect deal.extra_days == after.days - before.days
   expect deal.gain()
     == plain.worth(after.caught) - plain.worth(before.caught) - plain.cost(on_offer)
-  expect usable_part(mixture, own, on_offer) == plain.usable(trips, own, on_offer)
+  expect usable_part(mixture, own, on_offer) == plain.usable(trips, own, on_offer, days)
   expect ladder(mixture, own, on_offer).map(step => step.leased)
-    == plain.ready_made(trips, own, on_offer)
+    == plain.ready_made(trips, own, on_offer, days)
 }

@@ -4,7 +4,7 @@ import test_tabs { BrowserTab, css }
 import ../rules/made_up { on_offer }
 import ../rules/species { Species, Weights }
 import ../rules/trips { Gear, Ground, Month }
-import ./made_up_year { brushed, own, stop_with, tile }
+import ./made_up_year { brushed, days_left, own, stop_with, tile }
 import ./plain { Choices }
 
 // The bands of depth are counted from 0, and the ready-made leases from 1.
@@ -66,7 +66,7 @@ pub fn after(step: Step, before: Choices) -> Choices? {
       choices = pressed.choices
     }
     :lease(kg) => {
-      species = (try stop_with(before, Weights {})).run_out[0]
+      species = try on_slider(before)
       choices.leased = with_one(before.leased, species, min(max(kg, 0), on_offer.kg(species)))
     }
     :ready_made(number) => {
@@ -74,8 +74,8 @@ pub fn after(step: Step, before: Choices) -> Choices? {
       choices.leased = if leases == before.leased { Weights {} } else { leases }
     }
     :hint => {
-      suggested = try ready_made(before).first()
-      choices.leased = if before.leased == Weights {} { suggested } else { Weights {} }
+      if stop_with(before, Weights {}) is none { return none }
+      choices.leased = if before.leased == Weights {} { try ready_made(before).first() } else { Weights {} }
     }
     :drop_lease(species) => {
       if before.leased.kg(species) == 0 { return none }
@@ -90,13 +90,18 @@ pub fn after(step: Step, before: Choices) -> Choices? {
   choices
 }
 
+// There's no slider if the brushed trips caught nothing.
+pub fn on_slider(choices: Choices) -> Species? {
+  (try stop_with(choices, Weights {})).run_out.first() else Species.cod
+}
+
 pub fn with_one(weights: Weights, changed: Species, kg: Int) -> Weights {
   Weights.by(species => if species == changed { kg } else { weights.kg(species) })
 }
 
 pub fn ready_made(choices: Choices) -> List<Weights> {
   if stop_with(choices, Weights {}) is none { return [] }
-  plain.ready_made(brushed(choices), own, on_offer)
+  plain.ready_made(brushed(choices), own, on_offer, days_left)
 }
 
 // The grid has six headings, and then a heading and five tiles for each row.

@@ -1,7 +1,7 @@
 // How the model expects figures to be written. It doesn't use words.stet, which it checks.
 import ../rules/species { Species, Weights }
 import ../rules/trips { Trip }
-import ./made_up_year { date_of, is_too_late }
+import ./made_up_year { date_of }
 import ./plain { Stop }
 
 pub const months: List<Text> = [
@@ -47,14 +47,17 @@ fn listed(items: [Text]) -> Text {
 pub fn names(stop: Stop) -> Text { listed(stop.run_out.map(species => species.name)) }
 
 pub fn labels(stop: Stop) -> Text {
+  if stop.run_out.is_empty() { return "Year ends first" }
   stop.run_out[0].label + names(stop)[stop.run_out[0].name.size..]
 }
 
 pub fn run_out(stop: Stop) -> Text {
+  if stop.run_out.is_empty() { return "the year ends" }
   if stop.run_out.size == 1 { "{names(stop)} runs out" } else { "{names(stop)} run out" }
 }
 
 pub fn headline(stop: Stop) -> Text {
+  if stop.run_out.is_empty() { return "The year ends first" }
   if stop.run_out.size == 1 {
     "{labels(stop)} runs out first"
   } else {
@@ -63,7 +66,7 @@ pub fn headline(stop: Stop) -> Text {
 }
 
 pub fn when(stop: Stop) -> Text {
-  if is_too_late(stop) { return "after the year's end" }
+  if stop.run_out.is_empty() { return "on 31 December" }
   "around {date_of(stop).day} {months[date_of(stop).month - 1]}"
 }
 

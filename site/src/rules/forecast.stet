@@ -35,6 +35,16 @@ pub fn forecast(season: Season, way: Way, leased: Weights = Weights {}) -> Forec
     }
   }
 
+  // No day or fish is counted after 31 December. The 122 days from September on have room for less
+  // than 122 / 243 of the days at sea so far.
+  spec fished = season.trips.sum(trip => trip.days)
+  claim if result.projection is some(projection) {
+    projection.days * 243 < 122 * fished and every species: Species {
+      projection.caught.kg(species) * result.mixture.days * 243
+        <= 122 * fished * result.mixture.landed.kg(species)
+    }
+  }
+
   mixture = way.mixture(season.trips)
   Forecast { mixture, leased, projection: project(mixture, season.remaining.plus(leased)) }
 }

@@ -7,7 +7,8 @@ to August, and asks how the fleet should fish for the rest of the year.
 - **Brush a way of fishing.** Pick grounds on the sea chart and gear on the bars. Drag across the
   depths and months, or use their sliders. Escape gives up a drag.
 - **See what stops the boats.** The catch mixture of those trips is run forward against what remains
-  of each allowance. The page names the species that runs out, and values what's left uncaught.
+  of each allowance. The page names the species that runs out, or says that the year ends first, and
+  values what's left uncaught.
 - **Compare** every ground with every gear, and press a tile to brush that pair.
 - **Lease** more of the species that runs out, with the slider or a ready-made lease.
 - **Check** it against the books and the list of trips. The bar at the bottom undoes any choice.
@@ -24,17 +25,11 @@ The rules are in site/src/rules, which has no vars or views, and the views are i
 
 ## Open questions for the owner
 
-SPEC.md doesn't settle these. Please answer the first before anyone plans a season on this page.
+SPEC.md doesn't settle these.
 
-1. **Should projections stop at 31 December?** They run until an allowance is gone, so one that
-   outlasts the year counts fish that there's no time to land. The projection and the leasing panel
-   warn of that, but the bar at the bottom and the books don't. Such a tile also can't be starred,
-   which can make the advice worse. Pick Selective trawl and the last ready-made lease, and the star
-   moves to a tile that leaves £685,509, though carrying on until 31 December would leave about
-   £263,000. The alternative is to stop at the year's end too, and then sometimes name no species.
-2. **Should a reload keep the brush and the leases?** It starts over. They could be kept in the
+1. **Should a reload keep the brush and the leases?** It starts over. They could be kept in the
    address, which would also let a plan be shared.
-3. **Should any species be leasable by hand?** The slider is for the one that runs out with no
+2. **Should any species be leasable by hand?** The slider is for the one that runs out with no
    leases. Once cod is leased and hake runs out first, hake comes only in a ready-made lease.
 
 ## The rules that it keeps
@@ -44,21 +39,21 @@ These are proved for any trips, allowances, brush and leases.
 | Rule | Proved in |
 |-|-|
 | For each species, what all the trips landed and what remains add up to its allowance exactly. Books that are over an allowance are refused, and no others are. | season.stet |
-| Filters never restore quota. Whatever is brushed, the landings of all trips, the projected catch and the uncaught fish add up to the allowance and the lease, in each species' row of the books. | forecast.stet, accounts.stet |
+| Filters never restore quota. Whatever is brushed, and whichever stops the boats, the landings of all trips, the projected catch and the uncaught fish add up to the allowance and the lease, in each species' row of the books. | forecast.stet, accounts.stet |
 | A brush picks exactly the trips at its grounds, gear, depths and months, with both ends included. Each ring, bar and column adds up its own trips, with each species counted once, and no trip is in two bands of depth. | way.stet, slices.stet, species.stet |
 | A trip that caught nothing still adds its days to a mixture and to the fleet's pace, and what a trip caught never decides whether it's brushed. | mixture.stet, calendar.stet, way.stet |
-| A projection stops at the first exhausted species. That one is used up, none would have run out sooner, and the rest are caught in the mixture's proportions. There's a projection whenever the brushed trips landed anything. | projection.stet, forecast.stet |
-| A projection names every species that runs out at that moment, and no other. | projection.stet, forecast.stet |
-| Fishing at the mixture's rate for the days given breaks no allowance, and one more day would. | projection.stet, forecast.stet |
+| The year has as many whole days at sea left as fit by 31 December at the fleet's pace. No forecast counts a day or a fish after that. | calendar.stet, room.stet, forecast.stet |
+| A projection stops at the first exhausted species or after those days, whichever is sooner. Every species is caught in the mixture's proportions until then, rounded down, and none beyond its allowance and lease. There's a projection whenever the brushed trips landed anything. | projection.stet, forecast.stet |
+| A projection names every species that runs out at that moment, even if the year ends then too, and no other. It says that the year ends first only if there's none. | projection.stet, forecast.stet |
+| Fishing at the mixture's rate for the days given breaks no allowance, and one more day would break one or be in the next year. | projection.stet, forecast.stet |
 | A larger lease never shortens the season, or lowers the catch of any species or what the catch sells for. | forecast.stet |
 | A lease's extra days, catch and value are the differences between the projections with it and without it. Its cost is for all of it. | leasing.stet |
-| A lease counts as too late for any of its fish exactly when the boats' own allowances would outlast the year, and as in time when the boats would stop within it. | leasing.stet |
 | The part of a lease that the boats could use catches as much as the whole, and has at most a kilogram of any species to spare. | leasing.stet |
-| Each ready-made lease is on offer, and the boats could use all of it. It has more of the species that stopped the one before, and brings in no other. The last goes as far as the whole offer would, and there are none only if the offer unlocks nothing. | ladder.stet |
+| Each ready-made lease is on offer, and the boats could use all of it. It has the fewest whole kilograms that last until they stop. It has more of the species that stopped the one before, and brings in no other. None follows one that reaches the year's end. The last goes as far as the whole offer would, and there are none only if the offer unlocks nothing. | ladder.stet |
 | The page's leases are never for more than is on offer, whatever is pressed or typed. Setting one species' lease changes no other. | leases.stet |
-| Every ground and gear has a tile, with its own forecast. The starred one leaves the least of those that have five trips and fit in the year. | comparison.stet |
+| Every ground and gear has a tile, with its own forecast. The starred one leaves the least of those that have a catch and five trips. | comparison.stet |
 | The value or lease cost of one species is right to the nearest pound. A total is the sum of those, and so is within £3. | money.stet |
-| The day that the boats stop follows from the fleet's pace, rounded down. In the chart of the year, each month starts at what was left then, and the past ends at what remains. The line ahead never falls below what's left uncaught, and one that outlasts the year falls by the year's share of the catch. | calendar.stet, timeline.stet |
+| The day that the boats stop follows from the fleet's pace, rounded down. In the chart of the year, each month starts at what was left then, and the past ends at what remains. The line ahead falls to what's left uncaught on the day that the boats stop, or at the year's end. | calendar.stet, timeline.stet |
 
 ### Where the proofs stop
 
@@ -92,13 +87,15 @@ at random while checking each row of the books.
 - A projection supposes that every boat fishes in the brushed way from 1 September, at the average
   catch per day at sea of the brushed trips. Brushing months only chooses those trips.
 - Days and kilograms are rounded down. Each species' value is rounded to the pound before it's added.
-- Dates suppose that the fleet goes to sea as often as it has so far. A projection isn't cut short
-  at 31 December, but the page warns when one would outlast the year, and says so when no lease could
-  add to this year's catch.
+- Dates suppose that the fleet goes to sea as often as it has so far, which leaves 777 whole days at
+  sea by 31 December. If the year ends first, each catch is 777 days at the brushed rate, the rest is
+  left uncaught, and no species is named. One that runs out at exactly 777 days is still named.
+- A ready-made lease that reaches the year's end is the last. If the cooperative's own allowances
+  cover the 777 days there are none, and the page says that no lease would add to this year's catch.
 - Species that run out at exactly the same moment are named together, and the one that's listed
   first gives the color and gets the lease slider. An allowance that's used up doesn't stop a way of
   fishing that never catches that species.
-- A tile can't be starred if it has fewer than five trips, or would outlast the year.
+- Any tile with a catch and five trips can be starred.
 - Leases are only tried out, and never change the books. They stay when the brush changes. One is
   paid for in full, and any of it that's unused counts as uncaught. Gains are before fuel and crew,
   and prices are fixed.

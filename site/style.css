@@ -25,6 +25,7 @@
 .species-saithe { --species: light-dark(#2c9a85, #45bba4); }
 .species-hake { --species: light-dark(#8c5cc2, #ad85e0); }
 .species-monkfish { --species: light-dark(#7a6652, #b59d84); }
+.species-none { --species: var(--muted-foreground); }
 
 .fish { flex: none; fill: var(--species); }
 .fish circle { fill: var(--panel); }

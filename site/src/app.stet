@@ -39,7 +39,7 @@ view Page() {
           on_offer={on_offer}
           leases={edit @leases}
         />
-        <Basis season={books} mixture={@outlook.mixture} projection={projection}/>
+        <Basis mixture={@outlook.mixture}/>
       } else {
         <NothingToProject mixture={@outlook.mixture} on.reset={@way = Way {}}/>
       }

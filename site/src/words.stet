@@ -46,10 +46,17 @@ pub fn with_verb(several: [Species], verb: Str) -> Text {
   "{names(several)} {verb}{if several.size == 1 { "s" } else { "" }}"
 }
 
-pub fn runs_out(exhausted: [Species]) -> Text {
-  order = if exhausted.size == 1 { "first" } else { "together" }
-  capitalized("{with_verb(exhausted, "run")} out {order}")
+// What stops the boats, as in "cod runs out" or "the year ends".
+pub fn ending(exhausted: [Species]) -> Text {
+  if exhausted.is_empty() { "the year ends" } else { "{with_verb(exhausted, "run")} out" }
 }
+
+pub fn headline(exhausted: [Species]) -> Text {
+  order = if exhausted.size > 1 { "together" } else { "first" }
+  capitalized("{ending(exhausted)} {order}")
+}
+
+pub const no_use_leasing = "No lease would add to this year's catch."
 
 pub fn leases(leased: Weights) -> Text {
   named = Species.all.filter(species => leased.kg(species) > 0)
@@ -70,7 +77,6 @@ pub fn months(span: Range) -> Text {
 
 // When the fleet will have spent this many more days at sea.
 pub fn when(season: Season, days_at_sea: Int) -> Text {
-  if not calendar.fits_in_year(season, days_at_sea) { return "after the year's end" }
   (month, day) = calendar.month_and_day(calendar.day_reached(season, days_at_sea))
   "around {day} {calendar.month_name(month)}"
 }
@@ -82,8 +88,9 @@ pub fn percent(part: Int, whole: Int) -> F64 {
 
 expect pounds(-1170) == "−£1,170"
 expect (count(1, "trip"), count(1548, "day")) == ("1 trip", "1,548 days")
-expect runs_out([:hake]) == "Hake runs out first"
-expect runs_out([:cod, :saithe, :hake]) == "Cod, saithe and hake run out together"
+expect headline([]) == "The year ends first"
+expect headline([:hake]) == "Hake runs out first"
+expect headline([:cod, :saithe, :hake]) == "Cod, saithe and hake run out together"
 expect (percent(1, 3), percent(0, 0)) == (33.33, 0.0)
 expect [0, 440, 9949, 12_600].map(tonnes) == ["0", "0.4", "9.9", "13"]
 expect [30, 205].map(price) == ["£0.30", "£2.05"]

@@ -90,10 +90,7 @@ fn verdict(choices: Choices, stop: Stop) -> Figures {
       }),
     ),
     ("#basis", ["Based on {wording.landings(trips)}{including}."]),
-    (
-      "footer .caution",
-      only_if(trips.size < 5, "That's too few trips to plan a season on."),
-    ),
+    ("footer .caution", only_if(trips.size < 5, "That's too few trips to plan a season on.")),
   ]
 
   // The style sheet hides this label where the days tied up are too few to hold it.

@@ -53,6 +53,4 @@ pub fn tiles(choices: Choices) -> List<Tile> {
   all
 }
 
-pub fn Tile.counts(self) -> Bool {
-  @trips >= 5 and @stop is not none
-}
+pub fn Tile.counts(self) -> Bool { @trips >= 5 and @stop is not none }

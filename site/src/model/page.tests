@@ -135,6 +135,10 @@ const pinned: List<List<Step>> = [
   [:lease(999_999_999)],
   [:ready_made(2)],
   [:ready_made(2), :lease(0)],
+  [:gear(:selective_trawl), :ready_made(5)],
+  [:ground(:north_reef), :gear(:selective_trawl), :bands(0, 4), :lease(5000)],
+  [:ground(:fair_bank), :gear(:gillnet), :lease(21_654)],
+  [:ground(:fair_bank), :gear(:gillnet), :lease(21_655)],
   [:gear(:seine), :ground(:fair_bank), :ground(:the_edge), :ready_made(1)],
   [:gear(:seine), :ground(:fair_bank), :ground(:the_edge), :ready_made(2)],
   [:ground(:long_hole), :gear(:gillnet), :months(1, 5), :ready_made(2)],

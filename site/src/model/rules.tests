@@ -4,6 +4,7 @@ import widgets/range_slider { Range }
 import ../rules/forecast { forecast }
 import ../rules/ladder { ladder }
 import ../rules/leasing { appraise, usable_part }
+import ../rules/room { room_left }
 import ../rules/samples { trip }
 import ../rules/season { Season }
 import ../rules/species { Weights }
@@ -103,11 +104,12 @@ test "leases unlock what the model says, and the ready-made ones are the model's
   after = plain.stop(trips, own, on_offer, days) else panic("the trip caught something")
 
   mixture = Way {}.mixture(trips)
-  deal = appraise(mixture, own, on_offer)
+  deal = appraise(mixture, room_left(season), on_offer)
   expect deal.extra_days == after.days - before.days
   expect deal.gain()
     == plain.worth(after.caught) - plain.worth(before.caught) - plain.cost(on_offer)
-  expect usable_part(mixture, own, on_offer) == plain.usable(trips, own, on_offer, days)
-  expect ladder(mixture, own, on_offer).map(step => step.leased)
+  expect usable_part(mixture, room_left(season), on_offer)
+    == plain.usable(trips, own, on_offer, days)
+  expect ladder(mixture, room_left(season), on_offer).map(step => step.leased)
     == plain.ready_made(trips, own, on_offer, days)
 }

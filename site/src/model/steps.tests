@@ -75,7 +75,11 @@ pub fn after(step: Step, before: Choices) -> Choices? {
     }
     :hint => {
       if stop_with(before, Weights {}) is none { return none }
-      choices.leased = if before.leased == Weights {} { try ready_made(before).first() } else { Weights {} }
+      choices.leased = if before.leased == Weights {} {
+        try ready_made(before).first()
+      } else {
+        Weights {}
+      }
     }
     :drop_lease(species) => {
       if before.leased.kg(species) == 0 { return none }

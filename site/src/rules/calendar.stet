@@ -44,11 +44,12 @@ pub fn day_reached(season: Season, days_at_sea: Int) -> Int {
   today + days_at_sea * today / season.trips.sum(trip => trip.days)
 }
 
-pub fn fits_in_year(season: Season, days_at_sea: Int) -> Bool {
-  // September to December is 122 days.
-  claim if days_at_sea >= 0 {
-    result == (days_at_sea * 243 < 122 * season.trips.sum(trip => trip.days))
-  }
+// The whole days at sea that fit by 31 December, at that pace.
+pub fn days_at_sea_left(season: Season) -> Int {
+  // September to December is 122 days. With no trips there's no pace, and there are no days.
+  spec fished = season.trips.sum(trip => trip.days)
+  claim result >= 0
+  claim if fished > 0 { result * 243 < 122 * fished <= (result + 1) * 243 } else { result == 0 }
 
-  day_reached(season, days_at_sea) < year_days
+  ((year_days - today) * season.trips.sum(trip => trip.days) - 1) / today
 }

@@ -1,4 +1,3 @@
-import ./calendar
 import ./forecast { Forecast, forecast }
 import ./money { Pounds, total_sale_value }
 import ./season { Season }
@@ -32,13 +31,12 @@ pub fn Pairing.applied_to(self, way: Way) -> Way {
 pub data Outcome { pairing: Pairing, outlook: Forecast, uncaught_value: Pounds, is_sound: Bool }
 
 // A tile has its own pairing's forecast, and values what that leaves. It counts if it has five
-// trips to go by, and its boats would stop before the year's end.
+// trips to go by.
 spec fn is_right(tile: Outcome, season: Season, way: Way, leased: Weights) -> Bool {
   tile.outlook == forecast(season, tile.pairing.applied_to(way), leased: leased)
     and if tile.outlook.projection is some(projection) {
       tile.uncaught_value == total_sale_value(projection.uncaught)
-        and tile.is_sound
-          == (tile.outlook.mixture.trips >= 5 and calendar.fits_in_year(season, projection.days))
+        and tile.is_sound == (tile.outlook.mixture.trips >= 5)
     } else {
       not tile.is_sound
     }
@@ -65,14 +63,11 @@ fn outcome(season: Season, way: Way, leased: Weights, pairing: Pairing) -> Outco
 
   outlook = forecast(season, pairing.applied_to(way), leased: leased)
   uncaught = outlook.projection?.uncaught else season.remaining.plus(leased)
-  is_sound = outlook.projection is some(projection)
-    and not outlook.mixture.is_thin()
-    and calendar.fits_in_year(season, projection.days)
+  is_sound = outlook.projection is not none and not outlook.mixture.is_thin()
   Outcome { pairing, outlook, uncaught_value: total_sale_value(uncaught), is_sound }
 }
 
-// The pairing that leaves least uncaught, out of those that have enough trips to go by and that
-// could be fished before the year's end.
+// The pairing that leaves least uncaught, out of those that have enough trips to go by.
 pub fn least_wasteful(outcomes: [Outcome]) -> Outcome? {
   claim (result is none) == not outcomes.any(each => each.is_sound)
   claim if result is some(best) {

@@ -2,8 +2,9 @@ import ./lemmas { goes_as_far, more_quota_goes_as_far }
 import ./mixture { Mixture, adds_up }
 import ./money { more_fish_sells_for_no_less, total_sale_value }
 import ./projection {
-  Projection, is_safe_to_follow, names_all_that_run_out, project, stops_at_first_exhausted,
+  Projection, is_safe_to_follow, names_all_that_run_out, project, stops_at_first_limit,
 }
+import ./room { Room, room_left }
 import ./season { Season }
 import ./species { Species, Weights }
 import ./way { Way, is_brushed }
@@ -20,9 +21,9 @@ pub fn forecast(season: Season, way: Way, leased: Weights = Weights {}) -> Forec
   claim (result.projection is none) == result.mixture.landed.is_empty()
 
   claim if result.projection is some(projection) {
-    stops_at_first_exhausted(projection, result.mixture, season.remaining.plus(leased))
-      and is_safe_to_follow(projection, result.mixture, season.remaining.plus(leased))
-      and names_all_that_run_out(projection, result.mixture, season.remaining.plus(leased))
+    stops_at_first_limit(projection, result.mixture, room_left(season).plus(leased))
+      and is_safe_to_follow(projection, result.mixture, room_left(season).plus(leased))
+      and names_all_that_run_out(projection, result.mixture, room_left(season).plus(leased))
   }
 
   // Whatever is brushed, the landings of every trip still count against the allowance.
@@ -46,7 +47,27 @@ pub fn forecast(season: Season, way: Way, leased: Weights = Weights {}) -> Forec
   }
 
   mixture = way.mixture(season.trips)
-  Forecast { mixture, leased, projection: project(mixture, season.remaining.plus(leased)) }
+  room = room_left(season).plus(leased)
+  projection = project(mixture, room)
+  if projection is some(found) {
+    prove season.trips.size > 0
+    prove room.days * 243 < 122 * fished
+    proof what_fits_the_room_fits_the_year(found, mixture, room, 122 * fished)
+  }
+
+  Forecast { mixture, leased, projection }
+}
+
+proof fn what_fits_the_room_fits_the_year(
+  projection: Projection,
+  mixture: Mixture,
+  room: Room,
+  year: Int,
+) {
+  require is_safe_to_follow(projection, mixture, room) and room.days * 243 < year
+  claim projection.days * 243 < year and every species: Species {
+    projection.caught.kg(species) * mixture.days * 243 <= year * mixture.landed.kg(species)
+  }
 }
 
 // Leasing more never ends the season sooner, and never lowers the catch of any species or what the
@@ -64,9 +85,9 @@ pub proof fn a_lease_never_does_harm(season: Season, way: Way, less: Weights, mo
   if before.projection is some(sooner) and after.projection is some(later) {
     more_quota_goes_as_far(
       before.mixture,
-      season.remaining.plus(less),
+      room_left(season).plus(less),
       sooner,
-      season.remaining.plus(more),
+      room_left(season).plus(more),
       later,
     )
     more_fish_sells_for_no_less(sooner.caught, later.caught)

@@ -1,12 +1,11 @@
-import ./calendar { fits_in_year }
 import ./lemmas {
   any_first_will_do, the_part_stops_with_the_whole, more_quota_goes_as_far,
-  rounding_up_gives_the_usable_part, just_enough_spares_little,
+  rounding_up_gives_the_usable_part, just_enough_spares_little, the_named_limit_stops_the_boats,
 }
 import ./mixture { Mixture }
 import ./money { Pounds, total_lease_cost, total_sale_value }
-import ./projection { Projection, project, stops_at_first_exhausted }
-import ./season { Season }
+import ./projection { Projection, project, stops_at_first_limit }
+import ./room { Limit, Room }
 import ./species { Kg, Species, Weights }
 
 // Some leases, and what they change from fishing in the same way without them.
@@ -25,26 +24,11 @@ pub fn Deal.gain(self) -> Pounds {
   @extra_value - @cost
 }
 
-// How much of what a deal unlocks would be landed after 31 December, at the fleet's pace.
-pub type Lateness = in_time | partly_late | all_late
-
-pub fn Deal.lateness(self, season: Season) -> Lateness {
-  // The 122 days from September to December have room for 122 / 243 of the days fished so far.
-  spec room = 122 * season.trips.sum(trip => trip.days)
-  claim if 0 <= @extra_days <= @projection.days {
-    (result == :in_time) == (@projection.days * 243 < room)
-      and (result == :all_late) == ((@projection.days - @extra_days) * 243 >= room)
-  }
-
-  if fits_in_year(season, @projection.days) { return :in_time }
-  if fits_in_year(season, @projection.days - @extra_days) { :partly_late } else { :all_late }
-}
-
 // A deal's figures are the differences between the projections with its leases and without them.
 // All of a lease is paid for, whether or not it's used.
-pub spec fn is_fairly_appraised(deal: Deal, mixture: Mixture, remaining: Weights) -> Bool {
-  before = project(mixture, remaining) else return false
-  after = project(mixture, remaining.plus(deal.leased)) else return false
+pub spec fn is_fairly_appraised(deal: Deal, mixture: Mixture, room: Room) -> Bool {
+  before = project(mixture, room) else return false
+  after = project(mixture, room.plus(deal.leased)) else return false
   deal.projection == after
     and before.days + deal.extra_days == after.days
     and total_sale_value(before.caught) + deal.extra_value == total_sale_value(after.caught)
@@ -54,17 +38,17 @@ pub spec fn is_fairly_appraised(deal: Deal, mixture: Mixture, remaining: Weights
     }
 }
 
-pub fn appraise(mixture: Mixture, remaining: Weights, leased: Weights) -> Deal {
+pub fn appraise(mixture: Mixture, room: Room, leased: Weights) -> Deal {
   require not mixture.landed.is_empty()
-  claim result.leased == leased and is_fairly_appraised(result, mixture, remaining)
-  claim stops_at_first_exhausted(result.projection, mixture, remaining.plus(leased))
+  claim result.leased == leased and is_fairly_appraised(result, mixture, room)
+  claim stops_at_first_limit(result.projection, mixture, room.plus(leased))
 
   // A lease never ends the season sooner, and never lowers what the catch sells for.
   claim result.extra_days >= 0 and result.extra_value >= 0
 
-  before = stop(mixture, remaining)
-  after = stop(mixture, remaining.plus(leased))
-  proof more_quota_goes_as_far(mixture, remaining, before, remaining.plus(leased), after)
+  before = stop(mixture, room)
+  after = stop(mixture, room.plus(leased))
+  proof more_quota_goes_as_far(mixture, room, before, room.plus(leased), after)
   Deal {
     leased,
     projection: after,
@@ -75,53 +59,43 @@ pub fn appraise(mixture: Mixture, remaining: Weights, leased: Weights) -> Deal {
   }
 }
 
-pub fn stop(mixture: Mixture, available: Weights) -> Projection {
+pub fn stop(mixture: Mixture, room: Room) -> Projection {
   require not mixture.landed.is_empty()
-  claim project(mixture, available) == result
-  claim stops_at_first_exhausted(result, mixture, available)
+  claim project(mixture, room) == result
+  claim stops_at_first_limit(result, mixture, room)
 
-  project(mixture, available) else panic("a mixture that catches something runs out")
+  project(mixture, room) else panic("a mixture that catches something has a projection")
 }
 
-// With these leases added to what remains, the boats catch this species and no other runs out
-// sooner.
-pub spec fn stops_the_boats(
-  species: Species,
-  leased: Weights,
-  rates: Weights,
-  remaining: Weights,
-) -> Bool {
-  rates.kg(species) > 0 and every other: Species {
-    (remaining.kg(species) + leased.kg(species)) * rates.kg(other)
-      <= (remaining.kg(other) + leased.kg(other)) * rates.kg(species)
+// With these leases added to the room, the boats are using this limit up, and no other would be
+// gone before it.
+pub spec fn stops_the_boats(limit: Limit, leased: Weights, mixture: Mixture, room: Room) -> Bool {
+  (left, rate) = (limit.left_in(room) + limit.leased_in(leased), limit.used_by(mixture))
+  rate > 0 and left * mixture.days <= room.days * rate and every species: Species {
+    left * mixture.landed.kg(species) <= (room.quota.kg(species) + leased.kg(species)) * rate
   }
 }
 
 // A part of some leases has, of each species, just enough to last until the whole of them would
 // stop the boats.
-pub spec fn is_usable_part(
-  part: Weights,
-  leased: Weights,
-  rates: Weights,
-  remaining: Weights,
-) -> Bool {
-  part.fits_in(leased) and any first: Species { lasts_until(first, part, leased, rates, remaining) }
+pub spec fn is_usable_part(part: Weights, leased: Weights, mixture: Mixture, room: Room) -> Bool {
+  part.fits_in(leased) and any first: Limit { lasts_until(first, part, leased, mixture, room) }
 }
 
 pub spec fn lasts_until(
-  first: Species,
+  first: Limit,
   part: Weights,
   leased: Weights,
-  rates: Weights,
-  remaining: Weights,
+  mixture: Mixture,
+  room: Room,
 ) -> Bool {
-  limit = remaining.kg(first) + leased.kg(first)
-  stops_the_boats(first, leased, rates, remaining) and every species: Species {
+  left = first.left_in(room) + first.leased_in(leased)
+  stops_the_boats(first, leased, mixture, room) and every species: Species {
     is_just_enough(
       part.kg(species),
-      remaining.kg(species),
-      limit * rates.kg(species),
-      rates.kg(first),
+      room.quota.kg(species),
+      left * mixture.landed.kg(species),
+      first.used_by(mixture),
     )
   }
 }
@@ -134,20 +108,19 @@ pub spec fn is_just_enough(lease: Int, owned: Int, top: Int, bottom: Int) -> Boo
 }
 
 // Cuts some leases down to the part that the boats could use before they're stopped.
-pub fn usable_part(mixture: Mixture, remaining: Weights, leased: Weights) -> Weights {
+pub fn usable_part(mixture: Mixture, room: Room, leased: Weights) -> Weights {
   require not mixture.landed.is_empty()
-  claim is_usable_part(result, leased, mixture.landed, remaining)
+  claim is_usable_part(result, leased, mixture, room)
 
-  available = remaining.plus(leased)
+  available = room.plus(leased)
   stopped_by = stop(mixture, available).stopped_by
-  (limit, rate) = (available.kg(stopped_by), mixture.landed.kg(stopped_by))
+  (left, rate) = (stopped_by.left_in(available), stopped_by.used_by(mixture))
 
   // This rounds up, since a lease that was a part of a kilogram short would run out first itself.
-  needed = Weights.by(species => (limit * mixture.landed.kg(species)).ceil_div(rate))
-  usable = Weights.by(species => max(needed.kg(species) - remaining.kg(species), 0))
-  proof rounding_up_gives_the_usable_part(
-    stopped_by, limit, needed, usable, leased, mixture.landed, remaining,
-  )
+  needed = Weights.by(species => (left * mixture.landed.kg(species)).ceil_div(rate))
+  usable = Weights.by(species => max(needed.kg(species) - room.quota.kg(species), 0))
+  proof the_named_limit_stops_the_boats(stopped_by, leased, mixture, room)
+  proof rounding_up_gives_the_usable_part(stopped_by, left, needed, usable, leased, mixture, room)
   usable
 }
 
@@ -155,29 +128,30 @@ pub fn usable_part(mixture: Mixture, remaining: Weights, leased: Weights) -> Wei
 // any species that's still leased.
 pub proof fn the_usable_part_loses_nothing(
   mixture: Mixture,
-  remaining: Weights,
+  room: Room,
   leased: Weights,
   whole: Projection,
   usable: Weights,
   part: Projection,
 ) {
-  require is_usable_part(usable, leased, mixture.landed, remaining)
-  require stops_at_first_exhausted(whole, mixture, remaining.plus(leased))
-  require stops_at_first_exhausted(part, mixture, remaining.plus(usable))
+  require is_usable_part(usable, leased, mixture, room)
+  require stops_at_first_limit(whole, mixture, room.plus(leased))
+  require stops_at_first_limit(part, mixture, room.plus(usable))
   claim part.caught == whole.caught and part.days == whole.days
   claim has_little_to_spare(usable, part)
 
-  spec (rates, first) = (mixture.landed, whole.stopped_by)
-  any_first_will_do(first, usable, leased, rates, remaining)
-  the_part_stops_with_the_whole(first, usable, leased, rates, remaining)
-  more_quota_goes_as_far(mixture, remaining.plus(usable), part, remaining.plus(leased), whole)
-  more_quota_goes_as_far(mixture, remaining.plus(leased), whole, remaining.plus(usable), part)
+  spec first = whole.stopped_by
+  the_named_limit_stops_the_boats(first, leased, mixture, room)
+  any_first_will_do(first, usable, leased, mixture, room)
+  the_part_stops_with_the_whole(first, usable, leased, mixture, room)
+  more_quota_goes_as_far(mixture, room.plus(usable), part, room.plus(leased), whole)
+  more_quota_goes_as_far(mixture, room.plus(leased), whole, room.plus(usable), part)
   prove every species: Species { usable.kg(species) == 0 or part.uncaught.kg(species) <= 1 } by {
     just_enough_spares_little(
       usable.kg(species),
-      remaining.kg(species),
-      (remaining.kg(first) + leased.kg(first)) * rates.kg(species),
-      rates.kg(first),
+      room.quota.kg(species),
+      (first.left_in(room) + first.leased_in(leased)) * mixture.landed.kg(species),
+      first.used_by(mixture),
     )
   }
 }
@@ -194,7 +168,7 @@ pub data Curve { without: Deal, useful: Deal, whole_offer: Deal }
 
 pub fn curve(
   mixture: Mixture,
-  remaining: Weights,
+  room: Room,
   leased: Weights,
   species: Species,
   on_offer: Kg,
@@ -202,18 +176,18 @@ pub fn curve(
   require not mixture.landed.is_empty()
   claim result.without.leased.kg(species) == 0 and result.whole_offer.leased.kg(species) == on_offer
   claim result.useful.leased.kg(species)
-    == usable_part(mixture, remaining, result.whole_offer.leased).kg(species)
+    == usable_part(mixture, room, result.whole_offer.leased).kg(species)
   claim every corner in [result.without, result.useful, result.whole_offer] {
-    is_fairly_appraised(corner, mixture, remaining) and every other: Species {
+    is_fairly_appraised(corner, mixture, room) and every other: Species {
       other == species or corner.leased.kg(other) == leased.kg(other)
     }
   }
 
   whole_offer = leased.replacing(species, on_offer)
-  useful_kg = usable_part(mixture, remaining, whole_offer).kg(species)
+  useful_kg = usable_part(mixture, room, whole_offer).kg(species)
   Curve {
-    without: appraise(mixture, remaining, leased.replacing(species, 0)),
-    useful: appraise(mixture, remaining, leased.replacing(species, useful_kg)),
-    whole_offer: appraise(mixture, remaining, whole_offer),
+    without: appraise(mixture, room, leased.replacing(species, 0)),
+    useful: appraise(mixture, room, leased.replacing(species, useful_kg)),
+    whole_offer: appraise(mixture, room, whole_offer),
   }
 }

@@ -1,11 +1,11 @@
 import ./ladder { ladder }
-import ./samples { trip }
+import ./samples { trip, unhurried }
 
 fn daily(landed: Weights) -> Mixture { Mixture.of_trips([trip(landed)]) }
 
 // Cod lasts for 10 days, hake for 25 and haddock for 40.
 const rates = Weights { cod: 10, haddock: 100, hake: 20 }
-const remaining = Weights { cod: 100, haddock: 4000, plaice: 50, hake: 500 }
+const remaining = unhurried(Weights { cod: 100, haddock: 4000, plaice: 50, hake: 500 })
 const plenty = Weights.by(_ => 10_000)
 
 test "leasing the species that stops the boats unlocks the others too" {
@@ -17,7 +17,8 @@ test "leasing the species that stops the boats unlocks the others too" {
 
 test "a lease stops helping at the next species, but is paid for in full" {
   deal = appraise(daily(rates), remaining, Weights { cod: 1000 })
-  expect (deal.projection.stopped_by, deal.extra_days, deal.cost) == (Species.hake, 15, 2900)
+  expect (deal.projection.stopped_by, deal.extra_days, deal.cost)
+    == (Limit.allowance(:hake), 15, 2900)
   expect usable_part(daily(rates), remaining, deal.leased) == Weights { cod: 150 }
 }
 
@@ -25,16 +26,20 @@ test "leasing any other species only costs money" {
   expect appraise(daily(rates), remaining, Weights { hake: 100 }).gain() == -170
 }
 
-test "a lease is all late once the boats' own allowances last the 122 days to the year's end" {
-  season = Season(Weights {}, [trip(Weights {}, days: 243)])
-  for (own, leased, lateness) in [
-    (120, 1, Lateness.in_time),
-    (121, 1, Lateness.partly_late),
-    (122, 1, Lateness.all_late),
-  ] {
-    deal = appraise(daily(Weights { cod: 1 }), Weights { cod: own }, Weights { cod: leased })
-    expect deal.lateness(season) == lateness
+test "a lease unlocks only what there are days left to land" {
+  for (days, extra_days, gain) in [(16, 5, 1105), (12, 2, 500 - 145), (10, 0, -145), (9, 0, -145)] {
+    deal = appraise(daily(rates), Room { ..remaining, days }, Weights { cod: 50 })
+    expect (deal.extra_days, deal.gain()) == (extra_days, gain)
   }
+}
+
+test "the step that reaches the year's end is the last, and there's none if it needs no lease" {
+  for (days, steps) in [(10, 0), (11, 1), (25, 1), (26, 2)] {
+    expect ladder(daily(rates), Room { ..remaining, days }, plenty).size == steps
+  }
+
+  expect ladder(daily(rates), Room { ..remaining, days: 26 }, plenty)[1].leased
+    == Weights { cod: 160, hake: 20 }
 }
 
 test "the ladder leases its way past one species at a time" {
@@ -51,7 +56,7 @@ test "the ladder is empty if none of the first species is on offer" {
 }
 
 test "species that tie are leased in the same step" {
-  steps = ladder(daily(rates), remaining.replacing(:hake, 200), plenty)
+  steps = ladder(daily(rates), unhurried(remaining.quota.replacing(:hake, 200)), plenty)
   expect steps[0].leased == Weights { cod: 300, hake: 600 }
 }
 
@@ -59,17 +64,18 @@ test "the usable part goes as far as the whole, and a kilogram less doesn't" (
   landed: [u8; 6],
   left: [u8; 6],
   offer: [u8; 6],
+  days: u8,
 ) {
   mixture = daily(Weights.by(species => landed[Int(species)]))
   if mixture.landed.is_empty() { return }
-  (own, whole) =
-    (Weights.by(species => left[Int(species)]), Weights.by(species => offer[Int(species)]))
+  own = Room { quota: Weights.by(species => left[Int(species)]), days }
+  whole = Weights.by(species => offer[Int(species)])
   usable = usable_part(mixture, own, whole)
   reached = stop(mixture, own.plus(whole))
   expect stop(mixture, own.plus(usable)).caught == reached.caught
 
   for species in Species.all.filter(each => usable.kg(each) > 0) {
     short = stop(mixture, own.plus(usable.replacing(species, usable.kg(species) - 1)))
-    expect short.stopped_by == species and short.caught != reached.caught
+    expect short.stopped_by == :allowance(species) and short.caught != reached.caught
   }
 }

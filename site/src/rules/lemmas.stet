@@ -1,7 +1,8 @@
 // Steps that the proofs about leases share. None of this runs.
 import ./leasing { is_just_enough, is_usable_part, lasts_until, stops_the_boats }
 import ./mixture { Mixture }
-import ./projection { Projection, stops_at_first_exhausted }
+import ./projection { Projection, is_reached_first, stops_at_first_limit }
+import ./room { Limit, Room }
 import ./species { Species, Weights }
 
 pub spec fn goes_as_far(one: Projection, other: Projection) -> Bool {
@@ -9,24 +10,24 @@ pub spec fn goes_as_far(one: Projection, other: Projection) -> Bool {
     and every species: Species { one.caught.kg(species) >= other.caught.kg(species) }
 }
 
-// A projection goes as far as another if the species that stops it would last until the other
+// A projection goes as far as another if the limit that stops it would last until the other
 // stops.
 pub proof fn more_quota_goes_as_far(
   mixture: Mixture,
-  less: Weights,
+  less: Room,
   sooner: Projection,
-  more: Weights,
+  more: Room,
   later: Projection,
 ) {
-  require stops_at_first_exhausted(sooner, mixture, less)
-  require stops_at_first_exhausted(later, mixture, more)
-  require less.kg(later.stopped_by) <= more.kg(later.stopped_by)
-    or less.kg(sooner.stopped_by) * mixture.landed.kg(later.stopped_by)
-      <= more.kg(later.stopped_by) * mixture.landed.kg(sooner.stopped_by)
+  require stops_at_first_limit(sooner, mixture, less)
+  require stops_at_first_limit(later, mixture, more)
+  require later.stopped_by.left_in(less) <= later.stopped_by.left_in(more)
+    or sooner.stopped_by.left_in(less) * later.stopped_by.used_by(mixture)
+      <= later.stopped_by.left_in(more) * sooner.stopped_by.used_by(mixture)
   claim goes_as_far(later, sooner)
 
-  spec (a, b) = (less.kg(sooner.stopped_by), mixture.landed.kg(sooner.stopped_by))
-  spec (c, d) = (more.kg(later.stopped_by), mixture.landed.kg(later.stopped_by))
+  spec (a, b) = (sooner.stopped_by.left_in(less), sooner.stopped_by.used_by(mixture))
+  spec (c, d) = (later.stopped_by.left_in(more), later.stopped_by.used_by(mixture))
 
   // The sooner projection stops at a / b of the mixture and the later at c / d, which is no less.
   prove a * d <= c * b
@@ -38,6 +39,12 @@ pub proof fn more_quota_goes_as_far(
   }
 }
 
+// If a / b is at most x / y, and that's at most c / d, then so is a / b.
+pub proof fn fractions_keep_order(a: Int, b: Int, x: Int, y: Int, c: Int, d: Int) {
+  require b > 0 and y > 0 and d > 0 and a * y <= x * b and x * d <= c * y
+  claim a * d <= c * b
+}
+
 // If a / b is at most c / d, then it still is when both are scaled and rounded down.
 proof fn rounding_down_keeps_order(a: Int, b: Int, c: Int, d: Int, scale: Int) {
   require a >= 0 and b > 0 and c >= 0 and d > 0 and scale >= 0 and a * d <= c * b
@@ -46,32 +53,66 @@ proof fn rounding_down_keeps_order(a: Int, b: Int, c: Int, d: Int, scale: Int) {
   prove a * scale / b * b <= a * scale
 }
 
+pub proof fn the_named_limit_stops_the_boats(
+  named: Limit,
+  leased: Weights,
+  mixture: Mixture,
+  room: Room,
+) {
+  require is_reached_first(named, mixture, room.plus(leased))
+  claim stops_the_boats(named, leased, mixture, room)
+
+  spec whole = room.plus(leased)
+  prove named.left_in(whole) == named.left_in(room) + named.leased_in(leased)
+  prove whole.days == room.days
+  prove every species: Species {
+    whole.quota.kg(species) == room.quota.kg(species) + leased.kg(species)
+  }
+}
+
+pub proof fn no_other_limit_is_sooner(
+  first: Limit,
+  other: Limit,
+  leased: Weights,
+  mixture: Mixture,
+  room: Room,
+) {
+  require stops_the_boats(first, leased, mixture, room)
+  claim (first.left_in(room) + first.leased_in(leased)) * other.used_by(mixture)
+    <= (other.left_in(room) + other.leased_in(leased)) * first.used_by(mixture)
+}
+
 pub proof fn rounding_up_gives_the_usable_part(
-  first: Species,
-  limit: Int,
+  first: Limit,
+  left: Int,
   needed: Weights,
   part: Weights,
   leased: Weights,
-  rates: Weights,
-  remaining: Weights,
+  mixture: Mixture,
+  room: Room,
 ) {
-  spec rate = rates.kg(first)
+  spec rate = first.used_by(mixture)
 
-  require stops_the_boats(first, leased, rates, remaining)
-  require limit == remaining.kg(first) + leased.kg(first)
+  require stops_the_boats(first, leased, mixture, room)
+  require left == first.left_in(room) + first.leased_in(leased)
   require every species: Species {
-    needed.kg(species) == (limit * rates.kg(species)).ceil_div(rate)
+    needed.kg(species) == (left * mixture.landed.kg(species)).ceil_div(rate)
   }
 
   require every species: Species {
-    part.kg(species) == max(needed.kg(species) - remaining.kg(species), 0)
+    part.kg(species) == max(needed.kg(species) - room.quota.kg(species), 0)
   }
 
-  claim part.fits_in(leased) and lasts_until(first, part, leased, rates, remaining)
+  claim part.fits_in(leased) and lasts_until(first, part, leased, mixture, room)
 
   prove every species: Species {
     part.kg(species) <= leased.kg(species)
-      and is_just_enough(part.kg(species), remaining.kg(species), limit * rates.kg(species), rate)
+      and is_just_enough(
+        part.kg(species),
+        room.quota.kg(species),
+        left * mixture.landed.kg(species),
+        rate,
+      )
   }
 }
 
@@ -80,27 +121,28 @@ pub proof fn just_enough_spares_little(lease: Int, owned: Int, top: Int, bottom:
   claim lease == 0 or owned + lease - top / bottom <= 1
 }
 
-// It doesn't matter which of the species that run out first a usable part is measured against.
+// It doesn't matter which of the limits that are reached first a usable part is measured against.
 pub proof fn any_first_will_do(
-  first: Species,
+  first: Limit,
   part: Weights,
   leased: Weights,
-  rates: Weights,
-  remaining: Weights,
+  mixture: Mixture,
+  room: Room,
 ) {
-  require stops_the_boats(first, leased, rates, remaining)
-  require is_usable_part(part, leased, rates, remaining)
-  claim lasts_until(first, part, leased, rates, remaining)
+  require stops_the_boats(first, leased, mixture, room)
+  require is_usable_part(part, leased, mixture, room)
+  claim lasts_until(first, part, leased, mixture, room)
 }
 
-// All of the species that runs out is usable, and it still runs out first.
+// All of the limit that stops the boats is usable, and it still stops them.
 pub proof fn the_part_stops_with_the_whole(
-  first: Species,
+  first: Limit,
   part: Weights,
   leased: Weights,
-  rates: Weights,
-  remaining: Weights,
+  mixture: Mixture,
+  room: Room,
 ) {
-  require part.fits_in(leased) and lasts_until(first, part, leased, rates, remaining)
-  claim part.kg(first) == leased.kg(first) and stops_the_boats(first, part, rates, remaining)
+  require part.fits_in(leased) and lasts_until(first, part, leased, mixture, room)
+  claim first.leased_in(part) == first.leased_in(leased)
+    and stops_the_boats(first, part, mixture, room)
 }

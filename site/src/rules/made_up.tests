@@ -1,5 +1,6 @@
 import ./ladder { ladder }
 import ./mixture { Mixture }
+import ./room { room_left }
 import ./way { Way }
 
 test "every ground has been fished with every gear" {
@@ -15,8 +16,10 @@ test "some trips caught nothing, and every allowance has something left" {
   expect Species.all.all(species => books.remaining.kg(species) > 0)
 }
 
-// The hint beside the projection always has a lease to suggest.
+// So the only reason to have no ready-made lease is that the year ends first.
 expect Species.all.all(species => on_offer.kg(species) > 0)
+
+expect calendar.days_at_sea_left(books) == 777
 
 test "the trips are numbered in the order that they came home" {
   expect books.trips.map(trip => trip.id) == List.filled_by(521, at => at + 1)
@@ -26,8 +29,11 @@ test "the trips are numbered in the order that they came home" {
 // One trip is the most lopsided mixture that anyone can brush.
 test "for any single trip, each ready-made lease gains money and has at most a kilogram to spare" {
   for trip in books.trips.filter(each => not each.landed.is_empty()) {
-    steps = ladder(Mixture.of_trips([trip]), books.remaining, on_offer)
-    expect not steps.is_empty()
+    steps = ladder(Mixture.of_trips([trip]), room_left(books), on_offer)
+    lasts_the_year = Species.all.all(
+      species => 777 * trip.landed.kg(species) <= books.remaining.kg(species) * trip.days
+    )
+    expect steps.is_empty() == lasts_the_year
     for step in steps {
       expect step.gain() >= 0
       expect Species.all.all(species => {

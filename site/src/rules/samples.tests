@@ -1,3 +1,4 @@
+import ./room { Room }
 import ./species { Weights }
 import ./trips { DaysAtSea, Gear, Ground, Meters, Month, Trip }
 
@@ -12,3 +13,6 @@ pub fn trip(
 ) -> Trip {
   Trip { id: 0, boat: "Tern", month, day: 1, ground, gear, depth_meters, days, landed }
 }
+
+// Room for a test in which the year is too long to matter.
+pub fn unhurried(quota: Weights) -> Room { Room { quota, days: 1_000_000 } }

@@ -1,5 +1,5 @@
 // How much of one allowance is left on each day, for the chart of the year.
-import ./calendar { day_reached, month_start, today, year_days }
+import ./calendar { day_reached, days_at_sea_left, month_start, today, year_days }
 import ./projection { Projection }
 import ./season { Season }
 import ./species { Species }
@@ -34,38 +34,34 @@ spec fn landed_before(month: Int, season: Season, species: Species) -> Int {
   season.trips.filter(trip => trip.month < month).sum(trip => trip.landed.kg(species))
 }
 
+// The first day that the boats aren't fishing, which is in the next year if nothing runs out.
+pub fn stop_day(season: Season, projection: Projection) -> Int {
+  if projection.stopped_by == :year_end { year_days } else { day_reached(season, projection.days) }
+}
+
 // There are always three points: today, with any lease added, the day that the boats stop, and the
-// year's end. If the boats are still fishing then, the last two are the same.
+// year's end. If the boats fish until then, the last two are the same.
 pub fn ahead(season: Season, species: Species, projection: Projection) -> List<Point> {
   claim result.size == 3 and result[0].day == today and result[2].day == year_days
   claim result[0].kg == projection.caught.kg(species) + projection.uncaught.kg(species)
 
-  // A line never rises, and never falls below what's left uncaught.
-  claim result[0].kg >= result[1].kg
-    and result[1].kg == result[2].kg >= projection.uncaught.kg(species)
-  claim if day_reached(season, projection.days) < year_days {
-    result[1]
-      == Point { day: day_reached(season, projection.days), kg: projection.uncaught.kg(species) }
+  // A line falls to what's left uncaught, and stays there.
+  claim result[1].kg == result[2].kg == projection.uncaught.kg(species)
+  claim if projection.stopped_by == :year_end {
+    result[1] == result[2]
+  } else {
+    result[1].day == day_reached(season, projection.days)
   }
 
-  // If the boats are still fishing at the year's end, they've landed 122 days' share of the catch.
-  spec days_needed = day_reached(season, projection.days) - 243
-  claim if days_needed >= 122 {
-    result[1] == result[2]
-      and (result[0].kg - result[2].kg) * days_needed
-        <= projection.caught.kg(species) * 122
-        < (result[0].kg - result[2].kg + 1) * days_needed
-  }
+  // It never runs off the end of the year.
+  claim if 0 <= projection.days <= days_at_sea_left(season) { today <= result[1].day <= year_days }
 
   (caught, uncaught) = (projection.caught.kg(species), projection.uncaught.kg(species))
-  start = Point { day: today, kg: caught + uncaught }
-  stop_day = day_reached(season, projection.days)
-  if stop_day < year_days {
-    return [start, Point { day: stop_day, kg: uncaught }, Point { day: year_days, kg: uncaught }]
-  }
-
-  end = Point { day: year_days, kg: start.kg - caught * (year_days - today) / (stop_day - today) }
-  [start, end, end]
+  [
+    Point { day: today, kg: caught + uncaught },
+    Point { day: stop_day(season, projection), kg: uncaught },
+    Point { day: year_days, kg: uncaught },
+  ]
 }
 
 // Moves labels up from the heights that they'd like until they're at least `gap` apart.

@@ -13,7 +13,7 @@ fn steady() -> Season {
 fn stopping_after(days: Int) -> Projection {
   Projection {
     exhausted: [:hake],
-    stopped_by: :hake,
+    stopped_by: :allowance(:hake),
     days,
     caught: Weights { cod: 800 },
     uncaught: Weights { cod: 65 },
@@ -30,8 +30,9 @@ test "nothing more is caught once the boats stop" {
   expect pairs(ahead(steady(), :cod, stopping_after(20))) == [(243, 865), (263, 65), (365, 65)]
 }
 
-test "a projection that outlasts the year is cut off at its end" {
-  expect pairs(ahead(steady(), :cod, stopping_after(488))) == [(243, 865), (365, 665), (365, 665)]
+test "boats that nothing stops fish until the year's end" {
+  projection = Projection { ..stopping_after(121), exhausted: [], stopped_by: :year_end }
+  expect pairs(ahead(steady(), :cod, projection)) == [(243, 865), (365, 65), (365, 65)]
 }
 
 expect spread_out([12.0, 50.0, 10.0, 11.0], 5.0) == [20.0, 50.0, 10.0, 15.0]

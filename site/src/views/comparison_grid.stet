@@ -16,7 +16,7 @@ pub view ComparisonGrid(season: Season, leased: Weights, edit way: Way) {
       <hgroup>
         <h2>"Would another ground or gear do better?"</h2>
         <p>
-          "Each tile has the species that runs out, and the value left uncaught, at your depths and months."
+          "Each tile has what stops the boats, and the value left uncaught, at your depths and months."
         </p>
       </hgroup>
     </header>
@@ -45,9 +45,7 @@ pub view ComparisonGrid(season: Season, leased: Weights, edit way: Way) {
         " leaves the least uncaught: {words.pounds(best.uncaught_value)}. "
       }
       if @outcomes.any(each => each.outlook.projection is not none and not each.is_sound) {
-        <span class="muted">
-          "Dashed tiles don't count, since they have too few trips or would outlast the year."
-        </span>
+        <span class="muted">"Dashed tiles don't count, since they have too few trips."</span>
       }
     </p>
   </section>
@@ -65,9 +63,10 @@ fn name(pairing: Pairing) -> Text {
 view Tile(outcome: Outcome, available_value: Int, is_best: Bool, is_picked: Bool, on.pick) {
   if outcome.outlook.projection is some(projection) {
     result =
-      "{words.runs_out(projection.exhausted)}, leaving {words.pounds(outcome.uncaught_value)}"
+      "{words.headline(projection.exhausted)}, leaving {words.pounds(outcome.uncaught_value)}"
+    first = projection.exhausted.first()
     <button
-      class="plain tile species-{projection.stopped_by.name}"
+      class="plain tile species-{first?.name else "none"}"
       class.unsound={not outcome.is_sound}
       aria-label="{name(outcome.pairing)}: {result}"
       aria-pressed={is_picked}
@@ -75,8 +74,12 @@ view Tile(outcome: Outcome, available_value: Int, is_best: Bool, is_picked: Bool
       on.click={on.pick()}
     >
       <span class="species">
-        <Fish species={projection.stopped_by}/>
-        {words.capitalized(words.names(projection.exhausted))}
+        if first is some(species) {
+          <Fish species={species}/>
+          {words.capitalized(words.names(projection.exhausted))}
+        } else {
+          "Year ends first"
+        }
       </span>
       <strong>
         "{words.thousands_of_pounds(outcome.uncaught_value)}{if is_best { " ★" } else { "" }}"

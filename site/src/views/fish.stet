@@ -1,3 +1,5 @@
+import icons { Icon }
+import ../rules/room { Limit }
 import ../rules/species { Species }
 
 table outline(species: Species) -> Str {
@@ -19,4 +21,12 @@ pub view Fish(species: Species) {
       r="1.3"
     />
   </svg>
+}
+
+// The fish that stops the boats, or a calendar if the year's end does.
+pub view Stopper(limit: Limit) {
+  match limit {
+    :allowance(species) => <Fish species={species}/>
+    :year_end => <span class="fish year-end"><Icon name={icons.calendar_check}/></span>
+  }
 }

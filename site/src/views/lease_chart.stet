@@ -28,9 +28,7 @@ pub view LeaseChart(species: Species, curve: Curve, chosen: Deal) {
       <span class="bottom">"£0"</span>
       if curve.useful.leased != curve.whole_offer.leased {
         <div class="unused" style.left="{percent(curve.useful.leased.kg(species), @most_kg)}%">
-          <span>
-            "Unused: {words.with_verb(curve.whole_offer.projection.exhausted, "run")} out"
-          </span>
+          <span>"Unused: {words.ending(curve.whole_offer.projection.exhausted)}"</span>
         </div>
       }
       <svg viewBox="0 0 100 100" preserveAspectRatio="none">

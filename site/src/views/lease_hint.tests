@@ -22,22 +22,3 @@ test "the hint follows the brush, and comes back after a way that has no catch" 
   expect tab.texts(css("#hint p"))
     == ["Leasing 50,000 kg of hake for £85,000 would unlock £400,782 of fish."]
 }
-
-test "the hint doesn't promise fish that there's no time to land" {
-  tab = open_tab("/")
-  for choice in ["North Reef", "Selective trawl"] { tab.click(choice) }
-  tab.type("Deepest band", "80")
-
-  // The boats' own cod lasts for 1,054 days at sea, and the year has room for only 777.
-  expect tab.has_text(css("#hint p"), "but too late for any of it to be landed.")
-  expect tab.has_text(css("#leasing .caution"), "no lease would add to this year's catch")
-}
-
-test "the hint says so when only a part of a lease's fish would be too late" {
-  tab = open_tab("/")
-  for choice in ["Seine", "Fair Bank", "The Edge", css("#ladder li:nth-child(2) button")] {
-    tab.click(choice)
-  }
-
-  expect tab.has_text(css("#hint p"), "but too late for all of it to be landed.")
-}

@@ -1,4 +1,3 @@
-import ../rules/calendar
 import ../rules/leases { Leases, no_leases }
 import ../rules/leasing { Deal }
 import ../rules/season { Season }
@@ -8,13 +7,13 @@ import ../words
 pub view LeaseLadder(season: Season, steps: [Deal], edit leases: Leases) {
   <div id="ladder">
     <h3>"Ready-made leases" <small>", each with its gain"</small></h3>
+    if steps.is_empty() { <p class="muted">{words.no_use_leasing}</p> }
     <ol>
       for at, step in steps key at {
         is_taken = step.leased == @leases.taken
         <li>
           <button
             class="plain"
-            class.too-late={not calendar.fits_in_year(season, step.projection.days)}
             aria-pressed={is_taken}
             on.click={@leases = if is_taken { no_leases } else { Leases(step.leased) }}
           >
@@ -22,8 +21,10 @@ pub view LeaseLadder(season: Season, steps: [Deal], edit leases: Leases) {
             <strong>{words.pounds(step.gain())}</strong>
             <small>
               "{words.count(step.extra_days, "more day")}, until "
-              "{words.with_verb(step.projection.exhausted, "run")} out "
-              "{words.when(season, step.projection.days)}"
+              {words.ending(step.projection.exhausted)}
+              if step.projection.stopped_by != :year_end {
+                " {words.when(season, step.projection.days)}"
+              }
             </small>
           </button>
         </li>

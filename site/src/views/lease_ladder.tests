@@ -38,13 +38,11 @@ test "the slider changes only its own species' lease" {
   expect tab.has_text(css("#offer"), "could use 23,366 kg before monkfish stops them")
 }
 
-test "a lease that the fleet has no time to fish is marked, and warned of once it's taken" {
+test "the steps end with the one that reaches the year's end" {
   tab = open_tab("/")
-  for choice in ["Seine", "Fair Bank", "The Edge", step(1)] { tab.click(choice) }
-  expect (tab.count(css("#ladder li")), tab.count(css("#ladder .too-late"))) == (4, 3)
-  expect tab.count(css("#leasing .caution")) == 0
-  tab.click(step(2))
-  expect tab.has_text(css("#leasing .caution"), "couldn't be landed by 31 December")
+  for choice in ["Seine", "Fair Bank", "The Edge"] { tab.click(choice) }
+  expect tab.count(css("#ladder li")) == 2
+  expect tab.has_text(step(2), "until the year ends")
 }
 
 // The 951 kg of cod that this step leases last exactly as long as all the hake that's on offer.

@@ -3,20 +3,23 @@ import ../rules/leases { Leases }
 import ../rules/leasing { Curve, Deal, appraise }
 import ../rules/mixture { Mixture }
 import ../rules/projection { project }
+import ../rules/room { room_left }
 import ../rules/season { Season }
 import ../rules/species { Kg, Species, Weights }
 import ../words
-import ./cautions { Caution, YearEndCaution }
 import ./lease_chart { LeaseChart }
 import ./lease_ladder { LeaseLadder }
 
 pub view LeasePanel(season: Season, mixture: Mixture, on_offer: Weights, edit leases: Leases) {
+  live room = room_left(season)
+
   <section class="panel" id="leasing" aria-label="Leasing">
     // The species is the one that runs out with no leases, so it doesn't change under the slider.
-    if project(mixture, season.remaining)?.stopped_by is some(species) {
+    if project(mixture, @room) is some(unaided) {
+      species = unaided.exhausted.first() else Species.cod
       offer = on_offer.kg(species)
-      curve = leasing.curve(mixture, season.remaining, @leases.taken, species, offer)
-      deal = appraise(mixture, season.remaining, @leases.taken)
+      curve = leasing.curve(mixture, @room, @leases.taken, species, offer)
+      deal = appraise(mixture, @room, @leases.taken)
       <header class="heading">
         <hgroup>
           <h2>"What would leasing more {species.name} unlock?"</h2>
@@ -32,19 +35,7 @@ pub view LeasePanel(season: Season, mixture: Mixture, on_offer: Weights, edit le
         on.choose={@leases.choose(species, value)}
       />
       <Figures deal={deal}/>
-      if deal.lateness(season) == :all_late {
-        <Caution>
-          "At the fleet's pace, nothing runs out by 31 December, "
-          "so no lease would add to this year's catch."
-        </Caution>
-      } else {
-        <YearEndCaution season={season} projection={deal.projection}/>
-      }
-      <LeaseLadder
-        season={season}
-        steps={ladder(mixture, season.remaining, on_offer)}
-        leases={edit @leases}
-      />
+      <LeaseLadder season={season} steps={ladder(mixture, @room, on_offer)} leases={edit @leases}/>
     } else {
       <header class="heading"><h2>"What would leasing unlock?"</h2></header>
       <p class="empty">"Nothing runs out this way, so there's nothing to lease."</p>
@@ -61,7 +52,8 @@ fn describe_offer(species: Species, curve: Curve) -> Text {
   }
 
   useful = words.kg(curve.useful.leased.kg(species))
-  "{terms} The boats could use {useful} before {words.with_verb(next, "stop")} them."
+  end = if next.is_empty() { "the year ends" } else { "{words.with_verb(next, "stop")} them" }
+  "{terms} The boats could use {useful} before {end}."
 }
 
 // A weight counts as it's typed. If it waited for the field to be left, the press that left it

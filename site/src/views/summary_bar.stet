@@ -5,7 +5,7 @@ import ../rules/money { total_sale_value }
 import ../rules/species { Species }
 import ../rules/way { Way, all_depths, all_months }
 import ../words
-import ./fish { Fish }
+import ./fish { Stopper }
 
 // This stays in view wherever the page is scrolled to, so that a change is never made blind.
 pub view SummaryBar(outlook: Forecast, edit way: Way, edit leases: Leases) {
@@ -42,9 +42,9 @@ pub view SummaryBar(outlook: Forecast, edit way: Way, edit leases: Leases) {
     </div>
     <p role="status" id="summary">
       if outlook.projection is some(projection) {
-        <Fish species={projection.stopped_by}/>
+        <Stopper limit={projection.stopped_by}/>
         <span>
-          <strong>{words.runs_out(projection.exhausted)}</strong>
+          <strong>{words.headline(projection.exhausted)}</strong>
           ", leaving {words.pounds(total_sale_value(projection.uncaught))} uncaught"
         </span>
       } else {

@@ -12,3 +12,4 @@ li { display: grid; grid-template-columns: 2.1rem 4.2rem 1fr 4.6rem; gap: 0.5rem
 
 footer { font-size: 0.82rem; color: var(--muted-foreground); }
 footer p { margin: 0; }
+.caution { display: flex; align-items: center; gap: 0.35rem; }

@@ -1,3 +1,4 @@
+import icons { Icon }
 import ../rules/forecast { Forecast }
 import ../rules/mixture { Mixture }
 import ../rules/money { sale_value, total_sale_value }
@@ -5,18 +6,23 @@ import ../rules/projection { Projection }
 import ../rules/season { Season }
 import ../rules/species { Species }
 import ../words
-import ./cautions { Caution, YearEndCaution }
-import ./fish { Fish }
+import ./fish { Fish, Stopper }
 
 pub view Verdict(season: Season, outlook: Forecast, projection: Projection) {
-  <header class="species-{projection.stopped_by.name}">
-    <Fish species={projection.stopped_by}/>
+  <header>
+    <Stopper limit={projection.stopped_by}/>
     <hgroup>
-      <h2 id="verdict">{words.runs_out(projection.exhausted)}</h2>
+      <h2 id="verdict">{words.headline(projection.exhausted)}</h2>
       <p id="stop">
         "Fishing like this{if outlook.leased.is_empty() { "" } else { " with your leases" }}, "
         "the boats stop "
-        <strong>{words.when(season, projection.days)}</strong>
+        <strong>
+          if projection.stopped_by == :year_end {
+            "on 31 December"
+          } else {
+            {words.when(season, projection.days)}
+          }
+        </strong>
         "."
       </p>
     </hgroup>
@@ -76,7 +82,7 @@ pub view Leftovers(projection: Projection) {
   </figure>
 }
 
-pub view Basis(season: Season, mixture: Mixture, projection: Projection) {
+pub view Basis(mixture: Mixture) {
   <footer>
     <p id="basis">
       "Based on {words.landings(mixture)}"
@@ -86,8 +92,9 @@ pub view Basis(season: Season, mixture: Mixture, projection: Projection) {
       "."
     </p>
     if mixture.is_thin() {
-      <Caution>"That's too few trips to plan a season on."</Caution>
+      <p class="caution warning">
+        <Icon name={icons.triangle_alert}/>"That's too few trips to plan a season on."
+      </p>
     }
-    <YearEndCaution season={season} projection={projection}/>
   </footer>
 }

@@ -1,4 +1,4 @@
-import ../rules/calendar { day_reached, month_start, today, year_days }
+import ../rules/calendar { month_start, today, year_days }
 import ../rules/projection { Projection }
 import ../rules/season { Season }
 import ../rules/species { Species }
@@ -23,7 +23,7 @@ fn path_through(points: [Point], allowance: Int) -> Text {
 }
 
 pub view YearChart(season: Season, projection: Projection) {
-  live stop_day = min(day_reached(season, projection.days), year_days)
+  live stop_day = timeline.stop_day(season, projection)
 
   <figure id="year">
     <figcaption>
@@ -33,14 +33,11 @@ pub view YearChart(season: Season, projection: Projection) {
     <div
       class="plot"
       role="img"
-      aria-label="Each allowance falls until {words.with_verb(projection.exhausted, "run")} out"
+      aria-label="Each allowance falls until {words.ending(projection.exhausted)}"
     >
       <div class="zone past" style.width="{across(today)}%"><span>"Landed"</span></div>
-      if @stop_day < year_days {
-        <div
-          class="zone tied-up species-{projection.stopped_by.name}"
-          style.left="{across(@stop_day)}%"
-        >
+      if projection.stopped_by is :allowance(species) {
+        <div class="zone tied-up species-{species.name}" style.left="{across(@stop_day)}%">
           <span>"Tied up for {words.count(year_days - @stop_day, "day")}"</span>
         </div>
       }

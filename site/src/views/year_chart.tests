@@ -26,16 +26,14 @@ test "a brush moves the lines ahead, and never the past" {
   expect line(tab, :cod, "ahead") == "M33.7 22.82L33.7 22.82L50.54 13.55"
 }
 
-test "a slow way of fishing outlasts the year, and the page warns of it" {
+test "a slow way of fishing goes on to the year's end, and the boats are never tied up" {
   tab = open_tab("/")
   for choice in ["North Reef", "Selective trawl"] { tab.click(choice) }
   tab.type("Deepest band", "80")
-  expect tab.texts(css("#stop")) == ["Fishing like this, the boats stop after the year's end."]
-  expect tab.count(css(".tied-up")) == 0
-  expect tab.texts(css("footer .caution")).map(text => text.trim()) == [
-    "That's too few trips to plan a season on.",
-    "At the fleet's pace, some of this catch couldn't be landed by 31 December.",
-  ]
+  expect tab.texts(css("#stop")) == ["Fishing like this, the boats stop on 31 December."]
+  expect tab.count(css(".tied-up, .stops")) == 0
+  expect tab.attribute(css("#year .plot"), "aria-label")
+    == "Each allowance falls until the year ends"
 }
 
 test "every line fits under the top of the chart, even with all that's on offer" {

@@ -1,0 +1,2 @@
+.year-end { display: grid; place-items: center; }
+.year-end :global(svg) { width: 60%; height: auto; }

@@ -10,8 +10,9 @@ to August, and asks how the fleet should fish for the rest of the year.
   of each allowance. The page names the species that runs out, or says that the year ends first, and
   values what's left uncaught.
 - **Compare** every ground with every gear, and press a tile to brush that pair.
-- **Lease** more of the species that runs out, with the slider or a ready-made lease.
+- **Lease** more of any species, by slider or typed weight, or take a ready-made lease.
 - **Check** it against the books and the list of trips. The bar at the bottom undoes any choice.
+- **Share** it. The address holds the brush and the leases, so a reload or a link shows the same.
 
 It's written in Stet and has no server. Stet's pages are experimental, and this one has been tried
 only in Chromium. These commands need Node 22.15 or later.
@@ -22,15 +23,6 @@ only in Chromium. These commands need Node 22.15 or later.
     stet release        # writes the site to site/dist
 
 The rules are in site/src/rules, which has no vars or views, and the views are in site/src/views.
-
-## Open questions for the owner
-
-SPEC.md doesn't settle these.
-
-1. **Should a reload keep the brush and the leases?** It starts over. They could be kept in the
-   address, which would also let a plan be shared.
-2. **Should any species be leasable by hand?** The slider is for the one that runs out with no
-   leases. Once cod is leased and hake runs out first, hake comes only in a ready-made lease.
 
 ## The rules that it keeps
 
@@ -93,15 +85,26 @@ at random while checking each row of the books.
 - A ready-made lease that reaches the year's end is the last. If the cooperative's own allowances
   cover the 777 days there are none, and the page says that no lease would add to this year's catch.
 - Species that run out at exactly the same moment are named together, and the one that's listed
-  first gives the color and gets the lease slider. An allowance that's used up doesn't stop a way of
-  fishing that never catches that species.
+  first gives the color. An allowance that's used up doesn't stop a way of fishing that never
+  catches that species.
 - Any tile with a catch and five trips can be starred.
 - Leases are only tried out, and never change the books. They stay when the brush changes. One is
   paid for in full, and any of it that's unused counts as uncaught. Gains are before fuel and crew,
   and prices are fixed.
+- The leasing panel is for one species at a time, and setting its lease leaves the other five alone.
+  At first that's the species that runs out with no leases, or cod if none does. Once a species is
+  chosen or there's a lease, even a ready-made one or one from a link, it stays until another is
+  chosen or "Start over" is pressed. The panel also names what stops the boats now, with a button
+  that goes to it.
 - A weight counts as it's typed. One outside the offer is moved to its nearest end. One that isn't a
-  whole number, or doesn't fit in 64 bits, is refused, and the lease goes back to what it was.
-- Nothing is saved, so a reload starts over.
+  whole number, or doesn't fit in 64 bits, is refused, and the lease goes back to what it was. A
+  message beside the field says so, until the lease is next set.
+- On a wide screen, the bar at the bottom grows to show every choice. On a narrow one, they scroll.
+- The address looks like `/?ground=long_hole&gear=seine&depths=160-219&months=5-8&cod=3000`. A change
+  replaces it, and adds nothing to the browser's history. "Start over" gives the plain address.
+- In a damaged address, a part that makes no sense is ignored, and the rest is kept. That includes
+  depths that aren't whole bands, and a range that's backwards or off its chart. A lease outside the
+  offer is moved to its nearest end. The address is then rewritten to match the page.
 - Figures are always printed in the English way, but a typed weight is read in the browser's
   language. In German or French, "5,000" is refused, and "5000" works.
 

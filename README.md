@@ -110,7 +110,7 @@ at random while checking each row of the books.
 
 ## Stet's parts
 
-The page uses the look, icons, tooltips, range_slider, and extra/data_table for both tables. Stet has
-no part for charts, so those are drawn here. The grid of grounds and gear is one of them, and not a
+The page uses the look, icons, tooltips, tabs, range_slider, and extra/data_table for both tables.
+Stet has no part for charts, so those are drawn here. The grid of grounds and gear is one of them, and not a
 data_table, since it's a heat map of buttons with nothing to sort or page. The sea chart doesn't pan
 or zoom, so it has no use for extra/gestures.

@@ -17,7 +17,14 @@ import ./views/year_chart { YearChart }
 view Page() {
   var way = Way {}
   var leases = no_leases
+  var fresh_starts = 0
   live outlook = forecast(books, @way, leased: @leases.taken)
+
+  fn start_over() {
+    @way = Way {}
+    @leases = no_leases
+    @fresh_starts += 1
+  }
 
   <header class="masthead">
     <h1>"The Quota That Runs Out"</h1>
@@ -45,7 +52,9 @@ view Page() {
       }
     </section>
     <ComparisonGrid season={books} leased={@leases.taken} way={edit @way}/>
+    // The key makes the panel forget its species when the page starts over.
     <LeasePanel
+      key={@fresh_starts}
       season={books}
       mixture={@outlook.mixture}
       on_offer={on_offer}
@@ -54,6 +63,11 @@ view Page() {
     <Ledger season={books} outlook={@outlook}/>
     <TripLog trips={@way.brushed(books.trips)}/>
   </main>
-  <SummaryBar outlook={@outlook} way={edit @way} leases={edit @leases}/>
+  <SummaryBar
+    outlook={@outlook}
+    way={edit @way}
+    leases={edit @leases}
+    on.start_over={start_over()}
+  />
   <tooltips.Tooltips/>
 }

@@ -4,7 +4,7 @@ import ../rules/species { Species, Weights }
 import ../rules/trips { Gear, Ground, Trip }
 import ./made_up_year { Tile, brushed, day_of, days_left, own, stop_with, tiles }
 import ./plain { Choices, Stop, cost, weight, worth }
-import ./steps { on_slider, ready_made, with_one }
+import ./steps { obstacles, on_slider, ready_made, with_one }
 import ./wording { headline, kilograms, money, so_many, thousands, tonnes }
 
 // The texts of all that a selector matches.
@@ -207,8 +207,17 @@ fn leasing(choices: Choices) -> Figures {
   }
 
   deal = unlocked(choices, choices.leased)
+  obstacle = match deal.stop.run_out.size {
+    0 => "The year ends before any species stops the boats."
+    1 => "{wording.labels(deal.stop)} stops the boats now."
+    else => "{wording.labels(deal.stop)} stop the boats now."
+  }
+
   var all: Figures = [
     ("#leasing h2", ["What would leasing more {species.name} unlock?"]),
+    ("#leasing [aria-selected=true]", [species.label]),
+    ("#obstacle p", [obstacle]),
+    ("#obstacle button", obstacles(choices).map(other => "Go to {other.name}")),
     ("#offer", ["{kilograms(on_offer.kg(species))} is on offer at £{price} a kilogram. {reach}"]),
     ("#lease-chart .top", [thousands(max(whole.pounds, cost(whole.leased)))]),
     (

@@ -30,7 +30,7 @@ pub fn date_of(stop: Stop) -> time.Date {
 pub data Tile { ground: Ground?, gear: Gear?, choices: Choices, trips: Int, stop: Stop? }
 
 pub fn tile(choices: Choices, ground: Ground?, gear: Gear?) -> Tile {
-  var paired = Choices { depths: choices.depths, months: choices.months, leased: choices.leased }
+  var paired = Choices { ..choices, grounds: [], gears: [] }
   if ground is some(picked) { paired.grounds.push(picked) }
   if gear is some(picked) { paired.gears.push(picked) }
   Tile {

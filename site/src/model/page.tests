@@ -49,10 +49,12 @@ test "after each of many random steps, the page shows what the model works out" 
   expect_marks(tab, choices)
 }
 
-// One of each kind of press. Several of them put another species on the lease slider.
+// One of each kind of press. Some of them put another species on the lease slider.
 const presses: List<Step> = [
   :hint,
   :ready_made(1),
+  :species(:plaice),
+  :obstacle,
   :drop_lease(:cod),
   :column(8),
   :gear(:seine),
@@ -133,6 +135,13 @@ const pinned: List<List<Step>> = [
   [:lease(5000), :ground(:long_hole)],
   [:lease(5000), :ground(:long_hole), :bands(0, 1)],
   [:lease(999_999_999)],
+  [:lease(25_000), :obstacle, :lease(5000)],
+  [
+    :gear(:selective_trawl),
+    :species(:cod), :lease(9069), :species(:haddock), :lease(117_432), :species(:saithe),
+    :lease(100_000),
+    :species(:hake), :lease(25_449), :species(:monkfish), :lease(12_091),
+  ],
   [:ready_made(2)],
   [:ready_made(2), :lease(0)],
   [:gear(:selective_trawl), :ready_made(5)],

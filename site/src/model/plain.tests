@@ -10,6 +10,8 @@ pub data Choices {
   depths: (Int, Int) = (0, 239),
   months: (Int, Int) = (1, 8),
   leased: Weights = Weights {},
+  // The species that the leasing panel stays on, if it has stopped following the brush.
+  panel: Species? = none,
 }
 
 pub fn picked(trips: [Trip], choices: Choices) -> List<Trip> {

@@ -1,6 +1,6 @@
 // What a person can do on the page, and what the model expects it to do to their choices.
 import random { Rng }
-import test_tabs { BrowserTab, css }
+import test_tabs { BrowserTab, css, role }
 import ../rules/made_up { on_offer }
 import ../rules/species { Species, Weights }
 import ../rules/trips { Gear, Ground, Month }
@@ -18,6 +18,8 @@ pub type Step =
   | column(Band)
   | months(Month, Month)
   | tile(Ground?, Gear?)
+  | species(Species)
+  | obstacle
   | lease(Int)
   | ready_made(Rung)
   | hint
@@ -26,7 +28,7 @@ pub type Step =
 
 // A test with generated steps would open the page 200 times, which takes minutes.
 pub fn random_step(edit rng: Rng) -> Step {
-  match rng.below(14) {
+  match rng.below(17) {
     0 | 1 => :ground(Ground.all[rng.below(6)])
     2 | 3 => :gear(Gear.all[rng.below(4)])
     4 => :bands(rng.below(12), rng.below(12))
@@ -36,6 +38,8 @@ pub fn random_step(edit rng: Rng) -> Step {
     9 | 10 => :ready_made(1 + rng.below(3))
     11 => :hint
     12 => :drop_lease(Species.all[rng.below(6)])
+    13 | 14 => :species(Species.all[rng.below(6)])
+    15 => :obstacle
     else => :start_over
   }
 }
@@ -65,8 +69,14 @@ pub fn after(step: Step, before: Choices) -> Choices? {
       if pressed.stop is none { return none }
       choices = pressed.choices
     }
+    :species(picked) => {
+      if on_slider(before) is none { return none }
+      choices.panel = picked
+    }
+    :obstacle => choices.panel = try obstacles(before).first()
     :lease(kg) => {
       species = try on_slider(before)
+      choices.panel = species
       choices.leased = with_one(before.leased, species, min(max(kg, 0), on_offer.kg(species)))
     }
     :ready_made(number) => {
@@ -86,17 +96,25 @@ pub fn after(step: Step, before: Choices) -> Choices? {
       choices.leased = with_one(before.leased, species, 0)
     }
     :start_over => {
-      if before == Choices {} { return none }
+      if before == Choices { panel: before.panel } { return none }
       choices = Choices {}
     }
   }
 
+  if choices.leased != Weights {} and choices.panel is none { choices.panel = on_slider(before) }
   choices
 }
 
 // There's no slider if the brushed trips caught nothing.
 pub fn on_slider(choices: Choices) -> Species? {
-  (try stop_with(choices, Weights {})).run_out.first() else Species.cod
+  unaided = try stop_with(choices, Weights {})
+  choices.panel else (unaided.run_out.first() else Species.cod)
+}
+
+// The species that stop the boats now, other than the one on the slider.
+pub fn obstacles(choices: Choices) -> List<Species> {
+  stop = stop_with(choices, choices.leased) else return []
+  stop.run_out.filter(species => species != on_slider(choices))
 }
 
 pub fn with_one(weights: Weights, changed: Species, kg: Int) -> Weights {
@@ -137,6 +155,8 @@ pub fn perform(tab: BrowserTab, step: Step, pointer: Pointer = :mouse) {
       tab.type("First month", "{min(one, other)}")
     }
     :tile(ground, gear) => pointer.press(tab, css(tile_selector(ground, gear)))
+    :species(picked) => pointer.press(tab, role(:tab, picked.label))
+    :obstacle => pointer.press(tab, css("#obstacle button:first-of-type"))
     :lease(kg) => {
       tab.type("Lease in kilograms", "{kg}")
       tab.press("enter")

@@ -1,3 +1,4 @@
+import widgets/tabs
 import ../rules/ladder { ladder }
 import ../rules/leases { Leases }
 import ../rules/leasing { Curve, Deal, appraise }
@@ -7,33 +8,57 @@ import ../rules/room { room_left }
 import ../rules/season { Season }
 import ../rules/species { Kg, Species, Weights }
 import ../words
+import ./fish { Fish }
 import ./lease_chart { LeaseChart }
 import ./lease_ladder { LeaseLadder }
 
 pub view LeasePanel(season: Season, mixture: Mixture, on_offer: Weights, edit leases: Leases) {
+  var chosen: Species? = none
   live room = room_left(season)
+  live species = @chosen else (project(mixture, @room)?.exhausted.first() else Species.cod)
+
+  // Once there's a lease, wherever it was set, the panel stops following the brush.
+  task keep_species {
+    run while not @leases.taken.is_empty()
+
+    @chosen = @species
+  }
+
+  fn set_lease(kg: Int) {
+    @chosen = @species
+    @leases.choose(@species, kg)
+  }
 
   <section class="panel" id="leasing" aria-label="Leasing">
-    // The species is the one that runs out with no leases, so it doesn't change under the slider.
-    if project(mixture, @room) is some(unaided) {
-      species = unaided.exhausted.first() else Species.cod
-      offer = on_offer.kg(species)
-      curve = leasing.curve(mixture, @room, @leases.taken, species, offer)
+    if not mixture.landed.is_empty() {
+      offer = on_offer.kg(@species)
+      curve = leasing.curve(mixture, @room, @leases.taken, @species, offer)
       deal = appraise(mixture, @room, @leases.taken)
-      <header class="heading">
-        <hgroup>
-          <h2>"What would leasing more {species.name} unlock?"</h2>
-          <p id="offer">{describe_offer(species, curve)}</p>
-        </hgroup>
-      </header>
-      <LeaseChart species={species} curve={curve} chosen={deal}/>
-      <Amount
-        key={species}
-        species={species}
-        kg={@leases.taken.kg(species)}
-        offer={offer}
-        on.choose={@leases.choose(species, value)}
-      />
+      <header class="heading"><h2>"What would leasing more {@species.name} unlock?"</h2></header>
+      <tabs.Tabs
+        id="lease"
+        class="species"
+        aria-label="Species to lease"
+        items={Species.all}
+        selected={@species}
+        on.select={@chosen = value}
+        // The tabs don't report a click on the one that's selected, but that's a choice too.
+        on.pointerup={@chosen = @species}
+      >
+        view label(tab) { <Fish species={tab}/>{tab.label} }
+      </tabs.Tabs>
+      <tabs.Panel id="lease" class="by-hand">
+        <p id="offer">{describe_offer(@species, curve)}</p>
+        <LeaseChart species={@species} curve={curve} chosen={deal}/>
+        <Amount
+          key={@species}
+          species={@species}
+          kg={@leases.taken.kg(@species)}
+          offer={offer}
+          on.choose={set_lease(value)}
+        />
+      </tabs.Panel>
+      <Obstacle exhausted={deal.projection.exhausted} shown={@species} on.choose={@chosen = value}/>
       <Figures deal={deal}/>
       <LeaseLadder season={season} steps={ladder(mixture, @room, on_offer)} leases={edit @leases}/>
     } else {
@@ -54,6 +79,22 @@ fn describe_offer(species: Species, curve: Curve) -> Text {
   useful = words.kg(curve.useful.leased.kg(species))
   end = if next.is_empty() { "the year ends" } else { "{words.with_verb(next, "stop")} them" }
   "{terms} The boats could use {useful} before {end}."
+}
+
+// What stops the boats with the leases as they are, and the way to lease more of it.
+view Obstacle(exhausted: [Species], shown: Species, on.choose: Species) {
+  <div id="obstacle" tabindex="-1">
+    <p>
+      if exhausted.is_empty() {
+        "The year ends before any species stops the boats."
+      } else {
+        "{words.capitalized(words.with_verb(exhausted, "stop"))} the boats now."
+      }
+    </p>
+    for species in exhausted if species != shown {
+      <button class="small" on.click={on.choose(species)}>"Go to {species.name}"</button>
+    }
+  </div>
 }
 
 // A weight counts as it's typed. If it waited for the field to be left, the press that left it

@@ -1,4 +1,4 @@
-import test_tabs { BrowserTab, css, open_blank_tab, open_tab }
+import test_tabs { BrowserTab, css, open_blank_tab, open_tab, role }
 
 with test_tabs
 
@@ -93,6 +93,8 @@ test "a lease of cod is a loss on a ground where hake runs out" {
   lease(tab, "5000")
   tab.click("Long Hole")
   expect deal(tab) == ["£0", "£14,500", "−£14,500"]
+  expect tab.value("Lease in kilograms") == "5000"
+  tab.click("Go to hake")
   expect tab.value("Lease in kilograms") == "0"
 }
 
@@ -119,4 +121,84 @@ test "with a weight still in the field, the hint's button does what it says" {
   promised: List<Text> = if tab.is_visible("Drop them") { [] } else { ["16,575 kg of cod leased"] }
   tab.click(css("#hint button"))
   expect tab.texts(css(".choice")) == promised
+}
+
+fn shown(tab: BrowserTab) -> List<Text> { tab.texts(css("#leasing [aria-selected=true]")) }
+
+test "one press goes to the species that stops the boats now, and the lease before it stays" {
+  tab = open_tab("/")
+  lease(tab, "25000")
+  expect tab.texts(css("#obstacle p")) == ["Hake stops the boats now."]
+  expect tab.texts(css("#figures dt + dd"))[2] == "477"
+  expect shown(tab) == ["Cod"]
+
+  tab.click("Go to hake")
+  lease(tab, "5000")
+  expect tab.texts(css(".choice")) == ["25,000 kg of cod leased", "5,000 kg of hake leased"]
+  expect tab.texts(css("#verdict, #stop strong")) == ["Hake runs out first", "around 22 November"]
+  expect tab.texts(css("#figures dt + dd"))[2] == "523"
+  expect deal(tab)[1..] == ["£81,000", "£449,628"]
+}
+
+test "five species can be leased by hand, and what the year has no time for is left uncaught" {
+  set_time_limit(120s)
+  tab = open_tab("/")
+  tab.click("Selective trawl")
+  for (species, kilograms) in [
+    ("Cod", "9069"), ("Haddock", "117432"), ("Saithe", "100000"), ("Hake", "25449"),
+    ("Monkfish", "12091"),
+  ] {
+    tab.click(role(:tab, species))
+    lease(tab, kilograms)
+  }
+
+  expect tab.texts(css("#figures dd"))[2..5] == ["£1,360,472", "745,339 kg", "777"]
+  expect deal(tab) == ["£364,875", "£167,930", "£196,945"]
+  expect tab.texts(css("#ledger tbody td:last-child"))
+    == ["3,703", "53,902", "26,731", "37,613", "10,766", "8,528"]
+  expect tab.has_text(
+    css("#advice"),
+    "★ Selective trawl across all grounds leaves the least uncaught: £263,508.",
+  )
+}
+
+test "each species has its own slider, up to its own offer" {
+  tab = open_tab("/")
+  for species in Species.all {
+    tab.click(role(:tab, species.label))
+    tab.press_in("Lease of {species.name}", "end")
+  }
+
+  expect tab.texts(css("#ledger tbody td:nth-child(5)"))
+    == ["25,000", "150,000", "50,000", "100,000", "50,000", "40,000"]
+}
+
+test "the panel follows the brush until a species is chosen or a lease is set, or the page starts over" {
+  tab = open_tab("/")
+  tab.click("Long Hole")
+  expect shown(tab) == ["Hake"]
+  match each(0..4) {
+    0 => tab.click(role(:tab, "Hake"))
+    1 => tab.click("Try it")
+    2 => tab.click(css("#ladder li:first-child button"))
+    else => for kilograms in ["5000", "0"] { tab.type("Lease of hake", kilograms) }
+  }
+
+  tab.click("Remove Long Hole")
+  tab.click("Sandwick Bay")
+  expect shown(tab) == ["Hake"]
+
+  tab.click("Start over")
+  expect shown(tab) == ["Cod"]
+  tab.click("Sandwick Bay")
+  expect shown(tab) == ["Plaice"]
+}
+
+test "the slider stays where it is while another species comes to stop the boats" {
+  tab = open_tab("/")
+  tab.resize(each(390, 1440), 900)
+  tab.type("Lease of cod", "100")
+  before = tab.bounding_box("Lease of cod").y - tab.bounding_box(css("#leasing")).y
+  tab.type("Lease of cod", "25000")
+  expect tab.bounding_box("Lease of cod").y - tab.bounding_box(css("#leasing")).y == before
 }

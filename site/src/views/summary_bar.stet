@@ -1,6 +1,6 @@
 import icons { Icon }
 import ../rules/forecast { Forecast }
-import ../rules/leases { Leases, no_leases }
+import ../rules/leases { Leases }
 import ../rules/money { total_sale_value }
 import ../rules/species { Species }
 import ../rules/way { Way, all_depths, all_months }
@@ -8,13 +8,8 @@ import ../words
 import ./fish { Stopper }
 
 // This stays in view wherever the page is scrolled to, so that a change is never made blind.
-pub view SummaryBar(outlook: Forecast, edit way: Way, edit leases: Leases) {
+pub view SummaryBar(outlook: Forecast, edit way: Way, edit leases: Leases, on.start_over) {
   live is_untouched = @way == Way {} and @leases.taken.is_empty()
-
-  fn start_over() {
-    @way = Way {}
-    @leases = no_leases
-  }
 
   <aside aria-label="Your choices" tabindex="-1">
     <div id="choices">
@@ -51,7 +46,7 @@ pub view SummaryBar(outlook: Forecast, edit way: Way, edit leases: Leases) {
         "There's no catch to run forward"
       }
     </p>
-    <button class="plain restart" disabled={@is_untouched} on.click={start_over()}>
+    <button class="plain restart" disabled={@is_untouched} on.click={on.start_over()}>
       "Start over"
     </button>
   </aside>

@@ -202,3 +202,15 @@ test "the slider stays where it is while another species comes to stop the boats
   tab.type("Lease of cod", "25000")
   expect tab.bounding_box("Lease of cod").y - tab.bounding_box(css("#leasing")).y == before
 }
+
+fn says_refused(tab: BrowserTab) -> Bool { tab.has_text(css(".amount:has(input)"), "wasn't taken") }
+
+test "a weight with a space in it isn't taken, and the page says so until it's corrected" {
+  tab = open_tab("/")
+  tab.type("Lease in kilograms", "5 000")
+  expect tab.count(css(".choice")) == 0
+  expect says_refused(tab)
+  tab.type("Lease in kilograms", "5000")
+  expect not says_refused(tab)
+  expect deal(tab)[2] == "£119,093"
+}

@@ -1,3 +1,4 @@
+import random
 import test_tabs { BrowserTab, css, open_blank_tab, open_tab, role }
 
 with test_tabs
@@ -213,4 +214,26 @@ test "a weight with a space in it isn't taken, and the page says so until it's c
   tab.type("Lease in kilograms", "5000")
   expect not says_refused(tab)
   expect deal(tab)[2] == "£119,093"
+}
+
+const keys: List<Text> = [
+  "1", "5", "0", "space", ",", ".", "-", "k", "backspace", "backspace", "enter",
+]
+
+test "after any key, the field has the lease, or the page says that it wasn't taken" {
+  set_time_limit(120s)
+  var rng = random.new(each(1, 2))
+  tab = open_tab("/")
+  for _ in 0..6 {
+    lease(tab, "70")
+    for _ in 0..5 {
+      tab.press(keys[rng.below(keys.size)])
+      text = tab.value("Lease in kilograms")
+      leased = tab.texts(css("#ledger tbody td"))[4].replace(",", "").to_int()
+      is_shown =
+        text.trim().replace(",", "").to_float()?.clamp(0.0, 25_000.0) == leased.map(kg => F64(kg))
+      expect (text, says_refused(tab) or is_shown) == (text, true)
+      if text.parse_digits(10) is not none { expect (text, says_refused(tab)) == (text, false) }
+    }
+  }
 }

@@ -100,13 +100,25 @@ view Obstacle(exhausted: [Species], shown: Species, on.choose: Species) {
 // A weight counts as it's typed. If it waited for the field to be left, the press that left it
 // would act on a page that the person hadn't seen.
 view Amount(species: Species, kg: Kg, offer: Kg, on.choose: Int) {
-  var typed = Int(kg)
+  var typed: Int? = kg
+
+  // The lease goes back to this while the field has no weight in it.
+  var before_typing = Int(kg)
+  var is_refused = false
+
+  fn show_lease() {
+    @typed = kg
+    @before_typing = kg
+  }
 
   // A weight outside the offer stays in the field until it's entered, so that it can be corrected.
   task follow_other_controls {
     restart on kg
 
-    if @typed.clamp(0, offer) != kg { @typed = kg }
+    if (@typed else @before_typing).clamp(0, offer) != kg {
+      show_lease()
+      @is_refused = false
+    }
   }
 
   <div class="amount species-{species.name}">
@@ -124,12 +136,23 @@ view Amount(species: Species, kg: Kg, offer: Kg, on.choose: Int) {
         inputmode="numeric"
         aria-label="Lease in kilograms"
         value={edit @typed}
-        on.input={on.choose(@typed)}
-        on.change={@typed = kg}
+        aria-invalid={@typed is none}
+        on.input={
+          @is_refused = @typed is none
+          on.choose(@typed else @before_typing)
+        }
+        on.change={if @typed is not none { show_lease() }}
+        on.blur={show_lease()}
       />
       "kg of {species.name}"
     </label>
     <small>{words.kg(offer)}</small>
+    // This outlasts the text, or the page would shift under the press that leaves the field.
+    if @is_refused {
+      <p class="danger" role="alert">
+        "That weight wasn't taken. Type whole kilograms, such as 5000."
+      </p>
+    }
   </div>
 }
 

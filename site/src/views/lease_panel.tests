@@ -237,3 +237,21 @@ test "after any key, the field has the lease, or the page says that it wasn't ta
     }
   }
 }
+
+test "a refusal is still there once the field is left, and goes when the lease is next set" {
+  tab = open_tab("/")
+  lease(tab, "700")
+  tab.type("Lease in kilograms", "5")
+  for key in ["space", "0"] { tab.press(key) }
+  tab.click("Seine")
+  expect tab.texts(css(".choice")) == ["Seine", "700 kg of cod leased"]
+  expect tab.value("Lease in kilograms") == "700" and says_refused(tab)
+
+  match each(0..3) {
+    0 => tab.type("Lease of cod", "900")
+    1 => tab.click(role(:tab, "Hake"))
+    else => tab.click("Start over")
+  }
+
+  expect not says_refused(tab)
+}

@@ -47,3 +47,19 @@ test "the summary follows the brush, even to where nobody has fished" {
   expect tab.texts(css("#summary")) == ["There's no catch to run forward"]
   expect tab.is_visible("Nothing runs out this way, so there's nothing to lease.")
 }
+
+fn expect_every_chip_in_sight(tab: BrowserTab) {
+  row = tab.bounding_box(css("#choices"))
+  for chip in tab.bounding_boxes(css(".choice")) {
+    expect chip.x + chip.width <= row.x + row.width
+    expect chip.y + chip.height <= row.y + row.height
+  }
+}
+
+test "at 1440 px, the bar shows a gear and all of five leases" {
+  tab = open_tab("/")
+  tab.resize(1440, 900)
+  for choice in ["Selective trawl", css("#ladder li:last-child button")] { tab.click(choice) }
+  expect tab.count(css(".choice")) == 6
+  expect_every_chip_in_sight(tab)
+}

@@ -1,4 +1,5 @@
-import test_tabs { BrowserTab, css, open_tab }
+import test_tabs { BrowserTab, css, open_tab, role }
+import ../rules/trips { Gear, Ground }
 
 with test_tabs
 
@@ -62,4 +63,28 @@ test "at 1440 px, the bar shows a gear and all of five leases" {
   for choice in ["Selective trawl", css("#ladder li:last-child button")] { tab.click(choice) }
   expect tab.count(css(".choice")) == 6
   expect_every_chip_in_sight(tab)
+}
+
+test "on a wide screen, the bar shows all the choices that there can be, and covers nothing that has the focus" {
+  set_time_limit(120s)
+  tab = open_tab("/")
+  tab.resize(1440, 900)
+  for ground in Ground.all { tab.click(ground.label) }
+  for gear in Gear.all { tab.click(gear.label) }
+  tab.type("Shallowest band", "100")
+  tab.type("First month", "2")
+  for species in Species.all {
+    tab.click(role(:tab, species.label))
+    tab.press_in("Lease of {species.name}", "end")
+  }
+
+  expect tab.count(css(".choice")) == 18
+  for width in [1440, 1060, 1920] {
+    tab.resize(width, 900)
+    expect_every_chip_in_sight(tab)
+
+    tab.focus("Seine")
+    tab.focus("Lease in kilograms")
+    expect not tab.bounding_box("Lease in kilograms").overlaps(tab.bounding_box(css("aside")))
+  }
 }

@@ -54,6 +54,9 @@ main { display: grid; gap: 1rem; padding: 1rem var(--page-inset) 2rem; }
 
 @media (width >= 66rem) {
   main { grid-template-columns: 1fr 1fr; }
+
+  /* Here the summary bar wraps, and can have several rows. */
+  html { scroll-padding-bottom: 13rem; }
 }
 
 .panel {

@@ -21,6 +21,7 @@ button:disabled { opacity: 0.45; cursor: default; }
 
 @media (width >= 66rem) {
   aside { grid-template-columns: minmax(0, 1fr) auto auto; }
+  #choices { flex-wrap: wrap; }
   #summary { grid-area: auto; }
 }
 

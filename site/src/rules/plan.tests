@@ -1,0 +1,97 @@
+import ./trips { Month }
+
+type Band = Int where 0 <= it < 12
+
+fn read(query: Str) -> Plan { Plan.from_params(url.parse_query(query)) }
+
+const sample = Plan {
+  way: Way {
+    grounds: [:fair_bank, :long_hole],
+    gears: [:seine],
+    depths: Range { low: 160, high: 200 },
+    months: Range { low: 5, high: 8 },
+  },
+  leases: Leases(Weights { cod: 3000, hake: 10_000 }),
+}
+
+// Links that have been sent out depend on these names.
+expect sample.query()
+  == "ground=fair_bank&ground=long_hole&gear=seine&depths=160-219&months=5-8&cod=3000&hake=10000"
+
+expect Plan {}.query() == "" and read("") == Plan {}
+
+test "any choices read back from their address" (
+  grounds: List<Ground>,
+  gears: List<Gear>,
+  bands: (Band, Band),
+  months: (Month, Month),
+  wanted: Weights,
+) {
+  way = Way {
+    grounds: Ground.all.filter(ground => grounds.has(ground)),
+    gears: Gear.all.filter(gear => gears.has(gear)),
+    depths: Range { low: min(bands.0, bands.1) * 20, high: max(bands.0, bands.1) * 20 },
+    months: Range { low: min(months.0, months.1), high: max(months.0, months.1) },
+  }
+
+  plan = Plan { way, leases: Leases(wanted) }
+  expect read(plan.query()) == plan
+}
+
+test "a part that makes no sense is ignored, wherever it is" {
+  part = each(
+    "ground=atlantis",
+    "ground=",
+    "gear",
+    "gear=long_hole",
+    "=",
+    "%zz=%ff",
+    "allowance=9",
+    "tuna=5",
+    "depths=30-79",
+    "depths=40-70",
+    "depths=80-59",
+    "depths=0-259",
+    "depths=-20-39",
+    "depths=40",
+    "months=0-3",
+    "months=5-9",
+    "months=6-2",
+    "months=may",
+    "months=1-2-3",
+    "months=1-99999999999999999999",
+    "cod=lots",
+    "cod=",
+    "cod=12.5",
+    "cod=5+000",
+    "cod=-",
+  )
+  expect read(part) == Plan {}
+  expect read("{part}&{sample.query()}") == sample
+  expect read("{sample.query()}&{part}") == sample
+}
+
+test "a lease outside the offer is moved to its nearest end" {
+  for (text, kg) in [
+    ("25000", 25_000), ("25001", 25_000), ("99999999999999999999", 25_000), ("-1", 0),
+    ("-99999999999999999999", 0),
+  ] {
+    expect read("cod={text}&hake=7").leases.taken == Weights { cod: kg, hake: 7 }
+  }
+}
+
+test "a choice that's repeated counts once, and the first that makes sense wins" {
+  expect read("gear=gillnet&gear=seine&gear=gillnet&cod=5&cod=6&months=2-2&months=3-4").query()
+    == "gear=seine&gear=gillnet&months=2-2&cod=5"
+}
+
+type Name = ground | gear | depths | months | cod
+
+test "whatever an address says, it's rewritten as one that means the same" (
+  parts: List<(Name, Int, Int?)>,
+  damage: Text,
+) {
+  texts = parts.map(((name, first, last)) => "{name.name}={first}{last.map(it => "-{it}") else ""}")
+  plan = read(texts.join("&") + damage)
+  expect read(plan.query()) == plan
+}

@@ -47,6 +47,10 @@ test "after each of many random steps, the page shows what the model works out" 
   }
 
   expect_marks(tab, choices)
+
+  // The address has all but the panel's species.
+  tab.reload()
+  expect_figures(tab, Choices { ..choices, panel: none })
 }
 
 // One of each kind of press. Some of them put another species on the lease slider.
@@ -141,6 +145,10 @@ const pinned: List<List<Step>> = [
     :species(:cod), :lease(9069), :species(:haddock), :lease(117_432), :species(:saithe),
     :lease(100_000),
     :species(:hake), :lease(25_449), :species(:monkfish), :lease(12_091),
+  ],
+  [
+    :ground(:long_hole), :gear(:seine), :months(5, 8), :species(:cod), :lease(3000),
+    :species(:hake), :lease(10_000),
   ],
   [:ready_made(2)],
   [:ready_made(2), :lease(0)],

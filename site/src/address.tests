@@ -1,0 +1,71 @@
+import test_tabs { BrowserTab, css, open_tab, role }
+
+with test_tabs
+
+const link = "/?ground=long_hole&gear=seine&months=5-8&cod=3000&hake=10000"
+
+fn figures(tab: BrowserTab) -> List<Text> {
+  tab.texts(css("#stop strong, #figures dd, #deal dd, .tile strong, #ledger td, .choice, #summary"))
+}
+
+test "a reload and another browser show the same choices and figures, until the page starts over" {
+  set_time_limit(120s)
+  tab = open_tab("/")
+  for choice in ["Long Hole", "Seine"] { tab.click(choice) }
+  tab.type("First month", "5")
+  for (species, kilograms) in [("Cod", "3000"), ("Hake", "10000")] {
+    tab.click(role(:tab, species))
+    tab.type("Lease in kilograms", kilograms)
+  }
+
+  expect tab.texts(css("#summary")) == ["Hake runs out first, leaving £661,863 uncaught"]
+  expect tab.texts(css("#stop strong, #deal .lead dt + dd")) == ["around 18 October", "£62,066"]
+  expect tab.texts(css("#figures dt + dd"))[2] == "300"
+  expect tab.address() == link
+
+  shown = figures(tab)
+  tab.reload()
+  expect figures(tab) == shown
+  expect figures(open_tab(link, browser: "board")) == shown
+
+  tab.click("Start over")
+  expect tab.address() == "/"
+  tab.reload()
+  expect tab.texts(css("#summary")) == ["Cod runs out first, leaving £698,493 uncaught"]
+}
+
+test "a damaged address keeps what makes sense, and can't change the books or outdo the offer" {
+  tab = open_tab(
+    link.replace("long_hole", "atlantis").replace("3000", "999999")
+      + each("", "&remaining=1&%zz=%ff#cod=1")
+  )
+  expect tab.texts(css(".choice"))
+    == ["Seine", "May to August", "25,000 kg of cod leased", "10,000 kg of hake leased"]
+  expect tab.texts(css("#ledger tbody td"))[..5]
+    == ["Cod", "128,000", "110,471", "17,529", "25,000"]
+  expect tab.address() == "/?gear=seine&months=5-8&cod=25000&hake=10000"
+}
+
+test "changes add nothing to the history, so Back goes to the address before" {
+  tab = open_tab("/?gear=gillnet")
+  tab.visit(each("/?gear=gillnet#notes", "/?cod=1"))
+  for choice in ["Long Hole", "Start over", "Seine"] { tab.click(choice) }
+  tab.back()
+  expect tab.address() == "/?gear=gillnet"
+  expect tab.texts(css(".choice")) == ["Gillnet"]
+}
+
+test "a change of address leaves the focus and the scroll where they were" {
+  tab = open_tab("/")
+  tab.type("Lease in kilograms", "50")
+  before = tab.bounding_box("Lease in kilograms")
+  tab.press("0")
+  expect tab.address() == "/?cod=500"
+  expect tab.is_focused("Lease in kilograms") and tab.bounding_box("Lease in kilograms") == before
+}
+
+test "a link's leases keep the panel on the species that it opens with" {
+  tab = open_tab(link)
+  tab.click("Remove Long Hole")
+  expect tab.value("Lease of hake") == "10000"
+}

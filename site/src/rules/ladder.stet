@@ -5,7 +5,7 @@ import ./leasing {
 }
 import ./lemmas {
   any_first_will_do, goes_as_far, more_quota_goes_as_far, the_part_stops_with_the_whole,
-  the_named_limit_stops_the_boats, no_other_limit_is_sooner, fractions_keep_order,
+  the_named_limit_stops_the_boats, fractions_keep_order,
 }
 import ./mixture { Mixture }
 import ./projection { Projection, stops_at_first_limit }
@@ -30,8 +30,9 @@ pub fn ladder(mixture: Mixture, room: Room, on_offer: Weights) -> List<Deal> {
 
   var steps = List<Deal>(), offered = Weights {}, previous = Weights {}
   for round, _ in Species.all {
+    // Each species is offered in full or not at all, and `previous` is the usable part of that.
     invariant offered.fits_in(on_offer)
-    invariant is_on_the_way(offered, previous, mixture, room, on_offer)
+      and is_on_the_way(offered, previous, mixture, room, on_offer)
     invariant round == 0 or is_usable_part(previous, offered, mixture, room)
     invariant previous == leases_after(steps, steps.size)
     invariant is_dead_end(offered, mixture, room, on_offer)
@@ -128,8 +129,6 @@ pub proof fn a_dead_end_goes_as_far_as_the_whole_offer(
       a * d <= c * b
     }
   } by {
-    no_other_limit_is_sooner(furthest.stopped_by, end, on_offer, mixture, room)
-    no_other_limit_is_sooner(end, reached.stopped_by, leased, mixture, room)
     fractions_keep_order(
       a,
       b,
@@ -140,7 +139,6 @@ pub proof fn a_dead_end_goes_as_far_as_the_whole_offer(
     )
   }
 
-  prove a * d <= c * b
   more_quota_goes_as_far(mixture, room.plus(on_offer), furthest, room.plus(leased), reached)
 }
 
@@ -211,7 +209,6 @@ proof fn each_round_is_a_step(
   } by {
     if lasts_until(next, after, more, mixture, room) {
       the_part_stops_with_the_whole(next, after, more, mixture, room)
-      prove lasts_until(next, after, after, mixture, room)
       a_larger_offer_is_a_step(first, offered, before, next, more, after, mixture, room, on_offer)
     }
   }

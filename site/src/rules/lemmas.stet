@@ -70,18 +70,6 @@ pub proof fn the_named_limit_stops_the_boats(
   }
 }
 
-pub proof fn no_other_limit_is_sooner(
-  first: Limit,
-  other: Limit,
-  leased: Weights,
-  mixture: Mixture,
-  room: Room,
-) {
-  require stops_the_boats(first, leased, mixture, room)
-  claim (first.left_in(room) + first.leased_in(leased)) * other.used_by(mixture)
-    <= (other.left_in(room) + other.leased_in(leased)) * first.used_by(mixture)
-}
-
 pub proof fn rounding_up_gives_the_usable_part(
   first: Limit,
   left: Int,

@@ -1,5 +1,7 @@
-section :global(.species) { flex-wrap: wrap; gap: 0; margin: -0.5rem 0 0; }
-section :global([role="tab"]) { display: flex; flex: auto; align-items: center; justify-content: center; gap: 0.35rem; padding-inline: 0.4rem; }
+section { container-type: inline-size; }
+section :global(.species) { display: grid; grid-template-columns: repeat(3, auto); gap: 0; margin: -0.5rem 0 0; }
+@container (width > 34rem) { section :global(.species) { grid-template-columns: repeat(6, auto); } }
+section :global([role="tab"]) { display: flex; align-items: center; justify-content: center; gap: 0.35rem; padding-inline: 0.4rem; }
 section :global([role="tab"] .fish) { width: 1.7rem; }
 section :global(.by-hand) { display: flex; flex: 1; flex-direction: column; gap: 1rem; padding: 0; }
 #offer { margin: -0.3rem 0; font-size: 0.875rem; color: var(--muted-foreground); }
@@ -15,5 +17,5 @@ section :global(.by-hand) { display: flex; flex: 1; flex-direction: column; gap:
 label { display: flex; align-items: center; gap: 0.45rem; margin: 0; }
 label input { width: 5.5rem; text-align: end; }
 small { font-size: 0.72rem; color: var(--muted-foreground); }
-.danger { color: var(--destructive); }
+.danger, #deal .danger { color: var(--destructive); }
 .empty { flex: 1; justify-content: center; align-content: center; }

@@ -42,7 +42,8 @@ These are proved for any trips, allowances, brush and leases.
 | A lease's extra days, catch and value are the differences between the projections with it and without it. Its cost is for all of it. | leasing.stet |
 | The part of a lease that the boats could use catches as much as the whole, and has at most a kilogram of any species to spare. | leasing.stet |
 | Each ready-made lease is on offer, and the boats could use all of it. It has the fewest whole kilograms that last until they stop. It has more of the species that stopped the one before, and brings in no other. None follows one that reaches the year's end. The last goes as far as the whole offer would, and there are none only if the offer unlocks nothing. | ladder.stet |
-| The page's leases are never for more than is on offer, whatever is pressed or typed. Setting one species' lease changes no other. | leases.stet |
+| The page's leases are never for more than is on offer, whatever is pressed, typed or put in the address. Setting one species' lease changes no other. | leases.stet |
+| The parts of any address give exactly the grounds and gear that they name, depths and months that the sliders could have made, and no lease of a species that they don't name. | plan.stet |
 | Every ground and gear has a tile, with its own forecast. The starred one leaves the least of those that have a catch and five trips. | comparison.stet |
 | The value or lease cost of one species is right to the nearest pound. A total is the sum of those, and so is within £3. | money.stet |
 | The day that the boats stop follows from the fleet's pace, rounded down. In the chart of the year, each month starts at what was left then, and the past ends at what remains. The line ahead falls to what's left uncaught on the day that the boats stop, or at the year's end. | calendar.stet, timeline.stet |
@@ -55,19 +56,22 @@ These are proved for any trips, allowances, brush and leases.
   overflow.
 - They end at the values in site/src/rules. No claim says that a view passes a rule the right
   arguments, or draws its answer. The limit on the leases is the one rule that covers the handlers.
+- The books are a constant that's built with the page, so no address can change them.
 - The prices, the allowances, the offer and the lengths of the months are taken as given.
 
 ### What's only tested
 
 - all that the page prints and draws, and what its controls do
-- the order of the tiles, which species gets the slider in a tie, and the names of dates
+- that an address reads back as the choices that wrote it, and which of its ranges and weights are
+  ignored or moved
+- the order of the tiles, which species the leasing panel shows, and the names of dates
 - that a ready-made lease gains money, which is tested for each single trip and depends on the prices
 
 site/src/model has a slow, plain version of the rules, which shares the trips and prices with the
 page and none of its sums. The rules are compared with it on small generated books. So are the page's
 figures and the sizes of its marks, on random walks and on each screen whose figures a page test has
-written out. The figures are also compared while a weight is being typed, and after each kind of
-press that follows. To work such figures out again, give the steps and a part of a selector:
+written out. The figures are also compared after a reload, while a weight is being typed, and after
+each kind of press that follows. To work them out again, give the steps and a part of a selector:
 
     stet eval site/src/model/page.tests 'worked_out([:ground(:long_hole), :lease(5000)], "#deal")'
 
@@ -96,12 +100,13 @@ at random while checking each row of the books.
   chosen or there's a lease, even a ready-made one or one from a link, it stays until another is
   chosen or "Start over" is pressed. The panel also names what stops the boats now, with a button
   that goes to it.
-- A weight counts as it's typed. One outside the offer is moved to its nearest end. One that isn't a
-  whole number, or doesn't fit in 64 bits, is refused, and the lease goes back to what it was. A
-  message beside the field says so, until the lease is next set.
+- A weight counts as it's typed. One outside the offer is moved to its nearest end. One that's blank,
+  isn't a whole number or doesn't fit in 64 bits is refused, and the lease goes back to what it was.
+  A message beside the field says so, until the lease is next set.
 - On a wide screen, the bar at the bottom grows to show every choice. On a narrow one, they scroll.
 - The address looks like `/?ground=long_hole&gear=seine&depths=160-219&months=5-8&cod=3000`. A change
   replaces it, and adds nothing to the browser's history. "Start over" gives the plain address.
+- The address doesn't hold the leasing panel's species, or how the tables are sorted and paged.
 - In a damaged address, a part that makes no sense is ignored, and the rest is kept. That includes
   depths that aren't whole bands, and a range that's backwards or off its chart. A lease outside the
   offer is moved to its nearest end. The address is then rewritten to match the page.
@@ -111,6 +116,6 @@ at random while checking each row of the books.
 ## Stet's parts
 
 The page uses the look, icons, tooltips, tabs, range_slider, and extra/data_table for both tables.
-Stet has no part for charts, so those are drawn here. The grid of grounds and gear is one of them, and not a
-data_table, since it's a heat map of buttons with nothing to sort or page. The sea chart doesn't pan
-or zoom, so it has no use for extra/gestures.
+Stet has no part for charts, so those are drawn here. The grid of grounds and gear is one of them,
+and not a data_table, since it's a heat map of buttons with nothing to sort or page. The sea chart
+doesn't pan or zoom, so it has no use for extra/gestures.

@@ -11,8 +11,11 @@ to August, and asks how the fleet should fish for the rest of the year.
   values what's left uncaught.
 - **Compare** every ground with every gear, and press a tile to brush that pair.
 - **Lease** more of any species, by slider or typed weight, or take a ready-made lease.
+- **Plan** each gear's days on each ground, or have a plan suggested, and see what it clears after
+  fuel, crew and leases.
 - **Check** it against the books and the list of trips. The bar at the bottom undoes any choice.
-- **Share** it. The address holds the brush and the leases, so a reload or a link shows the same.
+- **Share** it. The address holds the brush, the leases and the plan, so a reload or a link shows the
+  same.
 
 It's written in Stet and has no server. Stet's pages are experimental, and this one has been tried
 only in Chromium. These commands need Node 22.15 or later.
@@ -112,6 +115,30 @@ at random while checking each row of the books.
   offer is moved to its nearest end. The address is then rewritten to match the page.
 - Figures are always printed in the English way, but a typed weight is read in the browser's
   language. In German or French, "5,000" is refused, and "5000" works.
+
+### The sailing plan
+
+- Each gear's days left are worked out as the fleet's are, from all of that gear's trips. The otter
+  trawl has 240 at £1,400 a day, the selective trawl 184 at £1,000, the seine 178 at £900 and the
+  gillnet 173 at £600. Each is rounded down, so together they're 775 and not 777.
+- Days are typed as a lease is. A number below 0, or above what the gear's other pairs leave, counts
+  at once as the nearest end, and the field changes to that when it's entered or left.
+- A pair fishes at its tile's rate, and needs its days times that rate of each species, rounded down.
+  One with under five trips is marked. One with no trips keeps its days, which count only as planned
+  days, for its gear and in the bar at the bottom.
+- A plan finishes if what remains, with the leases, covers every need. Otherwise all the boats stop
+  together, at the share of the plan that the scarcest species covers. That share of each catch, of
+  the days and of the 122 days from 1 September is rounded down, and of the days' cost up.
+- The species that are named are those that the plan needs and leaves none of. One that it lacks may
+  not be named, if another stops the boats sooner.
+- One press leases all that a plan lacks, but only if all of it is still on offer.
+- The profit is sales, less the days' cost and the whole cost of the leases.
+- A suggestion uses only pairs with five trips, always finishes, and is within £5,000 of the best such
+  plan. "Suggest a plan" keeps the leases, and "Suggest a plan and leases" takes the fewest kilograms
+  that its plan needs. Days are worth sailing if they clear more than staying in port would, with any
+  leases that are kept. If there are none, nothing changes.
+- In the address, a pair looks like `seine_at_fair_bank=100`. Days that make no sense are ignored. If
+  a gear has too many, the grounds take theirs in the tiles' order until none are left.
 
 ## Stet's parts
 

@@ -46,7 +46,7 @@ These are proved for any trips, allowances, brush and leases.
 | The part of a lease that the boats could use catches as much as the whole, and has at most a kilogram of any species to spare. | leasing.stet |
 | Each ready-made lease is on offer, and the boats could use all of it. It has the fewest whole kilograms that last until they stop. It has more of the species that stopped the one before, and brings in no other. None follows one that reaches the year's end. The last goes as far as the whole offer would, and there are none only if the offer unlocks nothing. | ladder.stet |
 | The page's leases are never for more than is on offer, whatever is pressed, typed or put in the address. Setting one species' lease changes no other. | leases.stet |
-| The parts of any address give exactly the grounds and gear that they name, depths and months that the sliders could have made, and no lease of a species that they don't name. | plan.stet |
+| The parts of any address give exactly the grounds and gear that they name, depths and months that the sliders could have made, and no lease of a species that they don't name. | choices.stet |
 | Every ground and gear has a tile, with its own forecast. The starred one leaves the least of those that have a catch and five trips. | comparison.stet |
 | The value or lease cost of one species is right to the nearest pound. A total is the sum of those, and so is within £3. | money.stet |
 | The day that the boats stop follows from the fleet's pace, rounded down. In the chart of the year, each month starts at what was left then, and the past ends at what remains. The line ahead falls to what's left uncaught on the day that the boats stop, or at the year's end. | calendar.stet, timeline.stet |

@@ -3,7 +3,7 @@ import url
 import widgets/tooltips
 import ./rules/forecast { forecast }
 import ./rules/made_up { books, on_offer }
-import ./rules/plan { Plan }
+import ./rules/choices { Choices }
 import ./rules/way { Way }
 import ./views/brushes { Brushes }
 import ./views/comparison_grid { ComparisonGrid }
@@ -16,36 +16,36 @@ import ./views/trip_log { TripLog }
 import ./views/verdict { Basis, Leftovers, Verdict }
 import ./views/year_chart { YearChart }
 
-fn plan_at(address: Str) -> Plan {
+fn choices_at(address: Str) -> Choices {
   (_, query) = address.cut('#').0.cut('?')
-  Plan.from_params(url.parse_query(query else ""))
+  Choices.from_params(url.parse_query(query else ""))
 }
 
-fn address_of(plan: Plan) -> Href {
-  query = plan.query()
+fn address_of(choices: Choices) -> Href {
+  query = choices.query()
   Href.on_this_site(if query.is_empty() { "/" } else { "/?{query}" }) else panic("that's a path")
 }
 
 view Page() {
-  var plan = plan_at(router.url)
+  var choices = choices_at(router.url)
   var fresh_starts = 0
-  live outlook = forecast(books, @plan.way, leased: @plan.leases.taken)
+  live outlook = forecast(books, @choices.way, leased: @choices.leases.taken)
 
   task keep_in_address {
-    restart on @plan
+    restart on @choices
 
-    router.replace(address_of(@plan))
+    router.replace(address_of(@choices))
   }
 
   // The page adds nothing to the history, but a person can, by typing a fragment.
   task follow_back_and_forward {
     restart on router.url
 
-    if router.arrival == :back_forward { @plan = plan_at(router.url) }
+    if router.arrival == :back_forward { @choices = choices_at(router.url) }
   }
 
   fn start_over() {
-    @plan = Plan {}
+    @choices = Choices {}
     @fresh_starts += 1
   }
 
@@ -57,7 +57,7 @@ view Page() {
     </p>
   </header>
   <main>
-    <Brushes trips={books.trips} way={edit @plan.way}/>
+    <Brushes trips={books.trips} way={edit @choices.way}/>
     <section class="panel" id="projection" aria-label="Projection">
       if @outlook.projection is some(projection) {
         <Verdict season={books} outlook={@outlook} projection={projection}/>
@@ -67,29 +67,29 @@ view Page() {
           season={books}
           mixture={@outlook.mixture}
           on_offer={on_offer}
-          leases={edit @plan.leases}
+          leases={edit @choices.leases}
         />
         <Basis mixture={@outlook.mixture}/>
       } else {
-        <NothingToProject mixture={@outlook.mixture} on.reset={@plan.way = Way {}}/>
+        <NothingToProject mixture={@outlook.mixture} on.reset={@choices.way = Way {}}/>
       }
     </section>
-    <ComparisonGrid season={books} leased={@plan.leases.taken} way={edit @plan.way}/>
+    <ComparisonGrid season={books} leased={@choices.leases.taken} way={edit @choices.way}/>
     // The key makes the panel forget its species when the page starts over.
     <LeasePanel
       key={@fresh_starts}
       season={books}
       mixture={@outlook.mixture}
       on_offer={on_offer}
-      leases={edit @plan.leases}
+      leases={edit @choices.leases}
     />
     <Ledger season={books} outlook={@outlook}/>
-    <TripLog trips={@plan.way.brushed(books.trips)}/>
+    <TripLog trips={@choices.way.brushed(books.trips)}/>
   </main>
   <SummaryBar
     outlook={@outlook}
-    way={edit @plan.way}
-    leases={edit @plan.leases}
+    way={edit @choices.way}
+    leases={edit @choices.leases}
     on.start_over={start_over()}
   />
   <tooltips.Tooltips/>

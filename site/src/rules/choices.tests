@@ -2,9 +2,9 @@ import ./trips { Month }
 
 type Band = Int where 0 <= it < 12
 
-fn read(query: Str) -> Plan { Plan.from_params(url.parse_query(query)) }
+fn read(query: Str) -> Choices { Choices.from_params(url.parse_query(query)) }
 
-const sample = Plan {
+const sample = Choices {
   way: Way {
     grounds: [:fair_bank, :long_hole],
     gears: [:seine],
@@ -18,7 +18,7 @@ const sample = Plan {
 expect sample.query()
   == "ground=fair_bank&ground=long_hole&gear=seine&depths=160-219&months=5-8&cod=3000&hake=10000"
 
-expect Plan {}.query() == "" and read("") == Plan {}
+expect Choices {}.query() == "" and read("") == Choices {}
 
 test "any choices read back from their address" (
   grounds: List<Ground>,
@@ -34,8 +34,8 @@ test "any choices read back from their address" (
     months: Range { low: min(months.0, months.1), high: max(months.0, months.1) },
   }
 
-  plan = Plan { way, leases: Leases(wanted) }
-  expect read(plan.query()) == plan
+  choices = Choices { way, leases: Leases(wanted) }
+  expect read(choices.query()) == choices
 }
 
 test "a part that makes no sense is ignored, wherever it is" {
@@ -66,7 +66,7 @@ test "a part that makes no sense is ignored, wherever it is" {
     "cod=5+000",
     "cod=-",
   )
-  expect read(part) == Plan {}
+  expect read(part) == Choices {}
   expect read("{part}&{sample.query()}") == sample
   expect read("{sample.query()}&{part}") == sample
 }
@@ -92,6 +92,6 @@ test "whatever an address says, it's rewritten as one that means the same" (
   damage: Text,
 ) {
   texts = parts.map(((name, first, last)) => "{name.name}={first}{last.map(it => "-{it}") else ""}")
-  plan = read(texts.join("&") + damage)
-  expect read(plan.query()) == plan
+  choices = read(texts.join("&") + damage)
+  expect read(choices.query()) == choices
 }

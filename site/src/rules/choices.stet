@@ -7,10 +7,10 @@ import ./species { Species, Weights }
 import ./trips { Gear, Ground }
 import ./way { Way, all_depths, all_months, band_meters }
 
-pub data Plan { way: Way = Way {}, leases: Leases = no_leases }
+pub data Choices { way: Way = Way {}, leases: Leases = no_leases }
 
 // As in "ground=long_hole&depths=160-219&cod=3000". It's empty if nothing is chosen.
-pub fn Plan.query(self) -> Text {
+pub fn Choices.query(self) -> Text {
   var query = ""
   for ground in @way.grounds { url.add_param(edit query, "ground", ground.name) }
   for gear in @way.gears { url.add_param(edit query, "gear", gear.name) }
@@ -32,7 +32,7 @@ pub fn Plan.query(self) -> Text {
 
 // Anyone can write an address, so a part that makes no sense is ignored, and the rest are kept. The
 // type of `leases` holds them to the offer.
-pub fn Plan.from_params(params: [Param]) -> Plan {
+pub fn Choices.from_params(params: [Param]) -> Choices {
   claim every species: Species {
     result.leases.taken.kg(species) == 0 or params.any(param => param.name == species.name)
   }
@@ -54,7 +54,7 @@ pub fn Plan.from_params(params: [Param]) -> Plan {
     months: read_span(params, "months", all_months, 1),
   }
 
-  Plan { way, leases: Leases(Weights.by(species => read_lease(params, species))) }
+  Choices { way, leases: Leases(Weights.by(species => read_lease(params, species))) }
 }
 
 // A brush that the chart's own slider could have made.

@@ -1,5 +1,5 @@
 import ./season { Season }
-import ./trips { months_fished }
+import ./trips { Trip, months_fished }
 
 // Days of the year are counted from 0, and the made-up year isn't a leap year.
 pub const year_days = 365
@@ -44,12 +44,12 @@ pub fn day_reached(season: Season, days_at_sea: Int) -> Int {
   today + days_at_sea * today / season.trips.sum(trip => trip.days)
 }
 
-// The whole days at sea that fit by 31 December, at that pace.
-pub fn days_at_sea_left(season: Season) -> Int {
+// The whole days at sea that fit by 31 December, at the pace of the boats that made these trips.
+pub fn days_at_sea_left(trips: [Trip]) -> Int {
   // September to December is 122 days. With no trips there's no pace, and there are no days.
-  spec fished = season.trips.sum(trip => trip.days)
+  spec fished = trips.sum(trip => trip.days)
   claim result >= 0
   claim if fished > 0 { result * 243 < 122 * fished <= (result + 1) * 243 } else { result == 0 }
 
-  ((year_days - today) * season.trips.sum(trip => trip.days) - 1) / today
+  ((year_days - today) * trips.sum(trip => trip.days) - 1) / today
 }

@@ -18,7 +18,7 @@ test "every day of the year has the date that it had in 2027" {
 test "a season that ends on 31 December fits in the year, and one a day longer doesn't" {
   season = Season(Weights {}, [trip(Weights {}, days: 243)])
   expect month_and_day(day_reached(season, 121)) == (12, 31)
-  expect days_at_sea_left(season) == 121
+  expect days_at_sea_left(season.trips) == 121
 }
 
 test "the fleet's pace counts the days of trips that caught nothing" {

@@ -19,7 +19,7 @@ test "some trips caught nothing, and every allowance has something left" {
 // So the only reason to have no ready-made lease is that the year ends first.
 expect Species.all.all(species => on_offer.kg(species) > 0)
 
-expect calendar.days_at_sea_left(books) == 777
+expect calendar.days_at_sea_left(books.trips) == 777
 
 test "the trips are numbered in the order that they came home" {
   expect books.trips.map(trip => trip.id) == List.filled_by(521, at => at + 1)

@@ -10,9 +10,9 @@ pub type Limit = allowance(Species) | year_end
 pub data Room { quota: Weights, days: Int } where days >= 0
 
 pub fn room_left(season: Season) -> Room {
-  claim result.quota == season.remaining and result.days == days_at_sea_left(season)
+  claim result.quota == season.remaining and result.days == days_at_sea_left(season.trips)
 
-  Room { quota: season.remaining, days: days_at_sea_left(season) }
+  Room { quota: season.remaining, days: days_at_sea_left(season.trips) }
 }
 
 pub fn Room.plus(self, leased: Weights) -> Room {

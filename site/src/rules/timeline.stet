@@ -54,7 +54,9 @@ pub fn ahead(season: Season, species: Species, projection: Projection) -> List<P
   }
 
   // It never runs off the end of the year.
-  claim if 0 <= projection.days <= days_at_sea_left(season) { today <= result[1].day <= year_days }
+  claim if 0 <= projection.days <= days_at_sea_left(season.trips) {
+    today <= result[1].day <= year_days
+  }
 
   (caught, uncaught) = (projection.caught.kg(species), projection.uncaught.kg(species))
   [

@@ -9,12 +9,19 @@ pub table Ground | label: Str {
   the_edge       | "The Edge"
 }
 
-pub table Gear    | label: Str {
-  otter_trawl     | "Otter trawl"
-  selective_trawl | "Selective trawl"
-  seine           | "Seine"
-  gillnet         | "Gillnet"
+// A day at sea costs this much in fuel and crew.
+pub table Gear    | label: Str        | day_pounds: Int {
+  otter_trawl     | "Otter trawl"     | 1400
+  selective_trawl | "Selective trawl" | 1000
+  seine           | "Seine"           | 900
+  gillnet         | "Gillnet"         | 600
 }
+
+pub data Pair { ground: Ground, gear: Gear }
+
+// Each gear has its grounds in the tiles' order, top first.
+pub const pairs: List<Pair> =
+  Gear.all.flat_map(gear => Ground.all.map(ground => Pair { ground, gear }))
 
 // The books run from the start of January to the end of August.
 pub const months_fished = 8

@@ -10,6 +10,8 @@ pub data Choices {
   depths: (Int, Int) = (0, 239),
   months: (Int, Int) = (1, 8),
   leased: Weights = Weights {},
+  // The sailing plan's days, with each gear's six grounds in turn.
+  planned: [Int; 24] = [0; 24],
   // The species that the leasing panel stays on, if it has stopped following the brush.
   panel: Species? = none,
 }
@@ -126,4 +128,59 @@ pub fn ready_made(trips: [Trip], own: Weights, on_offer: Weights, days: Int) -> 
   }
 
   leases
+}
+
+pub fn place(ground: Ground, gear: Gear) -> Int { Int(gear) * 6 + Int(ground) }
+
+pub const day_costs = [1400, 1000, 900, 600]
+
+pub fn pair_trips(trips: [Trip], choices: Choices, ground: Ground, gear: Gear) -> List<Trip> {
+  picked(trips, Choices { grounds: [ground], gears: [gear], depths: choices.depths, months: choices.months })
+}
+
+// A plan that's cut short stops so many days after 1 September.
+pub data Sailed {
+  stops_after: Int?,
+  run_out: List<Species>,
+  lacking: Weights,
+  days: Int,
+  cost: Int,
+  caught: Weights,
+  uncaught: Weights,
+  profit: Int,
+}
+
+pub fn sail(all_trips: [Trip], own: Weights, choices: Choices) -> Sailed {
+  var days = 0, pounds = 0, needed = [0; 6]
+  for gear in Gear.all {
+    for ground in Ground.all {
+      (trips, planned) = (pair_trips(all_trips, choices, ground, gear), choices.planned[place(ground, gear)])
+      if trips.is_empty() { continue }
+      days += planned
+      pounds += planned * day_costs[Int(gear)]
+      for at, species in Species.all { needed[at] += planned * landed(trips, species) / days_at_sea(trips) }
+    }
+  }
+
+  has = Species.all.map(species => own.kg(species) + choices.leased.kg(species))
+  var share = Repeats { top: 1, bottom: 1 }, run_out = List<Species>()
+  for at, species in Species.all {
+    if needed[at] == 0 { continue }
+    covered = Repeats { top: has[at], bottom: needed[at] }
+    if is_fewer(covered, share) { (share, run_out) = (covered, []) }
+    if not is_fewer(share, covered) { run_out.push(species) }
+  }
+
+  caught = Weights.by(species => needed[Int(species)] * share.top / share.bottom)
+  spent = (pounds * share.top + share.bottom - 1) / share.bottom
+  Sailed {
+    stops_after: if share.top == share.bottom { none } else { some(122 * share.top / share.bottom) },
+    run_out,
+    lacking: Weights.by(species => max(0, needed[Int(species)] - has[Int(species)])),
+    days: days * share.top / share.bottom,
+    cost: spent,
+    caught,
+    uncaught: Weights.by(species => has[Int(species)] - caught.kg(species)),
+    profit: worth(caught) - spent - cost(choices.leased),
+  }
 }

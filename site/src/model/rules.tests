@@ -4,13 +4,16 @@ import widgets/range_slider { Range }
 import ../rules/forecast { forecast }
 import ../rules/ladder { ladder }
 import ../rules/leasing { appraise, usable_part }
+import ../rules/reckoning { needs_of, reckon }
 import ../rules/room { room_left }
+import ../rules/sailing_plan { no_plan }
 import ../rules/samples { trip }
 import ../rules/season { Season }
+import ../rules/slices { by_pair }
 import ../rules/species { Weights }
-import ../rules/trips { Gear, Ground, Meters, Month, Trip }
+import ../rules/trips { Gear, Ground, Meters, Month, Trip, pairs }
 import ../rules/way { Way }
-import ./plain { Choices, Stop }
+import ./plain { Choices, Sailed, Stop }
 
 type Few = Int where 0 <= it <= 6
 type Band = Int where 0 <= it < 12
@@ -112,4 +115,34 @@ test "leases unlock what the model says, and the ready-made ones are the model's
     == plain.usable(trips, own, on_offer, days)
   expect ladder(mixture, room_left(season), on_offer).map(step => step.leased)
     == plain.ready_made(trips, own, on_offer, days)
+}
+
+test "a sailing plan lands and clears what the model says" (
+  voyages: List<Voyage>,
+  days: [Few; 24],
+  gears: List<Gear>,
+  last_month: Month,
+  left: [Few; 6],
+  lease: [Few; 6],
+) {
+  (own, leased) = (weights(left, times: 2), weights(lease))
+  season = books(voyages, own)
+  var plan = no_plan, choices = Choices { gears, months: (1, last_month), leased }
+  for at, pair in pairs {
+    plan.choose(pair, days[at])
+    choices.planned[plain.place(pair.ground, pair.gear)] = days[at]
+  }
+
+  way = Way { gears, months: Range { low: 1, high: last_month } }
+  reckoning = reckon(season, needs_of(plan, by_pair(season.trips, way)), leased)
+  expect plain.sail(season.trips, own, choices) == Sailed {
+    stops_after: reckoning.cut_short_on.map(day => day - 243),
+    run_out: reckoning.exhausted,
+    lacking: reckoning.lacking,
+    days: reckoning.days,
+    cost: reckoning.days_cost,
+    caught: reckoning.caught,
+    uncaught: reckoning.uncaught,
+    profit: reckoning.profit(),
+  }
 }

@@ -19,6 +19,19 @@ pub fn Leases.new(wanted: Weights) -> Leases {
   Leases { taken: Weights.by(species => min(wanted.kg(species), on_offer.kg(species))) }
 }
 
+// Gives none unless all of the extra weights are still on offer.
+pub fn Leases.adding(self, extra: Weights) -> Leases? {
+  claim (result is none) == any species: Species {
+    @taken.kg(species) + extra.kg(species) > on_offer.kg(species)
+  }
+
+  claim if result is some(more) { more.taken == @taken.plus(extra) }
+
+  wanted = @taken.plus(extra)
+  if not wanted.beyond(on_offer).is_empty() { return none }
+  Leases(wanted)
+}
+
 // Changes one species' lease. A weight outside the offer is moved to its nearest end.
 pub fn Leases.choose(edit self, species: Species, kg: Int) {
   claim @taken.kg(species) == max(0, min(kg, on_offer.kg(species)))

@@ -7,3 +7,10 @@ test "a weight outside the offer is moved to its nearest end" {
 }
 
 expect Leases(Weights { cod: 30_000, hake: 30_000 }).taken == Weights { cod: 25_000, hake: 30_000 }
+
+test "weights are added to the leases only if all of them are still on offer" {
+  leases = Leases(Weights { cod: 20_000, hake: 7 })
+  expect leases.adding(Weights { cod: 5000, plaice: 1 })?.taken
+    == Weights { cod: 25_000, plaice: 1, hake: 7 }
+  expect leases.adding(Weights { cod: 5001, plaice: 1 }) is none
+}

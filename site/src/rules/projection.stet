@@ -21,7 +21,7 @@ fn runs_out_before(one: Species, other: Species, rates: Weights, available: Weig
 }
 
 // In a tie, this gives the species that's listed first.
-fn first_exhausted(rates: Weights, available: Weights) -> Species? {
+pub fn first_exhausted(rates: Weights, available: Weights) -> Species? {
   claim (result is none) == rates.is_empty()
   claim if result is some(first) {
     rates.kg(first) > 0 and every other: Species {

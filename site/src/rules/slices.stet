@@ -2,7 +2,7 @@
 // choices that aren't picked.
 import widgets/range_slider { Range }
 import ./mixture { Mixture, adds_up }
-import ./trips { Gear, Ground, Trip }
+import ./trips { Gear, Ground, Pair, Trip, pairs }
 import ./way { Way, all_depths, all_months, band_meters, is_brushed }
 
 pub fn only(value: Int) -> Range { Range { low: value, high: value } }
@@ -29,6 +29,25 @@ pub fn by_gear(trips: [Trip], way: Way) -> List<(Gear, Mixture)> {
   }
 
   Gear.all.map(gear => (gear, Way { ..copy way, gears: [gear] }.mixture(trips)))
+}
+
+// The rate at which a sailing plan fishes each pair, which is that of its tile.
+pub fn by_pair(trips: [Trip], way: Way) -> List<(Pair, Mixture)> {
+  claim result.map(slice => slice.0) == pairs
+  claim every (pair, mixture) in result {
+    adds_up(
+      mixture,
+      trips.filter(
+        trip => trip.ground == pair.ground
+          and trip.gear == pair.gear
+          and is_brushed(Way { depths: way.depths, months: way.months }, trip)
+      ),
+    )
+  }
+
+  pairs.map(
+    pair => (pair, Way { ..copy way, grounds: [pair.ground], gears: [pair.gear] }.mixture(trips))
+  )
 }
 
 pub fn by_depth(trips: [Trip], way: Way) -> List<(Int, Mixture)> {

@@ -50,6 +50,15 @@ pub fn Weights.plus(self, other: Weights) -> Weights {
   Weights.by(species => @kg(species) + other.kg(species))
 }
 
+// What these weights have beyond the limits, if anything.
+pub fn Weights.beyond(self, limits: Weights) -> Weights {
+  claim every species: Species {
+    result.kg(species) == max(@kg(species) - limits.kg(species), 0)
+  }
+
+  Weights.by(species => max(@kg(species) - limits.kg(species), 0))
+}
+
 pub fn Weights.replacing(self, changed: Species, kg: Kg) -> Weights {
   Weights.by(species => if species == changed { kg } else { @kg(species) })
 }

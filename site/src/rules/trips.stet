@@ -23,6 +23,8 @@ pub data Pair { ground: Ground, gear: Gear }
 pub const pairs: List<Pair> =
   Gear.all.flat_map(gear => Ground.all.map(ground => Pair { ground, gear }))
 
+pub proof fn every_pair_is_listed_once(pair: Pair) { claim pairs.count(each => each == pair) == 1 }
+
 // The books run from the start of January to the end of August.
 pub const months_fished = 8
 pub const depth_limit = 240

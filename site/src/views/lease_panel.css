@@ -15,7 +15,7 @@ section :global(.by-hand) { display: flex; flex: 1; flex-direction: column; gap:
 .amount > input { grid-column: 1 / -1; width: 100%; margin: 0; accent-color: var(--species); }
 .amount p { grid-column: 1 / -1; margin: 0.2rem 0 0; font-size: 0.82rem; }
 label { display: flex; align-items: center; gap: 0.45rem; margin: 0; }
-label input { width: 5.5rem; text-align: end; }
+label :global(input) { width: 5.5rem; text-align: end; }
 small { font-size: 0.72rem; color: var(--muted-foreground); }
 .danger, #deal .danger { color: var(--destructive); }
 .empty { flex: 1; justify-content: center; align-content: center; }

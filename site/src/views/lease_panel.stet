@@ -11,6 +11,7 @@ import ../words
 import ./fish { Fish }
 import ./lease_chart { LeaseChart }
 import ./lease_ladder { LeaseLadder }
+import ./number_field { NumberField }
 
 pub view LeasePanel(season: Season, mixture: Mixture, on_offer: Weights, edit leases: Leases) {
   var chosen: Species? = none
@@ -97,29 +98,8 @@ view Obstacle(exhausted: [Species], shown: Species, on.choose: Species) {
   </div>
 }
 
-// A weight counts as it's typed. If it waited for the field to be left, the press that left it
-// would act on a page that the person hadn't seen.
 view Amount(species: Species, kg: Kg, offer: Kg, on.choose: Int) {
-  var typed: Int? = kg
-
-  // The lease goes back to this while the field has no weight in it.
-  var before_typing = Int(kg)
   var is_refused = false
-
-  fn show_lease() {
-    @typed = kg
-    @before_typing = kg
-  }
-
-  // A weight outside the offer stays in the field until it's entered, so that it can be corrected.
-  task follow_other_controls {
-    restart on kg
-
-    if (@typed else @before_typing).clamp(0, offer) != kg {
-      show_lease()
-      @is_refused = false
-    }
-  }
 
   <div class="amount species-{species.name}">
     <input
@@ -132,22 +112,16 @@ view Amount(species: Species, kg: Kg, offer: Kg, on.choose: Int) {
     />
     <label>
       "Lease"
-      <input
-        inputmode="numeric"
+      <NumberField
         aria-label="Lease in kilograms"
-        value={edit @typed}
-        aria-invalid={@typed is none}
-        on.input={
-          @is_refused = @typed is none
-          on.choose(@typed else @before_typing)
-        }
-        on.change={if @typed is not none { show_lease() }}
-        on.blur={show_lease()}
+        number={kg}
+        most={offer}
+        is_refused={edit @is_refused}
+        on.choose={on.choose(value)}
       />
       "kg of {species.name}"
     </label>
     <small>{words.kg(offer)}</small>
-    // This outlasts the text, or the page would shift under the press that leaves the field.
     if @is_refused {
       <p class="danger" role="alert">
         "That weight wasn't taken. Type whole kilograms, such as 5000."

@@ -1,0 +1,39 @@
+// A field for a whole number from 0 to `most`, which counts as it's typed. If it waited for the
+// field to be left, the press that left it would act on a page that the person hadn't seen.
+//
+// `is_refused` outlasts the refused text, or a message that it shows would go, and the page would
+// shift, under the press that leaves the field.
+pub view NumberField(number: Int, most: Int, edit is_refused: Bool, on.choose: Int, ...input) {
+  var typed: Int? = number
+
+  // The number goes back to this while the field has none in it.
+  var before_typing = number
+
+  fn show_number() {
+    @typed = number
+    @before_typing = number
+  }
+
+  // A number that's out of range stays in the field until it's entered, so that it can be corrected.
+  task follow_other_controls {
+    restart on number
+
+    if (@typed else @before_typing).clamp(0, most) != number {
+      show_number()
+      @is_refused = false
+    }
+  }
+
+  <input
+    inputmode="numeric"
+    value={edit @typed}
+    aria-invalid={@typed is none}
+    on.input={
+      @is_refused = @typed is none
+      on.choose(@typed else @before_typing)
+    }
+    on.change={if @typed is not none { show_number() }}
+    on.blur={show_number()}
+    ...
+  />
+}

@@ -2,14 +2,15 @@
 import url { Param }
 import widgets/range_slider { Range }
 import ./leases { Leases, no_leases }
-import ./made_up { on_offer }
+import ./sailing_plan { SailingPlan, no_plan }
 import ./species { Species, Weights }
-import ./trips { Gear, Ground }
+import ./trips { Gear, Ground, Pair, pairs }
 import ./way { Way, all_depths, all_months, band_meters }
 
-pub data Choices { way: Way = Way {}, leases: Leases = no_leases }
+pub data Choices { way: Way = Way {}, leases: Leases = no_leases, plan: SailingPlan = no_plan }
 
-// As in "ground=long_hole&depths=160-219&cod=3000". It's empty if nothing is chosen.
+// As in "ground=long_hole&depths=160-219&cod=3000&seine_at_fair_bank=100". It's empty if nothing is
+// chosen.
 pub fn Choices.query(self) -> Text {
   var query = ""
   for ground in @way.grounds { url.add_param(edit query, "ground", ground.name) }
@@ -27,14 +28,25 @@ pub fn Choices.query(self) -> Text {
     if kg > 0 { url.add_param(edit query, species.name, "{kg}") }
   }
 
+  for pair in pairs {
+    days = @plan.days(pair)
+    if days > 0 { url.add_param(edit query, pair_name(pair), "{days}") }
+  }
+
   query
 }
 
+fn pair_name(pair: Pair) -> Text { "{pair.gear.name}_at_{pair.ground.name}" }
+
 // Anyone can write an address, so a part that makes no sense is ignored, and the rest are kept. The
-// type of `leases` holds them to the offer.
+// types of `leases` and `plan` hold them to the offer and to each gear's days.
 pub fn Choices.from_params(params: [Param]) -> Choices {
   claim every species: Species {
     result.leases.taken.kg(species) == 0 or params.any(param => param.name == species.name)
+  }
+
+  claim every pair: Pair {
+    result.plan.days(pair) == 0 or params.any(param => param.name == pair_name(pair))
   }
 
   claim is_on_chart(result.way.depths, all_depths, 20)
@@ -54,7 +66,11 @@ pub fn Choices.from_params(params: [Param]) -> Choices {
     months: read_span(params, "months", all_months, 1),
   }
 
-  Choices { way, leases: Leases(Weights.by(species => read_lease(params, species))) }
+  Choices {
+    way,
+    leases: Leases(Weights.by(species => read_amount(params, species.name))),
+    plan: SailingPlan.by(pair => read_amount(params, pair_name(pair))),
+  }
 }
 
 // A brush that the chart's own slider could have made.
@@ -87,14 +103,12 @@ fn read_span(params: [Param], name: Str, whole: Range, step: Int) -> Range {
   whole
 }
 
-// A negative weight is nearest to no lease, and one with too many digits for an Int to all of it.
-fn read_lease(params: [Param], species: Species) -> Int {
+// A negative amount is nearest to none, and one with too many digits for an Int to the most.
+fn read_amount(params: [Param], wanted: Str) -> Int {
   for Param { name, value } in params {
-    if name != species.name { continue }
-    if value.to_int() is some(kg) { return max(kg, 0) }
-    if not value.is_empty() and value.bytes.all(byte => byte.is_digit()) {
-      return on_offer.kg(species)
-    }
+    if name != wanted { continue }
+    if value.to_int() is some(amount) { return max(amount, 0) }
+    if not value.is_empty() and value.bytes.all(byte => byte.is_digit()) { return Int.max_value() }
   }
 
   0

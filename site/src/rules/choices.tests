@@ -26,6 +26,7 @@ test "any choices read back from their address" (
   bands: (Band, Band),
   months: (Month, Month),
   wanted: Weights,
+  days: [[u8; 6]; 4],
 ) {
   way = Way {
     grounds: Ground.all.filter(ground => grounds.has(ground)),
@@ -34,7 +35,12 @@ test "any choices read back from their address" (
     months: Range { low: min(months.0, months.1), high: max(months.0, months.1) },
   }
 
-  choices = Choices { way, leases: Leases(wanted) }
+  choices = Choices {
+    way,
+    leases: Leases(wanted),
+    plan: SailingPlan.by(pair => Int(days[Int(pair.gear)][Int(pair.ground)])),
+  }
+
   expect read(choices.query()) == choices
 }
 
@@ -65,6 +71,11 @@ test "a part that makes no sense is ignored, wherever it is" {
     "cod=12.5",
     "cod=5+000",
     "cod=-",
+    "seine_at_fair_bank=many",
+    "seine_at_fair_bank=",
+    "seine_at_fair_bank=1.5",
+    "seine_at_atlantis=5",
+    "fair_bank_at_seine=5",
   )
   expect read(part) == Choices {}
   expect read("{part}&{sample.query()}") == sample
@@ -85,7 +96,23 @@ test "a choice that's repeated counts once, and the first that makes sense wins"
     == "gear=seine&gear=gillnet&months=2-2&cod=5"
 }
 
-type Name = ground | gear | depths | months | cod
+test "days that a pair can't have are moved to the nearest end" {
+  for (text, days) in [("178", 178), ("179", 178), ("99999999999999999999", 178), ("-1", 0)] {
+    expect read("seine_at_fair_bank={text}").plan.total_days() == days
+  }
+}
+
+test "a gear's grounds take their days in the tiles' order, whatever the order of the address" {
+  written =
+    "gillnet_at_the_edge=100&seine_at_the_edge=9&seine_at_fair_bank=150&seine_at_sandwick_bay=150"
+  expect read(written).query()
+    == "seine_at_sandwick_bay=150&seine_at_fair_bank=28&gillnet_at_the_edge=100"
+}
+
+expect read("seine_at_long_hole=x&seine_at_long_hole=5&seine_at_long_hole=6").query()
+  == "seine_at_long_hole=5"
+
+type Name = ground | gear | depths | months | cod | seine_at_fair_bank | seine_at_the_edge
 
 test "whatever an address says, it's rewritten as one that means the same" (
   parts: List<(Name, Int, Int?)>,

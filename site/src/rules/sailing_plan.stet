@@ -1,6 +1,6 @@
 import ./calendar { days_at_sea_left }
 import ./made_up { books }
-import ./trips { Gear, Ground, Pair }
+import ./trips { Gear, Ground, Pair, pairs }
 
 pub type Days = Int where it >= 0
 
@@ -18,6 +18,25 @@ pub type SailingPlan { by_gear: [[Days; 6]; 4] }
   }
 
 pub const no_plan = SailingPlan { by_gear: [[0; 6]; 4] }
+
+// If a gear's grounds want too many days, they take theirs in the tiles' order until none are left.
+pub fn SailingPlan.by(wanted: fn(Pair) -> Int) -> SailingPlan {
+  claim every pair: Pair { takes_its_turn(pair, wanted(pair), result) }
+
+  var plan = no_plan
+  for pair in pairs { plan.choose(pair, wanted(pair)) }
+  plan
+}
+
+spec fn takes_its_turn(pair: Pair, wanted: Int, plan: SailingPlan) -> Bool {
+  taken = Ground.all.sum(ground => if Int(ground) < Int(pair.ground) {
+    plan.days(Pair { ground, gear: pair.gear })
+  } else {
+    0
+  })
+
+  plan.days(pair) == max(0, min(wanted, days_left(pair.gear) - taken))
+}
 
 pub fn SailingPlan.days(self, pair: Pair) -> Days { @by_gear[Int(pair.gear)][Int(pair.ground)] }
 

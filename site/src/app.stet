@@ -11,6 +11,7 @@ import ./views/lease_hint { LeaseHint }
 import ./views/lease_panel { LeasePanel }
 import ./views/ledger { Ledger }
 import ./views/nothing_to_project { NothingToProject }
+import ./views/plan_panel { PlanPanel }
 import ./views/summary_bar { SummaryBar }
 import ./views/trip_log { TripLog }
 import ./views/verdict { Basis, Leftovers, Verdict }
@@ -83,6 +84,8 @@ view Page() {
       on_offer={on_offer}
       leases={edit @choices.leases}
     />
+    // This one's key clears its messages.
+    <PlanPanel key={@fresh_starts} season={books} way={@choices.way} plan={edit @choices.plan}/>
     <Ledger season={books} outlook={@outlook}/>
     <TripLog trips={@choices.way.brushed(books.trips)}/>
   </main>
@@ -90,6 +93,7 @@ view Page() {
     outlook={@outlook}
     way={edit @choices.way}
     leases={edit @choices.leases}
+    plan={edit @choices.plan}
     on.start_over={start_over()}
   />
   <tooltips.Tooltips/>

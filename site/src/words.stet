@@ -5,6 +5,7 @@ import ./rules/mixture { Mixture }
 import ./rules/money { Pounds }
 import ./rules/season { Season }
 import ./rules/species { Species, Weights }
+import ./rules/trips { Pair }
 import ./rules/way { band_meters }
 
 pub fn pounds(sum: Pounds) -> Text {
@@ -62,6 +63,8 @@ pub fn leases(leased: Weights) -> Text {
   named = Species.all.filter(species => leased.kg(species) > 0)
   list(named.map(species => "{kg(leased.kg(species))} of {species.name}"))
 }
+
+pub fn pair(both: Pair) -> Text { "{both.gear.label} at {both.ground.label}" }
 
 pub fn landings(mixture: Mixture) -> Text {
   if mixture.trips == 0 { return "no trips" }

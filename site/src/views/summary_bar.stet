@@ -2,17 +2,28 @@ import icons { Icon }
 import ../rules/forecast { Forecast }
 import ../rules/leases { Leases }
 import ../rules/money { total_sale_value }
+import ../rules/sailing_plan { SailingPlan, no_plan }
 import ../rules/species { Species }
 import ../rules/way { Way, all_depths, all_months }
 import ../words
 import ./fish { Stopper }
 
 // This stays in view wherever the page is scrolled to, so that a change is never made blind.
-pub view SummaryBar(outlook: Forecast, edit way: Way, edit leases: Leases, on.start_over) {
-  live is_untouched = @way == Way {} and @leases.taken.is_empty()
+pub view SummaryBar(
+  outlook: Forecast,
+  edit way: Way,
+  edit leases: Leases,
+  edit plan: SailingPlan,
+  on.start_over,
+) {
+  live is_untouched = @way == Way {} and @leases.taken.is_empty() and @plan == no_plan
 
   <aside aria-label="Your choices" tabindex="-1">
     <div id="choices">
+      // This is first so that a phone shows it without scrolling.
+      if @plan != no_plan {
+        <Chip text="{words.count(@plan.total_days(), "day")} planned" on.remove={@plan = no_plan}/>
+      }
       if @way == Way {} {
         <span class="everything">"The whole fleet, with nothing brushed"</span>
       }

@@ -78,7 +78,8 @@ test "on a wide screen, the bar shows all the choices that there can be, and cov
     tab.press_in("Lease of {species.name}", "end")
   }
 
-  expect tab.count(css(".choice")) == 18
+  tab.type("Days of Seine at Fair Bank", "100")
+  expect tab.count(css(".choice")) == 19
   for width in [1440, 1060, 1920] {
     tab.resize(width, 900)
     expect_every_chip_in_sight(tab)

@@ -1,4 +1,6 @@
 import test_tabs { BrowserTab, css, open_tab, role }
+import ./views/plan_days { open_plan_a, planned }
+import ./views/plan_result { plan_a_figures }
 
 with test_tabs
 
@@ -68,4 +70,35 @@ test "a link's leases keep the panel on the species that it opens with" {
   tab = open_tab(link)
   tab.click("Remove Long Hole")
   expect tab.value("Lease of hake") == "10000"
+}
+
+const plan_a_link =
+  "/?selective_trawl_at_fair_bank=100&seine_at_fair_bank=100&gillnet_at_the_edge=100"
+
+test "a reload and another browser show the same sailing plan, until the page starts over" {
+  set_time_limit(120s)
+  tab = open_plan_a()
+  expect tab.address() == plan_a_link
+  tab.reload()
+  for each_tab in [tab, open_tab(plan_a_link, browser: "board")] {
+    expect plan_result.figures(each_tab) == plan_a_figures
+    expect each_tab.value("Days of Gillnet at The Edge") == "100"
+  }
+
+  tab.click("Start over")
+  expect tab.address() == "/" and tab.is_visible("No days are planned yet")
+}
+
+test "a damaged address can't give a gear more days than it has" {
+  tab = open_tab(
+    plan_a_link
+      .replace("seine_at_fair_bank=100", "seine_at_fair_bank=9999")
+      .replace("edge=100", "edge=many")
+  )
+  expect planned(tab) == ["0", "100", "178", "0"]
+  expect tab.address() == "/?selective_trawl_at_fair_bank=100&seine_at_fair_bank=178"
+
+  tab.visit("/?seine_at_fair_bank=150&seine_at_sandwick_bay=150")
+  expect tab.value("Days of Seine at Sandwick Bay") == "150"
+  expect tab.value("Days of Seine at Fair Bank") == "28"
 }

@@ -80,7 +80,11 @@ pub fn months(span: Range) -> Text {
 
 // When the fleet will have spent this many more days at sea.
 pub fn when(season: Season, days_at_sea: Int) -> Text {
-  (month, day) = calendar.month_and_day(calendar.day_reached(season, days_at_sea))
+  around(calendar.day_reached(season, days_at_sea))
+}
+
+pub fn around(day_of_year: Int) -> Text {
+  (month, day) = calendar.month_and_day(day_of_year)
   "around {day} {calendar.month_name(month)}"
 }
 

@@ -2,7 +2,9 @@
 header { display: flex; flex-wrap: wrap; align-items: baseline; justify-content: space-between; gap: 0 1rem; }
 h3 small { font-weight: 400; }
 p { margin: 0; font-size: 0.82rem; }
-.planned { font-variant-numeric: tabular-nums; }
+
+/* This is as wide for any number of days, so that the header doesn't wrap as they're typed. */
+.planned { min-width: 11.5em; text-align: end; font-variant-numeric: tabular-nums; }
 
 .used { display: block; height: 0.3rem; margin-block: 0.3rem 0.45rem; background: var(--rule); }
 .used i { display: block; height: 100%; background: var(--primary); transition: width var(--ease); }

@@ -1,10 +1,13 @@
-import ../rules/sailing_plan { SailingPlan }
+import icons { Icon }
+import ../rules/leases { Leases }
+import ../rules/sailing_plan { SailingPlan, no_plan }
 import ../rules/season { Season }
 import ../rules/slices { by_pair }
 import ../rules/way { Way }
 import ./plan_days { PlanDays }
+import ./plan_result { PlanResult }
 
-pub view PlanPanel(season: Season, way: Way, edit plan: SailingPlan) {
+pub view PlanPanel(season: Season, way: Way, edit plan: SailingPlan, edit leases: Leases) {
   live rates = by_pair(season.trips, way)
 
   <section class="panel full-width" id="plan" aria-label="Sailing plan">
@@ -16,6 +19,17 @@ pub view PlanPanel(season: Season, way: Way, edit plan: SailingPlan) {
         </p>
       </hgroup>
     </header>
-    <PlanDays rates={@rates} plan={edit @plan}/>
+    <div class="halves">
+      <PlanDays rates={@rates} plan={edit @plan}/>
+      if @plan == no_plan {
+        <div class="empty" id="plan-invitation">
+          <Icon name={icons.ship}/>
+          <h3>"No days are planned yet"</h3>
+          <p>"To start, type some days for any ground and gear."</p>
+        </div>
+      } else {
+        <PlanResult season={season} rates={@rates} plan={@plan} leases={edit @leases}/>
+      }
+    </div>
   </section>
 }

@@ -4,7 +4,7 @@ h3 small { font-weight: 400; }
 p { margin: 0; font-size: 0.82rem; }
 
 /* This is as wide for any number of days, so that the header doesn't wrap as they're typed. */
-.planned { min-width: 11.5em; text-align: end; font-variant-numeric: tabular-nums; }
+.planned { flex: 1 0 11.5em; text-align: end; font-variant-numeric: tabular-nums; }
 
 .used { display: block; height: 0.3rem; margin-block: 0.3rem 0.45rem; background: var(--rule); }
 .used i { display: block; height: 100%; background: var(--primary); transition: width var(--ease); }

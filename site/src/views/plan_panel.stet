@@ -1,9 +1,11 @@
 import icons { Icon }
 import ../rules/leases { Leases }
+import ../rules/reckoning { needs_of, reckon }
 import ../rules/sailing_plan { SailingPlan, no_plan }
 import ../rules/season { Season }
 import ../rules/slices { by_pair }
 import ../rules/way { Way }
+import ../words
 import ./plan_days { PlanDays }
 import ./plan_result { PlanResult }
 import ./plan_suggestions { PlanSuggestions }
@@ -11,6 +13,8 @@ import ./plan_suggestions { PlanSuggestions }
 pub view PlanPanel(season: Season, way: Way, edit plan: SailingPlan, edit leases: Leases) {
   var suggestions_taken = 0
   live rates = by_pair(season.trips, way)
+  live needs = needs_of(@plan, @rates)
+  live reckoning = reckon(season, @needs, @leases.taken)
 
   <section class="panel full-width" id="plan" aria-label="Sailing plan">
     <header class="heading">
@@ -31,8 +35,19 @@ pub view PlanPanel(season: Season, way: Way, edit plan: SailingPlan, edit leases
       }
     />
     <div class="halves">
-      // A suggestion sets every pair's days, so the key clears any refusal.
-      <PlanDays key={@suggestions_taken} rates={@rates} plan={edit @plan}/>
+      <div>
+        <p id="plan-gist">
+          if @plan == no_plan {
+            "Type some days to start."
+          } else {
+            if @reckoning.cut_short_on is none { "Finishes" } else { "Cut short" }
+            ", with a profit of "
+            <strong>{words.pounds(@reckoning.profit())}</strong>
+          }
+        </p>
+        // A suggestion sets every pair's days, so the key clears any refusal.
+        <PlanDays key={@suggestions_taken} rates={@rates} plan={edit @plan}/>
+      </div>
       if @plan == no_plan {
         <div class="empty" id="plan-invitation">
           <Icon name={icons.ship}/>
@@ -40,7 +55,13 @@ pub view PlanPanel(season: Season, way: Way, edit plan: SailingPlan, edit leases
           <p>"To start, type some days for any ground and gear, or have a plan suggested."</p>
         </div>
       } else {
-        <PlanResult season={season} rates={@rates} plan={@plan} leases={edit @leases}/>
+        <PlanResult
+          reckoning={@reckoning}
+          whole_days={@needs.days}
+          rates={@rates}
+          plan={@plan}
+          leases={edit @leases}
+        />
       }
     </div>
   </section>

@@ -2,9 +2,8 @@ import icons { Icon }
 import ../rules/leases { Leases }
 import ../rules/mixture { Mixture }
 import ../rules/money { total_lease_cost, total_sale_value }
-import ../rules/reckoning { Reckoning, needs_of, reckon }
+import ../rules/reckoning { Reckoning }
 import ../rules/sailing_plan { SailingPlan }
-import ../rules/season { Season }
 import ../rules/species { Weights }
 import ../rules/trips { Pair }
 import ../words
@@ -12,16 +11,14 @@ import ./fish { Fish }
 import ./plan_catch { PlanCatch }
 
 pub view PlanResult(
-  season: Season,
+  reckoning: Reckoning,
+  whole_days: Int,
   rates: [(Pair, Mixture)],
   plan: SailingPlan,
   edit leases: Leases,
 ) {
-  live needs = needs_of(plan, rates)
-  live reckoning = reckon(season, @needs, @leases.taken)
-
   <div id="plan-result" tabindex="-1">
-    <Ending reckoning={@reckoning} whole_days={@needs.days}/>
+    <Ending reckoning={reckoning} whole_days={whole_days}/>
     for (pair, rate) in rates if rate.trips == 0 and plan.days(pair) > 0 key pair {
       <p class="uncounted warning">
         <Icon name={icons.triangle_alert}/>
@@ -29,11 +26,11 @@ pub view PlanResult(
         "It keeps its {words.count(plan.days(pair), "day")}."
       </p>
     }
-    if not @reckoning.lacking.is_empty() {
-      <Lack lacking={@reckoning.lacking} leases={edit @leases}/>
+    if not reckoning.lacking.is_empty() {
+      <Lack lacking={reckoning.lacking} leases={edit @leases}/>
     }
-    <Figures reckoning={@reckoning}/>
-    <PlanCatch reckoning={@reckoning}/>
+    <Figures reckoning={reckoning}/>
+    <PlanCatch reckoning={reckoning}/>
   </div>
 }
 

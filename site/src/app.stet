@@ -85,7 +85,13 @@ view Page() {
       leases={edit @choices.leases}
     />
     // This one's key clears its messages.
-    <PlanPanel key={@fresh_starts} season={books} way={@choices.way} plan={edit @choices.plan} leases={edit @choices.leases}/>
+    <PlanPanel
+      key={@fresh_starts}
+      season={books}
+      way={@choices.way}
+      plan={edit @choices.plan}
+      leases={edit @choices.leases}
+    />
     <Ledger season={books} outlook={@outlook}/>
     <TripLog trips={@choices.way.brushed(books.trips)}/>
   </main>

@@ -50,7 +50,7 @@ fn charts(choices: Choices) -> Figures {
   ]
 }
 
-fn only_if(is_shown: Bool, text: Str) -> List<Text> {
+pub fn only_if(is_shown: Bool, text: Str) -> List<Text> {
   if is_shown { [text] } else { [] }
 }
 
@@ -319,7 +319,7 @@ fn tables(choices: Choices) -> Figures {
 
 fn chips(choices: Choices) -> List<Text> {
   (first, last) = (wording.months[choices.months.0 - 1], wording.months[choices.months.1 - 1])
-  var all = List<Text>()
+  var all = only_if(choices.planned.sum() > 0, "{so_many(choices.planned.sum(), "day")} planned")
   for ground in choices.grounds { all.push(ground.label) }
   for gear in choices.gears { all.push(gear.label) }
   all += only_if(choices.depths != (0, 239), "{choices.depths.0}–{choices.depths.1} m")

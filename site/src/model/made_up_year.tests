@@ -7,7 +7,9 @@ import ./plain { Choices, Stop }
 
 pub const own = plain.left_of(books.allowance, books.trips)
 pub const days_left = plain.days_left(books.trips)
-pub const gear_days_left: List<Int> = Gear.all.map(gear => plain.days_left(plain.picked(books.trips, Choices { gears: [gear] })))
+
+pub const gear_days_left: List<Int> =
+  Gear.all.map(gear => plain.days_left(plain.picked(books.trips, Choices { gears: [gear] })))
 
 pub fn brushed(choices: Choices) -> List<Trip> { plain.picked(books.trips, choices) }
 

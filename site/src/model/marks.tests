@@ -32,7 +32,7 @@ fn share(part: Int, whole: Int) -> F64 {
   if whole == 0 { 0.0 } else { F64((part * 20_000 + whole) / (whole * 2)) / 100.0 }
 }
 
-fn sized(selector: Str, property: Str, part: Int, whole: Int) -> (Text, Text, Text) {
+pub fn sized(selector: Str, property: Str, part: Int, whole: Int) -> (Text, Text, Text) {
   (selector, "style", "{property}: {share(part, whole)}%;")
 }
 

@@ -1,12 +1,15 @@
 import random
 import test_tabs { BrowserTab, css, open_blank_tab, open_tab }
 import ../rules/species { Weights }
-import ../rules/trips { Gear, Ground }
+import ../rules/trips { Gear, Ground, Pair, pairs }
 import ./figures { figures }
 import ./made_up_year { stop_with }
 import ./marks { marks }
 import ./plain { Choices }
-import ./steps { Pointer, Step, after, choices_after, on_slider, perform, random_step }
+import ./plan_figures { plan_figures, plan_marks }
+import ./steps {
+  Pointer, Step, after, choices_after, on_slider, perform, random_plan_step, random_step,
+}
 
 with test_tabs
 
@@ -19,7 +22,7 @@ fn open_still_page() -> BrowserTab {
 
 // The selector is on both sides so that a failure names it.
 fn expect_figures(tab: BrowserTab, choices: Choices) {
-  for (selector, texts) in figures(choices) {
+  for (selector, texts) in figures(choices) + plan_figures(choices) {
     shown: List<Text> = tab.texts(css(selector)).map(text => text.trim())
     expect (selector, shown) == (selector, texts)
   }
@@ -30,7 +33,7 @@ fn expect_figures(tab: BrowserTab, choices: Choices) {
 }
 
 fn expect_marks(tab: BrowserTab, choices: Choices) {
-  for (selector, name, value) in marks(choices) {
+  for (selector, name, value) in marks(choices) + plan_marks(choices) {
     expect (selector, tab.attribute(css(selector), name)) == (selector, some(value))
   }
 }
@@ -49,6 +52,27 @@ test "after each of many random steps, the page shows what the model works out" 
   expect_marks(tab, choices)
 
   // The address has all but the panel's species.
+  tab.reload()
+  expect_figures(tab, Choices { ..choices, panel: none })
+}
+
+test "through random changes to a sailing plan, the whole page shows what the model works out" {
+  set_time_limit(120s)
+  var rng = random.new(each(1, 2, 3, 4)), choices = Choices {}
+  tab = open_still_page()
+  for _ in 0..20 {
+    step = random_plan_step(edit rng)
+    choices = after(step, choices) else continue
+    perform(tab, step)
+    expect_figures(tab, choices)
+  }
+
+  expect_marks(tab, choices)
+  for Pair { ground, gear } in pairs {
+    expect tab.value("Days of {gear.label} at {ground.label}")
+      == "{choices.planned[plain.place(ground, gear)]}"
+  }
+
   tab.reload()
   expect_figures(tab, Choices { ..choices, panel: none })
 }
@@ -173,9 +197,12 @@ test "the model works out the figures that the other page tests pin" {
 // For working out a page test's figures, with no browser. README.md has the command.
 fn worked_out(steps: [Step], selector: Str) -> List<Text> {
   choices = choices_after(steps)
-  printed =
-    figures(choices).filter(figure => figure.0.contains(selector)).flat_map(figure => figure.1)
-  printed + marks(choices).filter(mark => mark.0.contains(selector)).map(mark => mark.2)
+  printed = (figures(choices) + plan_figures(choices))
+    .filter(figure => figure.0.contains(selector))
+    .flat_map(figure => figure.1)
+  printed + (marks(choices) + plan_marks(choices))
+    .filter(mark => mark.0.contains(selector))
+    .map(mark => mark.2)
 }
 
 expect worked_out([:ground(:long_hole)], "#summary")

@@ -135,7 +135,12 @@ pub fn place(ground: Ground, gear: Gear) -> Int { Int(gear) * 6 + Int(ground) }
 pub const day_costs = [1400, 1000, 900, 600]
 
 pub fn pair_trips(trips: [Trip], choices: Choices, ground: Ground, gear: Gear) -> List<Trip> {
-  picked(trips, Choices { grounds: [ground], gears: [gear], depths: choices.depths, months: choices.months })
+  picked(trips, Choices {
+    grounds: [ground],
+    gears: [gear],
+    depths: choices.depths,
+    months: choices.months,
+  })
 }
 
 // A plan that's cut short stops so many days after 1 September.
@@ -154,11 +159,14 @@ pub fn sail(all_trips: [Trip], own: Weights, choices: Choices) -> Sailed {
   var days = 0, pounds = 0, needed = [0; 6]
   for gear in Gear.all {
     for ground in Ground.all {
-      (trips, planned) = (pair_trips(all_trips, choices, ground, gear), choices.planned[place(ground, gear)])
+      (trips, planned) =
+        (pair_trips(all_trips, choices, ground, gear), choices.planned[place(ground, gear)])
       if trips.is_empty() { continue }
       days += planned
       pounds += planned * day_costs[Int(gear)]
-      for at, species in Species.all { needed[at] += planned * landed(trips, species) / days_at_sea(trips) }
+      for at, species in Species.all {
+        needed[at] += planned * landed(trips, species) / days_at_sea(trips)
+      }
     }
   }
 
@@ -174,7 +182,11 @@ pub fn sail(all_trips: [Trip], own: Weights, choices: Choices) -> Sailed {
   caught = Weights.by(species => needed[Int(species)] * share.top / share.bottom)
   spent = (pounds * share.top + share.bottom - 1) / share.bottom
   Sailed {
-    stops_after: if share.top == share.bottom { none } else { some(122 * share.top / share.bottom) },
+    stops_after: if share.top == share.bottom {
+      none
+    } else {
+      some(122 * share.top / share.bottom)
+    },
     run_out,
     lacking: Weights.by(species => max(0, needed[Int(species)] - has[Int(species)])),
     days: days * share.top / share.bottom,

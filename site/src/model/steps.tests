@@ -1,11 +1,12 @@
 // What a person can do on the page, and what the model expects it to do to their choices.
 import random { Rng }
 import test_tabs { BrowserTab, css, role }
-import ../rules/made_up { on_offer }
+import ../rules/made_up { books, on_offer }
 import ../rules/species { Species, Weights }
 import ../rules/trips { Gear, Ground, Month }
-import ./made_up_year { brushed, days_left, own, stop_with, tile }
-import ./plain { Choices }
+import ./made_up_year { brushed, days_left, gear_days_left, own, stop_with, tile }
+import ./plain { Choices, place }
+import ./suggestions { suggested }
 
 // The bands of depth are counted from 0, and the ready-made leases from 1.
 pub type Band = Int where 0 <= it < 12
@@ -25,6 +26,10 @@ pub type Step =
   | hint
   | drop_lease(Species)
   | start_over
+  | days(Ground, Gear, Int)
+  | suggest(may_lease: Bool)
+  | lease_lack
+  | drop_plan
 
 // A test with generated steps would open the page 200 times, which takes minutes.
 pub fn random_step(edit rng: Rng) -> Step {
@@ -41,6 +46,17 @@ pub fn random_step(edit rng: Rng) -> Step {
     13 | 14 => :species(Species.all[rng.below(6)])
     15 => :obstacle
     else => :start_over
+  }
+}
+
+pub fn random_plan_step(edit rng: Rng) -> Step {
+  match rng.below(16) {
+    0..=6 => :days(Ground.all[rng.below(6)], Gear.all[rng.below(4)], rng.below(220) - 20)
+    7 | 8 => :suggest(rng.below(2) == 0)
+    9 | 10 => :lease_lack
+    11 => :drop_plan
+    12 => :bands(rng.below(6), 3 + rng.below(9))
+    else => random_step(edit rng)
   }
 }
 
@@ -99,10 +115,30 @@ pub fn after(step: Step, before: Choices) -> Choices? {
       if before == Choices { panel: before.panel } { return none }
       choices = Choices {}
     }
+    :days(ground, gear, days) => {
+      choices.planned[place(ground, gear)] = 0
+      elsewhere = Ground.all.sum(each => choices.planned[place(each, gear)])
+      choices.planned[place(ground, gear)] =
+        min(max(days, 0), gear_days_left[Int(gear)] - elsewhere)
+    }
+    :suggest(may_lease) => choices = suggested(before, may_lease) else before
+    :lease_lack => choices.leased = try with_lack_leased(before)
+    :drop_plan => {
+      if before.planned.sum() == 0 { return none }
+      choices.planned = [0; 24]
+    }
   }
 
   if choices.leased != Weights {} and choices.panel is none { choices.panel = on_slider(before) }
   choices
+}
+
+// Gives none if the plan lacks nothing, or more than is still on offer.
+pub fn with_lack_leased(choices: Choices) -> Weights? {
+  lacking = plain.sail(books.trips, own, choices).lacking
+  enough = Weights.by(species => choices.leased.kg(species) + lacking.kg(species))
+  is_too_much = Species.all.any(species => enough.kg(species) > on_offer.kg(species))
+  if enough == choices.leased or is_too_much { none } else { some(enough) }
 }
 
 // There's no slider if the brushed trips caught nothing.
@@ -166,5 +202,13 @@ pub fn perform(tab: BrowserTab, step: Step, pointer: Pointer = :mouse) {
     :drop_lease(species) =>
       pointer.press(tab, css(".choice[aria-label$=' of {species.name} leased']"))
     :start_over => pointer.press(tab, "Start over")
+    :days(ground, gear, days) => {
+      tab.type("Days of {gear.label} at {ground.label}", "{days}")
+      tab.press("enter")
+    }
+    :suggest(may_lease) =>
+      pointer.press(tab, if may_lease { "Suggest a plan and leases" } else { "Suggest a plan" })
+    :lease_lack => pointer.press(tab, css("#lack button"))
+    :drop_plan => pointer.press(tab, css(".choice[aria-label$=' planned']"))
   }
 }

@@ -35,7 +35,7 @@ pub fn landings(trips: [Trip]) -> Text {
   "{kilograms(total_kg(trips))} from {so_many(trips.size, "trip")} and {so_many(plain.days_at_sea(trips), "day")} at sea"
 }
 
-fn listed(items: [Text]) -> Text {
+pub fn listed(items: [Text]) -> Text {
   match items {
     [] => ""
     [one] => one

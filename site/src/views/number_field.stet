@@ -14,7 +14,8 @@ pub view NumberField(number: Int, most: Int, edit is_refused: Bool, on.choose: I
     @before_typing = number
   }
 
-  // A number that's out of range stays in the field until it's entered, so that it can be corrected.
+  // A number that's out of range stays in the field until it's entered, so that it can be
+  // corrected.
   task follow_other_controls {
     restart on number
 

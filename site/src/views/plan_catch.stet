@@ -11,7 +11,12 @@ Row is fields.Fields
 
 fn row(reckoning: Reckoning, species: Species) -> Row {
   uncaught = reckoning.uncaught.kg(species)
-  Row { species, caught: reckoning.caught.kg(species), uncaught, value_left: sale_value(species, uncaught) }
+  Row {
+    species,
+    caught: reckoning.caught.kg(species),
+    uncaught,
+    value_left: sale_value(species, uncaught),
+  }
 }
 
 // Each species' figures, with a bar under its name. The bars share one scale, in kilograms.

@@ -5,7 +5,7 @@ import ./money { Pounds, total_lease_cost, total_sale_value }
 import ./projection { first_exhausted }
 import ./sailing_plan { Days, SailingPlan }
 import ./season { Season }
-import ./species { Kg, Species, Weights }
+import ./species { Species, Weights }
 import ./trips { Pair }
 
 // What it takes to sail the whole of a plan.
@@ -67,16 +67,17 @@ pub fn Reckoning.profit(self) -> Pounds {
   @sales - @days_cost - @lease_cost
 }
 
-// How much of a plan is sailed, as an exact fraction.
-data Share { part: Kg, whole: Kg } where part <= whole and whole > 0
-
-fn share_covered(needed: Weights, available: Weights) -> Share {
-  if first_exhausted(needed, available) is some(scarcest)
-      and available.kg(scarcest) < needed.kg(scarcest) {
-    Share { part: available.kg(scarcest), whole: needed.kg(scarcest) }
-  } else {
-    Share { part: 1, whole: 1 }
+// The species that covers the least share of its need, unless they all cover the whole.
+fn scarcest(needed: Weights, available: Weights) -> Species? {
+  claim (result is none) == needed.fits_in(available)
+  claim if result is some(first) {
+    available.kg(first) < needed.kg(first) and every other: Species {
+      available.kg(first) * needed.kg(other) <= available.kg(other) * needed.kg(first)
+    }
   }
+
+  first = try first_exhausted(needed, available)
+  if available.kg(first) < needed.kg(first) { some(first) } else { none }
 }
 
 pub fn reckon(season: Season, needs: Needs, leased: Weights) -> Reckoning {
@@ -85,7 +86,7 @@ pub fn reckon(season: Season, needs: Needs, leased: Weights) -> Reckoning {
   claim if result.cut_short_on is none {
     result.caught == needs.quota and result.days == needs.days and result.days_cost == needs.cost
   } else {
-    any scarcest: Species { stops_with(scarcest, result, needs, room) }
+    any first: Species { stops_with(first, result, needs, room) }
   }
 
   claim result.exhausted == Species.all.filter(
@@ -117,10 +118,16 @@ pub fn reckon(season: Season, needs: Needs, leased: Weights) -> Reckoning {
   }
 
   available = season.remaining.plus(leased)
-  Share { part, whole } = share_covered(needs.quota, available)
+  short = scarcest(needs.quota, available)
+  (part, whole) = if short is some(first) {
+    (available.kg(first), needs.quota.kg(first))
+  } else {
+    (1, 1)
+  }
+
   caught = Weights.by(species => needs.quota.kg(species) * part / whole)
   uncaught = Weights.by(species => available.kg(species) - caught.kg(species))
-  Reckoning {
+  reckoning = Reckoning {
     cut_short_on: if part < whole {
       some(today + (year_days - today) * part / whole)
     } else {
@@ -137,12 +144,18 @@ pub fn reckon(season: Season, needs: Needs, leased: Weights) -> Reckoning {
     days_cost: (needs.cost * part).ceil_div(whole),
     lease_cost: total_lease_cost(leased),
   }
+
+  if short is some(first) {
+    prove stops_with(first, reckoning, needs, room)
+  }
+
+  reckoning
 }
 
 // No species covers less of the plan than this one, and every figure is that share of the whole.
 // Day 243 is 1 September, which leaves 122.
-spec fn stops_with(scarcest: Species, reckoning: Reckoning, needs: Needs, room: Weights) -> Bool {
-  (part, whole) = (room.kg(scarcest), needs.quota.kg(scarcest))
+spec fn stops_with(first: Species, reckoning: Reckoning, needs: Needs, room: Weights) -> Bool {
+  (part, whole) = (room.kg(first), needs.quota.kg(first))
   part < whole
     and reckoning.cut_short_on is some(day)
     and day == 243 + 122 * part / whole

@@ -1,6 +1,6 @@
 import ./calendar { days_at_sea_left }
 import ./made_up { books }
-import ./trips { Gear, Ground, Pair, pairs }
+import ./trips { Gear, Ground, Pair }
 
 pub type Days = Int where it >= 0
 
@@ -21,27 +21,43 @@ pub const no_plan = SailingPlan { by_gear: [[0; 6]; 4] }
 
 // If a gear's grounds want too many days, they take theirs in the tiles' order until none are left.
 pub fn SailingPlan.by(wanted: fn(Pair) -> Int) -> SailingPlan {
-  claim every pair: Pair { takes_its_turn(pair, wanted(pair), result) }
+  claim every gear: Gear { are_in_turn(result.by_gear[Int(gear)], gear, wanted) }
+  claim every pair: Pair { result.days(pair) <= max(wanted(pair), 0) }
 
-  var plan = no_plan
-  for pair in pairs { plan.choose(pair, wanted(pair)) }
-  plan
+  SailingPlan {
+    by_gear: [
+      in_turn(:otter_trawl, wanted),
+      in_turn(:selective_trawl, wanted),
+      in_turn(:seine, wanted),
+      in_turn(:gillnet, wanted),
+    ],
+  }
 }
 
-spec fn takes_its_turn(pair: Pair, wanted: Int, plan: SailingPlan) -> Bool {
-  taken = Ground.all.sum(ground => if Int(ground) < Int(pair.ground) {
-    plan.days(Pair { ground, gear: pair.gear })
-  } else {
-    0
-  })
+spec fn are_in_turn(days: [Days; 6], gear: Gear, wanted: fn(Pair) -> Int) -> Bool {
+  every ground: Ground {
+    days[Int(ground)]
+      == max(0, min(wanted(Pair { ground, gear }), days_left(gear) - days[..Int(ground)].sum()))
+  }
+}
 
-  plan.days(pair) == max(0, min(wanted, days_left(pair.gear) - taken))
+fn in_turn(gear: Gear, wanted: fn(Pair) -> Int) -> [Days; 6] {
+  claim are_in_turn(result, gear, wanted)
+  claim Ground.all.sum(ground => result[Int(ground)]) <= days_left(gear)
+
+  var days: [Days; 6] = [0; 6]
+  for at, ground in Ground.all {
+    days[at] = wanted(Pair { ground, gear }).clamp(0, days_left(gear) - days[..at].sum())
+  }
+
+  days
 }
 
 pub fn SailingPlan.days(self, pair: Pair) -> Days { @by_gear[Int(pair.gear)][Int(pair.ground)] }
 
 pub fn SailingPlan.gear_days(self, gear: Gear) -> Days {
   claim result <= days_left(gear)
+  claim every ground: Ground { @days(Pair { ground, gear }) <= result }
 
   Ground.all.sum(ground => @days(Pair { ground, gear }))
 }
@@ -49,6 +65,7 @@ pub fn SailingPlan.gear_days(self, gear: Gear) -> Days {
 pub fn SailingPlan.total_days(self) -> Days {
   claim (result == 0) == every pair: Pair { @days(pair) == 0 }
 
+  prove every pair: Pair { @days(pair) <= @gear_days(pair.gear) }
   Gear.all.sum(gear => @gear_days(gear))
 }
 

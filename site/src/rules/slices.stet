@@ -34,20 +34,26 @@ pub fn by_gear(trips: [Trip], way: Way) -> List<(Gear, Mixture)> {
 // The rate at which a sailing plan fishes each pair, which is that of its tile.
 pub fn by_pair(trips: [Trip], way: Way) -> List<(Pair, Mixture)> {
   claim result.map(slice => slice.0) == pairs
-  claim every (pair, mixture) in result {
-    adds_up(
-      mixture,
-      trips.filter(
-        trip => trip.ground == pair.ground
-          and trip.gear == pair.gear
-          and is_brushed(Way { depths: way.depths, months: way.months }, trip)
-      ),
-    )
-  }
+  claim every (pair, mixture) in result { is_rate_of(pair, mixture, trips, way) }
 
-  pairs.map(
-    pair => (pair, Way { ..copy way, grounds: [pair.ground], gears: [pair.gear] }.mixture(trips))
+  pairs.map(pair => (pair, rate_of(pair, trips, way)))
+}
+
+spec fn is_rate_of(pair: Pair, mixture: Mixture, trips: [Trip], way: Way) -> Bool {
+  adds_up(
+    mixture,
+    trips.filter(
+      trip => trip.ground == pair.ground
+        and trip.gear == pair.gear
+        and is_brushed(Way { depths: way.depths, months: way.months }, trip)
+    ),
   )
+}
+
+fn rate_of(pair: Pair, trips: [Trip], way: Way) -> Mixture {
+  claim is_rate_of(pair, result, trips, way)
+
+  Way { ..way, grounds: [pair.ground], gears: [pair.gear] }.mixture(trips)
 }
 
 pub fn by_depth(trips: [Trip], way: Way) -> List<(Int, Mixture)> {

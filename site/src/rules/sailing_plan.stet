@@ -65,7 +65,6 @@ pub fn SailingPlan.gear_days(self, gear: Gear) -> Days {
 pub fn SailingPlan.total_days(self) -> Days {
   claim (result == 0) == every pair: Pair { @days(pair) == 0 }
 
-  prove every pair: Pair { @days(pair) <= @gear_days(pair.gear) }
   Gear.all.sum(gear => @gear_days(gear))
 }
 

@@ -50,6 +50,12 @@ These are proved for any trips, allowances, brush and leases.
 | Every ground and gear has a tile, with its own forecast. The starred one leaves the least of those that have a catch and five trips. | comparison.stet |
 | The value or lease cost of one species is right to the nearest pound. A total is the sum of those, and so is within £3. | money.stet |
 | The day that the boats stop follows from the fleet's pace, rounded down. In the chart of the year, each month starts at what was left then, and the past ends at what remains. The line ahead falls to what's left uncaught on the day that the boats stop, or at the year's end. | calendar.stet, timeline.stet |
+| No gear is ever planned more days than it has left, whatever is typed, suggested or put in the address. A number that a pair can't have is moved to the nearest end, and no other pair changes. If a gear's grounds want too many at once, they take theirs in the tiles' order. A pair that an address doesn't name has none. | sailing_plan.stet, choices.stet |
+| Each of the 24 pairs takes its rate from its own trips at the brushed depths and months, whichever grounds and gear are brushed. A plan needs the sum of each pair's days times its rate, rounded down, and a pair with no trips adds no days, cost or fish. | trips.stet, slices.stet, reckoning.stet |
+| A plan finishes exactly when what remains, with the leases, covers every need. Otherwise its catches, days, cost and date are the share that the scarcest species covers. It names the species that it needs and leaves none of. Its profit is its sales less the days' cost and the whole cost of the leases. | reckoning.stet |
+| A plan never lands a fish after an allowance has run out. The landings of all trips, its catch and what's left uncaught add up to each allowance and its lease. | reckoning.stet |
+| Leasing what a plan lacks lets it finish, with none of that to spare. It can be added to the leases exactly when all of it is still on offer. | reckoning.stet, leases.stet |
+| A suggested plan is never cut short, uses only pairs with five trips, and clears more than staying in port. It keeps the leases, or else has the fewest whole kilograms that it needs. That's checked on every call, since the search drops any plan that fails. | suggestion.stet |
 
 ### Where the proofs stop
 
@@ -58,23 +64,34 @@ These are proved for any trips, allowances, brush and leases.
   time, as is that no weight is negative. The made-up books are over a million times too small to
   overflow.
 - They end at the values in site/src/rules. No claim says that a view passes a rule the right
-  arguments, or draws its answer. The limit on the leases is the one rule that covers the handlers.
+  arguments, or draws its answer. The limits on the leases and on each gear's days are the two
+  rules that cover the handlers.
 - The books are a constant that's built with the page, so no address can change them.
-- The prices, the allowances, the offer and the lengths of the months are taken as given.
+- The prices, the costs of a day, the allowances, the offer and the lengths of the months are taken as
+  given.
+- Nothing is proved about the search for a suggestion, which works in floats, or that it ends.
 
 ### What's only tested
 
 - all that the page prints and draws, and what its controls do
-- that an address reads back as the choices that wrote it, and which of its ranges and weights are
-  ignored or moved
+- that an address reads back as the choices that wrote it, and which of its ranges, weights and days
+  are ignored or moved
 - the order of the tiles, which species the leasing panel shows, and the names of dates
 - that a ready-made lease gains money, which is tested for each single trip and depends on the prices
+- that the gears' days left are 240, 184, 178 and 173
+- that a suggestion is found if any day pays, is within £5,000 of the best, and repeats. The first two
+  are tested at all 2,808 brushes of depth and month, against a profit that no plan can beat. That's
+  with no leases, with one random set of them, and with leases that it chooses.
+
+A suggestion's speed was only measured. At one of the hardest brushes, it took 0.05 s in Chromium.
 
 site/src/model has a slow, plain version of the rules, which shares the trips and prices with the
-page and none of its sums. The rules are compared with it on small generated books. So are the page's
-figures and the sizes of its marks, on random walks and on each screen whose figures a page test has
-written out. The figures are also compared after a reload, while a weight is being typed, and after
-each kind of press that follows. To work them out again, give the steps and a part of a selector:
+page and none of its sums. It has no search, so it takes a suggestion's days from the rules. The
+rules are compared with it on small generated books. So are the page's figures and the sizes of its
+marks, on random walks and on each screen whose figures a page test has written out, apart from the
+sailing plan's, which come from its ticket. The figures are also compared after a reload, while a
+weight is being typed, and after each kind of press that follows. To work them out again, give the
+steps and a part of a selector:
 
     stet eval site/src/model/page.tests 'worked_out([:ground(:long_hole), :lease(5000)], "#deal")'
 
@@ -122,7 +139,8 @@ at random while checking each row of the books.
   trawl has 240 at £1,400 a day, the selective trawl 184 at £1,000, the seine 178 at £900 and the
   gillnet 173 at £600. Each is rounded down, so together they're 775 and not 777.
 - Days are typed as a lease is. A number below 0, or above what the gear's other pairs leave, counts
-  at once as the nearest end, and the field changes to that when it's entered or left.
+  at once as the nearest end, and the field changes to that when it's entered or left. A field's
+  number is selected as it gets the focus, so that what's typed replaces it.
 - A pair fishes at its tile's rate, and needs its days times that rate of each species, rounded down.
   One with under five trips is marked. One with no trips keeps its days, which count only as planned
   days, for its gear and in the bar at the bottom.
@@ -137,12 +155,20 @@ at random while checking each row of the books.
   plan. "Suggest a plan" keeps the leases, and "Suggest a plan and leases" takes the fewest kilograms
   that its plan needs. Days are worth sailing if they clear more than staying in port would, with any
   leases that are kept. If there are none, nothing changes.
+- The search stops once no plan could beat its own by more than about £2,500, so a day added by hand
+  can sometimes still gain a little.
+- The plan is first in the bar at the bottom. On a narrow screen, whether it finishes and its profit
+  stay in sight above the fields.
 - In the address, a pair looks like `seine_at_fair_bank=100`. Days that make no sense are ignored. If
   a gear has too many, the grounds take theirs in the tiles' order until none are left.
 
 ## Stet's parts
 
-The page uses the look, icons, tooltips, tabs, range_slider, and extra/data_table for both tables.
+The page uses the look, icons, tooltips, tabs, range_slider, and extra/data_table for all three tables.
 Stet has no part for charts, so those are drawn here. The grid of grounds and gear is one of them,
 and not a data_table, since it's a heat map of buttons with nothing to sort or page. The sea chart
 doesn't pan or zoom, so it has no use for extra/gestures.
+
+The plan's days are plain fields, grouped by gear, and not extra/data_table's grid. That keeps an edit
+only on Enter or Tab, where days count as they're typed, and a phone couldn't show its five columns
+with a gear's days left beside the field.

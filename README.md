@@ -157,8 +157,8 @@ at random while checking each row of the books.
   leases that are kept. If there are none, nothing changes.
 - The search stops once no plan could beat its own by more than about £2,500, so a day added by hand
   can sometimes still gain a little.
-- The plan is first in the bar at the bottom. On a narrow screen, whether it finishes and its profit
-  stay in sight above the fields.
+- The plan is first in the bar at the bottom, and "Start over" clears it. On a narrow screen, whether
+  it finishes and its profit stay in sight above the fields.
 - In the address, a pair looks like `seine_at_fair_bank=100`. Days that make no sense are ignored. If
   a gear has too many, the grounds take theirs in the tiles' order until none are left.
 

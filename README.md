@@ -13,9 +13,10 @@ to August, and asks how the fleet should fish for the rest of the year.
 - **Lease** more of any species, by slider or typed weight, or take a ready-made lease.
 - **Plan** each gear's days on each ground, or have a plan suggested, and see what it clears after
   fuel, crew and leases.
+- **Revise** any allowance in the books, to see what the autumn's figures would do.
 - **Check** it against the books and the list of trips. The bar at the bottom undoes any choice.
-- **Share** it. The address holds the brush, the leases and the plan, so a reload or a link shows the
-  same.
+- **Share** it. The address holds the brush, the leases, the plan and the revised allowances, so a
+  reload or a link shows the same.
 
 It's written in Stet and has no server. Stet's pages are experimental, and this one has been tried
 only in Chromium. These commands need Node 22.15 or later.
@@ -26,6 +27,16 @@ only in Chromium. These commands need Node 22.15 or later.
     stet release        # writes the site to site/dist
 
 The rules are in site/src/rules, which has no vars or views, and the views are in site/src/views.
+
+## An open question
+
+**Should an allowance be able to go below what's already landed?** The ticket for revisions asks for
+any figure from 0. But books that are over an allowance are refused, and what's landed, caught and
+left uncaught has to add up to each allowance and its lease. Those rules come first, so a lower
+figure is moved up to what's landed, and the books say so. That shows the boats stopping at once. It
+doesn't show the overshoot, or the lease that it would take to cover it. Going lower would need a
+rule for an overdrawn allowance: whether a lease pays it off first, and whether it stops boats that
+don't catch that species.
 
 ## The rules that it keeps
 
@@ -161,6 +172,18 @@ at random while checking each row of the books.
   it finishes and its profit stay in sight above the fields.
 - In the address, a pair looks like `seine_at_fair_bank=100`. Days that make no sense are ignored. If
   a gear has too many, the grounds take theirs in the tiles' order until none are left.
+
+### Revised allowances
+
+- An allowance is typed in the books as a lease is, from what's already landed to twice its original.
+  A number outside that counts at once as the nearest end.
+- The whole page follows, as if that had been the allowance all year. A revision costs nothing, and
+  changes no other allowance, lease, planned day, offer or price.
+- The original is shown beside a revised allowance. Typing it brings it back, as do the revision's
+  choice in the bar at the bottom and "Start over". Every figure is then as if it had never been
+  revised.
+- In the address, a revision looks like `cod_allowance=140000`. One that makes no sense is ignored,
+  and one that's out of range is moved to the nearest end.
 
 ## Stet's parts
 

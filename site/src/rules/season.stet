@@ -37,3 +37,12 @@ pub fn Season.new(allowance: Weights, trips: [Trip]) -> Season {
   remaining = Weights.by(species => allowance.kg(species) - landed.kg(species))
   Season { trips, allowance, landed, remaining }
 }
+
+// Other books for the same trips, with a different allowance.
+pub fn Season.with_allowance(self, allowance: Weights) -> Season {
+  require @landed.beyond(allowance).is_empty()
+  claim result.allowance == allowance and result.trips == @trips and result.landed == @landed
+
+  remaining = Weights.by(species => allowance.kg(species) - @landed.kg(species))
+  Season { trips: @trips, allowance, landed: @landed, remaining }
+}

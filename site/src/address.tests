@@ -36,7 +36,7 @@ test "a reload and another browser show the same choices and figures, until the 
   expect tab.texts(css("#summary")) == ["Cod runs out first, leaving £698,493 uncaught"]
 }
 
-test "a damaged address keeps what makes sense, and can't change the books or outdo the offer" {
+test "a damaged address keeps what makes sense, and can't set what remains or outdo the offer" {
   tab = open_tab(
     link.replace("long_hole", "atlantis").replace("3000", "999999")
       + each("", "&remaining=1&%zz=%ff#cod=1")
@@ -101,4 +101,16 @@ test "a damaged address can't give a gear more days than it has" {
   tab.visit("/?seine_at_fair_bank=150&seine_at_sandwick_bay=150")
   expect tab.value("Days of Seine at Sandwick Bay") == "150"
   expect tab.value("Days of Seine at Fair Bank") == "28"
+}
+
+const revised_link = "/?cod_allowance=140000&hake_allowance=180000"
+
+test "a damaged revision is ignored and the other is kept, until the bar removes it" {
+  tab = open_tab(revised_link.replace("140000", "many"))
+  expect tab.texts(css(".choice, #summary"))
+    == ["Hake revised to 180,000 kg", "Hake runs out first, leaving £845,995 uncaught"]
+  expect tab.address() == "/?hake_allowance=180000"
+
+  tab.click(each("Remove Hake revised to 180,000 kg", "Start over"))
+  expect tab.address() == "/" and tab.screen() == open_tab("/", browser: "board").screen()
 }

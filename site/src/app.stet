@@ -30,7 +30,8 @@ fn address_of(choices: Choices) -> Href {
 view Page() {
   var choices = choices_at(router.url)
   var fresh_starts = 0
-  live outlook = forecast(books, @choices.way, leased: @choices.leases.taken)
+  live season = @choices.allowances.season()
+  live outlook = forecast(@season, @choices.way, leased: @choices.leases.taken)
 
   task keep_in_address {
     restart on @choices
@@ -61,11 +62,11 @@ view Page() {
     <Brushes trips={books.trips} way={edit @choices.way}/>
     <section class="panel" id="projection" aria-label="Projection">
       if @outlook.projection is some(projection) {
-        <Verdict season={books} outlook={@outlook} projection={projection}/>
-        <YearChart season={books} projection={projection}/>
+        <Verdict season={@season} outlook={@outlook} projection={projection}/>
+        <YearChart season={@season} projection={projection}/>
         <Leftovers projection={projection}/>
         <LeaseHint
-          season={books}
+          season={@season}
           mixture={@outlook.mixture}
           on_offer={on_offer}
           leases={edit @choices.leases}
@@ -75,11 +76,11 @@ view Page() {
         <NothingToProject mixture={@outlook.mixture} on.reset={@choices.way = Way {}}/>
       }
     </section>
-    <ComparisonGrid season={books} leased={@choices.leases.taken} way={edit @choices.way}/>
+    <ComparisonGrid season={@season} leased={@choices.leases.taken} way={edit @choices.way}/>
     // The key makes the panel forget its species when the page starts over.
     <LeasePanel
       key={@fresh_starts}
-      season={books}
+      season={@season}
       mixture={@outlook.mixture}
       on_offer={on_offer}
       leases={edit @choices.leases}
@@ -87,12 +88,12 @@ view Page() {
     // This one's key clears its messages.
     <PlanPanel
       key={@fresh_starts}
-      season={books}
+      season={@season}
       way={@choices.way}
       plan={edit @choices.plan}
       leases={edit @choices.leases}
     />
-    <Ledger season={books} outlook={@outlook}/>
+    <Ledger season={@season} outlook={@outlook}/>
     <TripLog trips={@choices.way.brushed(books.trips)}/>
   </main>
   <SummaryBar
@@ -100,6 +101,7 @@ view Page() {
     way={edit @choices.way}
     leases={edit @choices.leases}
     plan={edit @choices.plan}
+    allowances={edit @choices.allowances}
     on.start_over={start_over()}
   />
   <tooltips.Tooltips/>

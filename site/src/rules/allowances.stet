@@ -18,11 +18,23 @@ pub fn lowest(species: Species) -> Kg { books.landed.kg(species) }
 
 pub fn highest(species: Species) -> Kg { 2 * original(species) }
 
+// A weight that an allowance can't have is moved to the nearest end.
+pub fn Allowances.new(wanted: Weights) -> Allowances {
+  claim every species: Species {
+    result.kg(species)
+      == max(books.landed.kg(species), min(wanted.kg(species), 2 * books.allowance.kg(species)))
+  }
+
+  Allowances {
+    weights: Weights.by(species => wanted.kg(species).clamp(lowest(species), highest(species))),
+  }
+}
+
 pub fn Allowances.kg(self, species: Species) -> Kg { @weights.kg(species) }
 
 pub fn Allowances.is_revised(self, species: Species) -> Bool { @kg(species) != original(species) }
 
-// Changes one species' allowance. A weight that it can't have is moved to the nearest end.
+// Changes one species' allowance, within the same limits.
 pub fn Allowances.revise(edit self, species: Species, kg: Int) {
   claim @kg(species) == max(books.landed.kg(species), min(kg, 2 * books.allowance.kg(species)))
   claim every other: Species { other == species or @kg(other) == (old self).kg(other) }

@@ -1,16 +1,22 @@
 // All that a person has chosen, and how it's written in the page's address.
 import url { Param }
 import widgets/range_slider { Range }
+import ./allowances { Allowances, original, originals }
 import ./leases { Leases, no_leases }
 import ./sailing_plan { SailingPlan, no_plan }
 import ./species { Species, Weights }
 import ./trips { Gear, Ground, Pair, pairs }
 import ./way { Way, all_depths, all_months, band_meters }
 
-pub data Choices { way: Way = Way {}, leases: Leases = no_leases, plan: SailingPlan = no_plan }
+pub data Choices {
+  way: Way = Way {},
+  leases: Leases = no_leases,
+  plan: SailingPlan = no_plan,
+  allowances: Allowances = originals,
+}
 
-// As in "ground=long_hole&depths=160-219&cod=3000&seine_at_fair_bank=100". It's empty if nothing is
-// chosen.
+// As in "ground=long_hole&depths=160-219&cod=3000&seine_at_fair_bank=100&hake_allowance=180000".
+// It's empty if nothing is chosen.
 pub fn Choices.query(self) -> Text {
   var query = ""
   for ground in @way.grounds { url.add_param(edit query, "ground", ground.name) }
@@ -33,13 +39,21 @@ pub fn Choices.query(self) -> Text {
     if days > 0 { url.add_param(edit query, pair_name(pair), "{days}") }
   }
 
+  for species in Species.all {
+    if @allowances.is_revised(species) {
+      url.add_param(edit query, allowance_name(species), "{@allowances.kg(species)}")
+    }
+  }
+
   query
 }
 
 fn pair_name(pair: Pair) -> Text { "{pair.gear.name}_at_{pair.ground.name}" }
 
+fn allowance_name(species: Species) -> Text { "{species.name}_allowance" }
+
 // Anyone can write an address, so a part that makes no sense is ignored, and the rest are kept. The
-// types of `leases` and `plan` hold them to the offer and to each gear's days.
+// types of `leases`, `plan` and `allowances` hold each to its limits.
 pub fn Choices.from_params(params: [Param]) -> Choices {
   claim every species: Species {
     result.leases.taken.kg(species) == 0 or params.any(param => param.name == species.name)
@@ -47,6 +61,11 @@ pub fn Choices.from_params(params: [Param]) -> Choices {
 
   claim every pair: Pair {
     result.plan.days(pair) == 0 or params.any(param => param.name == pair_name(pair))
+  }
+
+  claim every species: Species {
+    not result.allowances.is_revised(species)
+      or params.any(param => param.name == allowance_name(species))
   }
 
   claim is_on_chart(result.way.depths, all_depths, 20)
@@ -68,8 +87,11 @@ pub fn Choices.from_params(params: [Param]) -> Choices {
 
   Choices {
     way,
-    leases: Leases(Weights.by(species => read_amount(params, species.name))),
-    plan: SailingPlan.by(pair => read_amount(params, pair_name(pair))),
+    leases: Leases(Weights.by(species => read_amount(params, species.name) else 0)),
+    plan: SailingPlan.by(pair => read_amount(params, pair_name(pair)) else 0),
+    allowances: Allowances(
+      Weights.by(species => read_amount(params, allowance_name(species)) else original(species))
+    ),
   }
 }
 
@@ -103,13 +125,13 @@ fn read_span(params: [Param], name: Str, whole: Range, step: Int) -> Range {
   whole
 }
 
-// A negative amount is nearest to none, and one with too many digits for an Int to the most.
-fn read_amount(params: [Param], wanted: Str) -> Int {
+// A negative amount is nearest to 0, and one with too many digits for an Int to the most.
+fn read_amount(params: [Param], wanted: Str) -> Int? {
   for Param { name, value } in params {
     if name != wanted { continue }
     if value.to_int() is some(amount) { return max(amount, 0) }
     if not value.is_empty() and value.bytes.all(byte => byte.is_digit()) { return Int.max_value() }
   }
 
-  0
+  none
 }

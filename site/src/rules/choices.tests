@@ -18,6 +18,9 @@ const sample = Choices {
 expect sample.query()
   == "ground=fair_bank&ground=long_hole&gear=seine&depths=160-219&months=5-8&cod=3000&hake=10000"
 
+expect Choices { allowances: Allowances(Weights { ..originals.weights, hake: 180_000 }) }.query()
+  == "hake_allowance=180000"
+
 expect Choices {}.query() == "" and read("") == Choices {}
 
 test "any choices read back from their address" (
@@ -27,6 +30,7 @@ test "any choices read back from their address" (
   months: (Month, Month),
   wanted: Weights,
   days: [[u8; 6]; 4],
+  revisions: [u16?; 6],
 ) {
   way = Way {
     grounds: Ground.all.filter(ground => grounds.has(ground)),
@@ -39,6 +43,9 @@ test "any choices read back from their address" (
     way,
     leases: Leases(wanted),
     plan: SailingPlan.by(pair => Int(days[Int(pair.gear)][Int(pair.ground)])),
+    allowances: Allowances(
+      Weights.by(species => revisions[Int(species)].map(it => Int(it) * 25) else original(species))
+    ),
   }
 
   expect read(choices.query()) == choices
@@ -76,6 +83,11 @@ test "a part that makes no sense is ignored, wherever it is" {
     "seine_at_fair_bank=1.5",
     "seine_at_atlantis=5",
     "fair_bank_at_seine=5",
+    "cod_allowance=many",
+    "cod_allowance=",
+    "cod_allowance=140000.5",
+    "tuna_allowance=140000",
+    "cod_allowance=128000",
   )
   expect read(part) == Choices {}
   expect read("{part}&{sample.query()}") == sample
@@ -112,7 +124,27 @@ test "a gear's grounds take their days in the tiles' order, whatever the order o
 expect read("seine_at_long_hole=x&seine_at_long_hole=5&seine_at_long_hole=6").query()
   == "seine_at_long_hole=5"
 
-type Name = ground | gear | depths | months | cod | seine_at_fair_bank | seine_at_the_edge
+test "an allowance that's out of range is moved to the nearest end, and is no lease" {
+  for (text, kg) in [
+    ("256000", 256_000), ("256001", 256_000), ("99999999999999999999", 256_000),
+    ("110471", 110_471), ("110470", 110_471), ("0", 110_471), ("-1", 110_471),
+  ] {
+    expect read("cod_allowance={text}&cod=7").query() == "cod=7&cod_allowance={kg}"
+  }
+}
+
+expect read("cod_allowance=x&cod_allowance=140000&cod_allowance=150000").query()
+  == "cod_allowance=140000"
+
+type Name =
+  | ground
+  | gear
+  | depths
+  | months
+  | cod
+  | cod_allowance
+  | seine_at_fair_bank
+  | seine_at_the_edge
 
 test "whatever an address says, it's rewritten as one that means the same" (
   parts: List<(Name, Int, Int?)>,

@@ -13,7 +13,7 @@ pub view PlanSuggestions(
   var regret: Text? = none
 
   task forget_old_search {
-    restart on rates, leases
+    restart on season.remaining, rates, leases
 
     @regret = none
   }

@@ -1,4 +1,5 @@
 import icons { Icon }
+import ../rules/allowances { Allowances, original, originals }
 import ../rules/forecast { Forecast }
 import ../rules/leases { Leases }
 import ../rules/money { total_sale_value }
@@ -14,15 +15,23 @@ pub view SummaryBar(
   edit way: Way,
   edit leases: Leases,
   edit plan: SailingPlan,
+  edit allowances: Allowances,
   on.start_over,
 ) {
-  live is_untouched = @way == Way {} and @leases.taken.is_empty() and @plan == no_plan
+  live is_untouched =
+    @way == Way {} and @leases.taken.is_empty() and @plan == no_plan and @allowances == originals
 
   <aside aria-label="Your choices" tabindex="-1">
     <div id="choices">
-      // This is first so that a phone shows it without scrolling.
+      // The plan and the revisions are first so that a phone shows them without scrolling.
       if @plan != no_plan {
         <Chip text="{words.count(@plan.total_days(), "day")} planned" on.remove={@plan = no_plan}/>
+      }
+      for species in Species.all if @allowances.is_revised(species) {
+        <Chip
+          text="{species.label} revised to {words.kg(@allowances.kg(species))}"
+          on.remove={@allowances.revise(species, original(species))}
+        />
       }
       if @way == Way {} {
         <span class="everything">"The whole fleet, with nothing brushed"</span>

@@ -1,4 +1,5 @@
 import test_tabs { BrowserTab, css, open_tab, role }
+import ./views/allowance_field { revise }
 import ./views/plan_days { open_plan_a, planned }
 import ./views/plan_result { plan_a_figures }
 
@@ -104,6 +105,29 @@ test "a damaged address can't give a gear more days than it has" {
 }
 
 const revised_link = "/?cod_allowance=140000&hake_allowance=180000"
+
+test "a reload and another browser show the same revisions, until the page starts over" {
+  set_time_limit(120s)
+  tab = open_tab("/")
+  originals = figures(tab)
+  revise(tab, "cod", "140000")
+  revise(tab, "hake", "180000")
+  expect tab.texts(css(".choice, #summary")) == [
+    "Cod revised to 140,000 kg",
+    "Hake revised to 180,000 kg",
+    "Hake runs out first, leaving £886,795 uncaught",
+  ]
+  expect tab.address() == revised_link
+
+  shown = figures(tab)
+  tab.reload()
+  expect figures(tab) == shown
+  expect figures(open_tab(revised_link, browser: "board")) == shown
+
+  tab.click("Start over")
+  expect tab.address() == "/" and figures(tab) == originals
+  expect tab.value("Allowance of hake") == "220000"
+}
 
 test "a damaged revision is ignored and the other is kept, until the bar removes it" {
   tab = open_tab(revised_link.replace("140000", "many"))

@@ -93,7 +93,12 @@ view Page() {
       plan={edit @choices.plan}
       leases={edit @choices.leases}
     />
-    <Ledger season={@season} outlook={@outlook}/>
+    <Ledger
+      season={@season}
+      outlook={@outlook}
+      allowances={edit @choices.allowances}
+      fresh_starts={@fresh_starts}
+    />
     <TripLog trips={@choices.way.brushed(books.trips)}/>
   </main>
   <SummaryBar

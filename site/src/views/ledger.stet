@@ -1,12 +1,14 @@
 import extra/data_table { column }
 import ../rules/accounts { account }
+import ../rules/allowances { Allowances }
 import ../rules/forecast { Forecast }
 import ../rules/season { Season }
 import ../rules/species { Species }
 import ../words
+import ./allowance_field { AllowanceField }
 import ./fish { Fish }
 
-pub view Ledger(season: Season, outlook: Forecast) {
+pub view Ledger(season: Season, outlook: Forecast, edit allowances: Allowances, fresh_starts: Int) {
   live columns = [
     column("species", "Species"),
     column("allowance", "Allowance"),
@@ -25,7 +27,8 @@ pub view Ledger(season: Season, outlook: Forecast) {
         <h2>"The books, to the kilogram"</h2>
         <p>
           "Landed and remaining add up to the allowance, and no brush changes them. "
-          "What remains, with any lease, is either still to land or left uncaught."
+          "What remains, with any lease, is either still to land or left uncaught. "
+          "Type over an allowance to try a revision."
         </p>
       </hgroup>
     </header>
@@ -33,6 +36,14 @@ pub view Ledger(season: Season, outlook: Forecast) {
       view cell(row, field) {
         if field == "species" {
           <span class="species"><Fish species={row.species}/>{row.species.label}</span>
+        } else if field == "allowance" {
+          // The key clears a refusal when the page starts over, and leaves the table's order alone.
+          <AllowanceField
+            key={fresh_starts}
+            species={row.species}
+            kg={@allowances.kg(row.species)}
+            on.choose={@allowances.revise(row.species, value)}
+          />
         } else {
           "{words.with_commas(@table.cell_text(row, field))}"
         }

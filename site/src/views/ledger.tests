@@ -29,20 +29,21 @@ test "no brush or lease gives back quota that's been used" {
 
 // A species' figures, wherever its row has been sorted to.
 fn figures(tab: BrowserTab, species: Species) -> List<Int> {
-  row = tab.texts(css("#ledger tbody tr:has(.species-{species.name}) td"))
-  row[1..].map(cell => cell.replace(",", "").to_int() else panic("{cell} isn't a number"))
+  row = "#ledger tbody tr:has(.species-{species.name})"
+  tab.texts(css("{row} :is(.figure, td:nth-child(n + 3))"))
+    .map(cell => cell.replace(",", "").to_int() else panic("{cell} isn't a number"))
 }
 
-table allowance_landed_and_remaining(species: Species) -> (Int, Int, Int) {
-  :cod      => (128_000, 110_471, 17_529)
-  :haddock  => (790_000, 520_183, 269_817)
-  :plaice   => (195_000, 131_101, 63_899)
-  :saithe   => (570_000, 399_770, 170_230)
-  :hake     => (220_000, 168_105, 51_895)
-  :monkfish => (182_000, 132_829, 49_171)
+table original_and_landed(species: Species) -> (Int, Int) {
+  :cod      => (128_000, 110_471)
+  :haddock  => (790_000, 520_183)
+  :plaice   => (195_000, 131_101)
+  :saithe   => (570_000, 399_770)
+  :hake     => (220_000, 168_105)
+  :monkfish => (182_000, 132_829)
 }
 
-test "whatever is clicked and typed, each species' row stays as it was, and balances" {
+test "whatever is clicked and typed, each species' row balances, and only a revision changes its allowance" {
   set_time_limit(120s)
   tab = open_tab("/")
   for _ in 0..5 {
@@ -50,7 +51,17 @@ test "whatever is clicked and typed, each species' row stays as it was, and bala
     for species in Species.all {
       [allowance, landed, remaining, leased, caught, uncaught] =
         figures(tab, species) else panic("a row has six figures")
-      expect (allowance, landed, remaining) == allowance_landed_and_remaining(species)
+      (original, all_landed) = original_and_landed(species)
+      expect (landed, remaining) == (all_landed, allowance - all_landed)
+      expect landed <= allowance <= 2 * original
+      revisions = tab.texts(css(".choice[aria-label^='Remove {species.label} revised']"))
+      expect revisions
+        == if allowance == original {
+          []
+        } else {
+          ["{species.label} revised to {allowance.with_commas()} kg"]
+        }
+
       expect remaining + leased == caught + uncaught
       expect 0 <= leased <= on_offer.kg(species)
     }

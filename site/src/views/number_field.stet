@@ -1,9 +1,19 @@
-// A field for a whole number from 0 to `most`, which counts as it's typed. If it waited for the
-// field to be left, the press that left it would act on a page that the person hadn't seen.
+import browser
+
+// A field for a whole number from `least` to `most`, which counts as it's typed. If it waited for
+// the field to be left, the press that left it would act on a page that the person hadn't seen.
 //
 // `is_refused` outlasts the refused text, or a message that it shows would go, and the page would
 // shift, under the press that leaves the field.
-pub view NumberField(number: Int, most: Int, edit is_refused: Bool, on.choose: Int, ...input) {
+pub view NumberField(
+  number: Int,
+  least: Int = 0,
+  most: Int,
+  selects_on_focus: Bool = false,
+  edit is_refused: Bool,
+  on.choose: Int,
+  ...input,
+) {
   var typed: Int? = number
 
   // The number goes back to this while the field has none in it.
@@ -19,7 +29,7 @@ pub view NumberField(number: Int, most: Int, edit is_refused: Bool, on.choose: I
   task follow_other_controls {
     restart on number
 
-    if (@typed else @before_typing).clamp(0, most) != number {
+    if (@typed else @before_typing).clamp(least, most) != number {
       show_number()
       @is_refused = false
     }
@@ -34,6 +44,12 @@ pub view NumberField(number: Int, most: Int, edit is_refused: Bool, on.choose: I
       on.choose(@typed else @before_typing)
     }
     on.change={if @typed is not none { show_number() }}
+    // A tap could put the caret on either side of a 0, and typing 5 could then give 50.
+    on.focus={
+      if selects_on_focus {
+        browser.event_of(event.handle)?.target?.as<HTMLInputElement>()?.select()
+      }
+    }
     on.blur={show_number()}
     ...
   />

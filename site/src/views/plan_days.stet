@@ -1,4 +1,3 @@
-import browser
 import ../rules/mixture { Mixture }
 import ../rules/sailing_plan { SailingPlan, days_left }
 import ../rules/trips { Gear, Pair }
@@ -42,10 +41,9 @@ view PairDays(pair: Pair, rate: Mixture, days: Int, most: Int, on.choose: Int) {
       aria-describedby="trips-{pair.gear.name}-{pair.ground.name}"
       number={days}
       most={most}
+      selects_on_focus={true}
       is_refused={edit @is_refused}
       on.choose={on.choose(value)}
-      // A tap could put the caret on either side of the 0, and typing 5 could then give 50.
-      on.focus={browser.event_of(event.handle)?.target?.as<HTMLInputElement>()?.select()}
     />
     <small id="trips-{pair.gear.name}-{pair.ground.name}">
       if rate.trips == 0 { "No trips" } else if rate.is_thin() { "Too few trips" }

@@ -5,7 +5,7 @@ import ./plan_result { ending, figures }
 
 with test_tabs
 
-fn number(text: Str) -> Int {
+pub fn number(text: Str) -> Int {
   text.replace("£", "").replace(",", "").to_int() else panic("{text} isn't a number")
 }
 

@@ -76,10 +76,11 @@ test "on a wide screen, the bar shows all the choices that there can be, and cov
   for species in Species.all {
     tab.click(role(:tab, species.label))
     tab.press_in("Lease of {species.name}", "end")
+    tab.type("Allowance of {species.name}", "9999999")
   }
 
   tab.type("Days of Seine at Fair Bank", "100")
-  expect tab.count(css(".choice")) == 19
+  expect tab.count(css(".choice")) == 25
   for width in [1440, 1060, 1920] {
     tab.resize(width, 900)
     expect_every_chip_in_sight(tab)

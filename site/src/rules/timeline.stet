@@ -66,11 +66,13 @@ pub fn ahead(season: Season, species: Species, projection: Projection) -> List<P
   ]
 }
 
-// Moves labels up from the heights that they'd like until they're at least `gap` apart.
-pub fn spread_out(wanted: [F64], gap: F64) -> List<F64> {
+// Moves labels up from the heights that they'd like until they're at least `gap` apart, and then
+// back down if that takes any over the top.
+pub fn spread_out(wanted: [F64], gap: F64, top: F64) -> List<F64> {
   var placed = List.filled(wanted.size, 0.0), floor = 0.0
-  for at in List.filled_by(wanted.size, at => at).sorted_by(at => wanted[at]) {
-    placed[at] = max(wanted[at], floor)
+  for below, at in List.filled_by(wanted.size, at => at).sorted_by(at => wanted[at]) {
+    above = wanted.size - 1 - below
+    placed[at] = min(max(wanted[at], floor), top - F64(above) * gap)
     floor = placed[at] + gap
   }
 

@@ -35,4 +35,5 @@ test "boats that nothing stops fish until the year's end" {
   expect pairs(ahead(steady(), :cod, projection)) == [(243, 865), (365, 65), (365, 65)]
 }
 
-expect spread_out([12.0, 50.0, 10.0, 11.0], 5.0) == [20.0, 50.0, 10.0, 15.0]
+expect spread_out([12.0, 50.0, 10.0, 11.0], 5.0, 100.0) == [20.0, 50.0, 10.0, 15.0]
+expect spread_out([48.0, 50.0, 10.0, 47.0], 5.0, 52.0) == [47.0, 52.0, 10.0, 42.0]

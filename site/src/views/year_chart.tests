@@ -36,10 +36,27 @@ test "a slow way of fishing goes on to the year's end, and the boats are never t
     == "Each allowance falls until the year ends"
 }
 
-test "every line fits under the top of the chart, even with all that's on offer" {
+test "with the original allowances, every line fits under 60%, even with all that's on offer" {
   for species in Species.all {
     at_first = timeline.so_far(books, species, first_month)[0].kg
     most = max(at_first, books.remaining.kg(species) + on_offer.kg(species))
-    expect up(most, books.allowance.kg(species)) <= 100.0
+    expect up(most, books.allowance.kg(species), 60) <= 100.0
   }
+}
+
+// Of 256,000 kg of cod, 145,529 remain, which is 56.85%. Of 128,000, 26.48% was left on 1 July.
+test "the chart grows to hold a raised allowance, and its lines are shares of that" {
+  tab = open_tab("/?cod_allowance=256000")
+  expect tab.texts(css("#year .level")) == ["0%", "20%", "40%", "60%", "80%"]
+  expect line(tab, :cod, "so-far") == "M0 79.05L16.85 74.36L33.7 71.06"
+  tab.click("Start over")
+  expect tab.texts(css("#year .level")) == ["0%", "20%", "40%", "60%"]
+}
+
+test "the names stay beside the chart when five lines end near its top" {
+  doubled = Species.all[1..].map(species => "{species.name}_allowance=9999999")
+  tab = open_tab("/?cod_allowance=0&{doubled.join("&")}")
+  expect Species.all.map(
+    species => tab.attribute(css("#year .name.species-{species.name}"), "style") else ""
+  ) == [0, 100, 92, 84, 68, 76].map(height => "bottom: {height}%;")
 }

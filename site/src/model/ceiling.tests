@@ -43,7 +43,7 @@ fn at_rents(
       0
     }
 
-    spare[at] += F64(own.kg(species) + leased)
+    spare[at] += F64(own(choices).kg(species) + leased)
     pounds += rents[at] * spare[at] - price * F64(leased)
   }
 

@@ -2,7 +2,7 @@
 import ../rules/made_up { books, on_offer }
 import ../rules/species { Species, Weights }
 import ../rules/trips { Gear, Ground, Trip }
-import ./made_up_year { Tile, brushed, day_of, days_left, own, stop_with, tiles }
+import ./made_up_year { Tile, allowance, brushed, day_of, days_left, own, stop_with, tiles }
 import ./plain { Choices, Stop, cost, weight, worth }
 import ./steps { obstacles, on_slider, ready_made, with_one }
 import ./wording { headline, kilograms, money, so_many, thousands, tonnes }
@@ -185,7 +185,7 @@ pub fn unlocked(choices: Choices, leased: Weights) -> Unlocked {
 pub fn slider(choices: Choices) -> (Species, Unlocked, Unlocked, Unlocked) {
   species = on_slider(choices) else panic("there's no catch")
   whole = with_one(choices.leased, species, on_offer.kg(species))
-  useful_kg = plain.usable(brushed(choices), own, whole, days_left).kg(species)
+  useful_kg = plain.usable(brushed(choices), own(choices), whole, days_left).kg(species)
   (
     species,
     unlocked(choices, with_one(whole, species, 0)),
@@ -277,11 +277,13 @@ fn ladder(choices: Choices) -> Figures {
 }
 
 fn account(choices: Choices, species: Species) -> List<Text> {
-  (left, leased) = (own.kg(species), choices.leased.kg(species))
+  (left, leased) = (own(choices).kg(species), choices.leased.kg(species))
   caught = stop_with(choices, choices.leased)?.caught.kg(species) else 0
-  var row: List<Text> = [species.label]
+  var cell = allowance(choices, species).with_commas()
+  if choices.revised[Int(species)] is not none { cell.add(" Originally {books.allowance.kg(species).with_commas()}") }
+  if left == 0 { cell.add(" It can't go below the {kilograms(plain.landed(books.trips, species))} already landed.") }
+  var row: List<Text> = [species.label, cell]
   for kg in [
-    books.allowance.kg(species),
     plain.landed(books.trips, species),
     left,
     leased,
@@ -320,6 +322,10 @@ fn tables(choices: Choices) -> Figures {
 fn chips(choices: Choices) -> List<Text> {
   (first, last) = (wording.months[choices.months.0 - 1], wording.months[choices.months.1 - 1])
   var all = only_if(choices.planned.sum() > 0, "{so_many(choices.planned.sum(), "day")} planned")
+  for at, species in Species.all {
+    if choices.revised[at] is some(kg) { all.push("{species.label} revised to {kilograms(kg)}") }
+  }
+
   for ground in choices.grounds { all.push(ground.label) }
   for gear in choices.gears { all.push(gear.label) }
   all += only_if(choices.depths != (0, 239), "{choices.depths.0}–{choices.depths.1} m")

@@ -1,11 +1,29 @@
 // The plain model, applied to the page's own trips.
 import time
 import ../rules/made_up { books }
-import ../rules/species { Weights }
+import ../rules/species { Species, Weights }
 import ../rules/trips { Gear, Ground, Trip }
 import ./plain { Choices, Stop }
 
-pub const own = plain.left_of(books.allowance, books.trips)
+pub fn allowance(choices: Choices, species: Species) -> Int {
+  choices.revised[Int(species)] else books.allowance.kg(species)
+}
+
+const all_landed = Weights.by(species => plain.landed(books.trips, species))
+
+pub fn own(choices: Choices) -> Weights {
+  Weights.by(species => allowance(choices, species) - all_landed.kg(species))
+}
+
+// What comes of typing an allowance. The books can't be overdrawn, so 0 isn't the lowest.
+pub fn revising(before: Choices, species: Species, typed: Int) -> Choices {
+  original = books.allowance.kg(species)
+  kg = max(min(typed, original + original), all_landed.kg(species))
+  var choices = before
+  choices.revised[Int(species)] = if kg == original { none } else { some(kg) }
+  choices
+}
+
 pub const days_left = plain.days_left(books.trips)
 
 pub const gear_days_left: List<Int> =
@@ -14,7 +32,7 @@ pub const gear_days_left: List<Int> =
 pub fn brushed(choices: Choices) -> List<Trip> { plain.picked(books.trips, choices) }
 
 pub fn stop_with(choices: Choices, leased: Weights) -> Stop? {
-  plain.stop(brushed(choices), own, leased, days_left)
+  plain.stop(brushed(choices), own(choices), leased, days_left)
 }
 
 // Days are counted from 0, so this is 1 September.

@@ -4,7 +4,7 @@ import ../rules/made_up { books, on_offer }
 import ../rules/species { Species, Weights }
 import ../rules/trips { Gear, Ground, Trip }
 import ./figures { at_ground, by_band, by_month, slider, tile_name, unlocked, with_gear }
-import ./made_up_year { day_of, first_day, own, stop_with, tiles }
+import ./made_up_year { allowance, day_of, first_day, own, stop_with, tiles }
 import ./plain { Choices, Stop, cost, in_pounds, landed, worth }
 import ./steps { tile_selector }
 import ./wording { total_kg }
@@ -21,7 +21,7 @@ pub fn marks(choices: Choices) -> Marks {
   )
   all += columns("month", by_month(choices), wording.months)
   if stop_with(choices, choices.leased) is some(stop) {
-    all += leftovers(stop) + year(stop) + lease_chart(choices)
+    all += leftovers(stop) + year(choices, stop) + lease_chart(choices)
   }
 
   all
@@ -90,7 +90,7 @@ fn columns(axis: Str, groups: [List<Trip>], names: [Text]) -> Marks {
 }
 
 fn grid(choices: Choices) -> Marks {
-  everything = worth(Weights.by(species => own.kg(species) + choices.leased.kg(species)))
+  everything = worth(Weights.by(species => own(choices).kg(species) + choices.leased.kg(species)))
   var all: Marks = []
   for tile in tiles(choices) {
     stop = tile.stop else continue
@@ -137,26 +137,29 @@ fn leftovers(stop: Stop) -> Marks {
   all
 }
 
-// The year's chart has the 184 days from 1 July, and goes up to 60% of each allowance.
+// The year's chart has the 184 days from 1 July. It goes up to 60% of each allowance, or to 80% if
+// a line would be higher than that.
 const july_first = 181
 
-fn line(species: Species, points: [(Int, Int)]) -> Text {
-  "M"
-    + points
-      .map(
-        ((
-          day,
-          kg,
-        )) => "{share(day - july_first, 184)} {share(kg * 10, books.allowance.kg(species) * 6)}"
-      )
-      .join("L")
+fn top_tenths(choices: Choices) -> Int {
+  is_higher = Species.all.any(species => {
+    most = max(left_before(choices, 7, species), own(choices).kg(species) + choices.leased.kg(species))
+    most * 10 > allowance(choices, species) * 6
+  })
+  if is_higher { 8 } else { 6 }
 }
 
-fn left_before(month: Int, species: Species) -> Int {
-  books.allowance.kg(species) - landed(books.trips.filter(trip => trip.month < month), species)
+fn line(choices: Choices, species: Species, points: [(Int, Int)]) -> Text {
+  height = allowance(choices, species) * top_tenths(choices)
+  corners = points.map(((day, kg)) => "{share(day - july_first, 184)} {share(kg * 10, height)}")
+  "M" + corners.join("L")
 }
 
-fn year(stop: Stop) -> Marks {
+fn left_before(choices: Choices, month: Int, species: Species) -> Int {
+  allowance(choices, species) - landed(books.trips.filter(trip => trip.month < month), species)
+}
+
+fn year(choices: Choices, stop: Stop) -> Marks {
   last_day = day_of(stop)
   var all: Marks = []
   if last_day < 365 {
@@ -165,7 +168,7 @@ fn year(stop: Stop) -> Marks {
 
   for species in Species.all {
     group = "#year .species-{species.name}"
-    today = (first_day, own.kg(species))
+    today = (first_day, own(choices).kg(species))
     end = stop.uncaught.kg(species)
     start = stop.caught.kg(species) + end
 
@@ -173,15 +176,15 @@ fn year(stop: Stop) -> Marks {
       (
         "{group} .so-far",
         "d",
-        line(species, [
-          (july_first, left_before(7, species)),
-          (july_first + 31, left_before(8, species)),
+        line(choices, species, [
+          (july_first, left_before(choices, 7, species)),
+          (july_first + 31, left_before(choices, 8, species)),
           today,
         ]),
       )
     )
-    all.push(("{group} .ahead", "d", line(species, [today, (first_day, start), (last_day, end)])))
-    all.push(("{group} .idle", "d", line(species, [(last_day, end), (365, end)])))
+    all.push(("{group} .ahead", "d", line(choices, species, [today, (first_day, start), (last_day, end)])))
+    all.push(("{group} .idle", "d", line(choices, species, [(last_day, end), (365, end)])))
   }
 
   all

@@ -1,6 +1,6 @@
 import random
 import test_tabs { BrowserTab, css, open_blank_tab, open_tab }
-import ../rules/species { Weights }
+import ../rules/species { Species, Weights }
 import ../rules/trips { Gear, Ground, Pair, pairs }
 import ./figures { figures }
 import ./made_up_year { stop_with }
@@ -8,7 +8,8 @@ import ./marks { marks }
 import ./plain { Choices }
 import ./plan_figures { plan_figures, plan_marks }
 import ./steps {
-  Pointer, Step, after, choices_after, on_slider, perform, random_plan_step, random_step,
+  Pointer, Step, after, choices_after, on_slider, perform, random_plan_step, random_revision_step,
+  random_step,
 }
 
 with test_tabs
@@ -75,6 +76,29 @@ test "through random changes to a sailing plan, the whole page shows what the mo
 
   tab.reload()
   expect_figures(tab, Choices { ..choices, panel: none })
+}
+
+test "through random revisions the page shows what the model works out, and they leave no trace" {
+  set_time_limit(120s)
+  var rng = random.new(each(1, 2, 3, 4)), choices = Choices {}
+  tab = open_still_page()
+  for _ in 0..20 {
+    step = random_revision_step(edit rng)
+    choices = after(step, choices) else continue
+    perform(tab, step)
+    expect_figures(tab, choices)
+  }
+
+  expect_marks(tab, choices)
+  expect_figures(open_tab(tab.address(), browser: "board"), Choices { ..choices, panel: none })
+
+  for at, species in Species.all {
+    if choices.revised[at] is not none { perform(tab, :drop_revision(species)) }
+  }
+
+  choices.revised = [none; 6]
+  expect_figures(tab, choices)
+  expect_marks(tab, choices)
 }
 
 // One of each kind of press. Some of them put another species on the lease slider.
@@ -183,6 +207,9 @@ const pinned: List<List<Step>> = [
   [:gear(:seine), :ground(:fair_bank), :ground(:the_edge), :ready_made(1)],
   [:gear(:seine), :ground(:fair_bank), :ground(:the_edge), :ready_made(2)],
   [:ground(:long_hole), :gear(:gillnet), :months(1, 5), :ready_made(2)],
+  [:revise(:cod, 0)],
+  [:revise(:cod, 256_000)],
+  [:revise(:cod, 0), :revise(:hake, 0), :hint],
 ]
 
 test "the model works out the figures that the other page tests pin" {

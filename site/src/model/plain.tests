@@ -12,6 +12,8 @@ pub data Choices {
   leased: Weights = Weights {},
   // The sailing plan's days, with each gear's six grounds in turn.
   planned: [Int; 24] = [0; 24],
+  // Each species' allowance, if it isn't the original.
+  revised: [Int?; 6] = [none; 6],
   // The species that the leasing panel stays on, if it has stopped following the brush.
   panel: Species? = none,
 }

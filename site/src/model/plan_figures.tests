@@ -80,7 +80,7 @@ fn row(sailed: Sailed, species: Species) -> List<Text> {
 }
 
 fn result(choices: Choices, counted_days: Int) -> Figures {
-  sailed = plain.sail(books.trips, own, choices)
+  sailed = plain.sail(books.trips, own(choices), choices)
   [
     ("#plan-ending :is(h3, p)", ending(sailed, counted_days)),
     ("#lack > *", lack(choices, sailed)),
@@ -110,8 +110,8 @@ pub fn plan_marks(choices: Choices) -> Marks {
   )
   if choices.planned.sum() == 0 { return all }
 
-  sailed = plain.sail(books.trips, own, choices)
-  most = Species.all.map(species => own.kg(species) + choices.leased.kg(species)).max() else 0
+  sailed = plain.sail(books.trips, own(choices), choices)
+  most = Species.all.map(species => own(choices).kg(species) + choices.leased.kg(species)).max() else 0
   for species in Species.all {
     bar = "#plan-catch .species-{species.name}"
     all.push(sized("{bar} .solid", "width", sailed.caught.kg(species), most))

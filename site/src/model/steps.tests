@@ -4,7 +4,7 @@ import test_tabs { BrowserTab, css, role }
 import ../rules/made_up { books, on_offer }
 import ../rules/species { Species, Weights }
 import ../rules/trips { Gear, Ground, Month }
-import ./made_up_year { brushed, days_left, gear_days_left, own, stop_with, tile }
+import ./made_up_year { brushed, days_left, gear_days_left, own, revising, stop_with, tile }
 import ./plain { Choices, place }
 import ./suggestions { suggested }
 
@@ -30,6 +30,8 @@ pub type Step =
   | suggest(may_lease: Bool)
   | lease_lack
   | drop_plan
+  | revise(Species, Int)
+  | drop_revision(Species)
 
 // A test with generated steps would open the page 200 times, which takes minutes.
 pub fn random_step(edit rng: Rng) -> Step {
@@ -57,6 +59,26 @@ pub fn random_plan_step(edit rng: Rng) -> Step {
     11 => :drop_plan
     12 => :bands(rng.below(6), 3 + rng.below(9))
     else => random_step(edit rng)
+  }
+}
+
+// From below what's landed to over twice the original, and often close to what's landed.
+pub fn random_allowance(edit rng: Rng, species: Species) -> Int {
+  (original, landed) = (books.allowance.kg(species), books.landed.kg(species))
+  match rng.below(4) {
+    0 => landed - 100 + rng.below(1000)
+    1 => landed + rng.below(original - landed)
+    else => original / 2 + rng.below(original * 2)
+  }
+}
+
+pub fn random_revision_step(edit rng: Rng) -> Step {
+  species = Species.all[rng.below(6)]
+  match rng.below(10) {
+    0..=3 => :revise(species, random_allowance(edit rng, species))
+    4 => :drop_revision(species)
+    5 | 6 => random_step(edit rng)
+    else => random_plan_step(edit rng)
   }
 }
 
@@ -127,6 +149,11 @@ pub fn after(step: Step, before: Choices) -> Choices? {
       if before.planned.sum() == 0 { return none }
       choices.planned = [0; 24]
     }
+    :revise(species, kg) => choices = revising(before, species, kg)
+    :drop_revision(species) => {
+      if before.revised[Int(species)] is none { return none }
+      choices.revised[Int(species)] = none
+    }
   }
 
   if choices.leased != Weights {} and choices.panel is none { choices.panel = on_slider(before) }
@@ -135,7 +162,7 @@ pub fn after(step: Step, before: Choices) -> Choices? {
 
 // Gives none if the plan lacks nothing, or more than is still on offer.
 pub fn with_lack_leased(choices: Choices) -> Weights? {
-  lacking = plain.sail(books.trips, own, choices).lacking
+  lacking = plain.sail(books.trips, own(choices), choices).lacking
   enough = Weights.by(species => choices.leased.kg(species) + lacking.kg(species))
   is_too_much = Species.all.any(species => enough.kg(species) > on_offer.kg(species))
   if enough == choices.leased or is_too_much { none } else { some(enough) }
@@ -159,7 +186,7 @@ pub fn with_one(weights: Weights, changed: Species, kg: Int) -> Weights {
 
 pub fn ready_made(choices: Choices) -> List<Weights> {
   if stop_with(choices, Weights {}) is none { return [] }
-  plain.ready_made(brushed(choices), own, on_offer, days_left)
+  plain.ready_made(brushed(choices), own(choices), on_offer, days_left)
 }
 
 // The grid has six headings, and then a heading and five tiles for each row.
@@ -210,5 +237,11 @@ pub fn perform(tab: BrowserTab, step: Step, pointer: Pointer = :mouse) {
       pointer.press(tab, if may_lease { "Suggest a plan and leases" } else { "Suggest a plan" })
     :lease_lack => pointer.press(tab, css("#lack button"))
     :drop_plan => pointer.press(tab, css(".choice[aria-label$=' planned']"))
+    :revise(species, kg) => {
+      tab.type("Allowance of {species.name}", "{kg}")
+      tab.press("enter")
+    }
+    :drop_revision(species) =>
+      pointer.press(tab, css(".choice[aria-label^='Remove {species.label} revised']"))
   }
 }

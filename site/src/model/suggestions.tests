@@ -1,5 +1,6 @@
 import random
 import widgets/range_slider { Range }
+import ../rules/allowances { Allowances }
 import ../rules/leases { Leases, no_leases }
 import ../rules/made_up { books, on_offer }
 import ../rules/samples { trip }
@@ -10,7 +11,7 @@ import ../rules/suggestion { Suggestion, suggest }
 import ../rules/trips { Gear, Trip, pairs }
 import ../rules/way { Way }
 import ./ceiling { ceiling, is_any_day_worth_sailing }
-import ./made_up_year { own }
+import ./made_up_year { allowance, own }
 import ./plain { Choices }
 
 // The model has no search, so it takes the rules' plan and works out the rest for itself. Gives
@@ -22,9 +23,10 @@ pub fn suggested(before: Choices, may_lease: Bool) -> Choices? {
   }
 
   kept = if may_lease { none } else { some(Leases(before.leased)) }
-  var choices = following(try suggest(books, by_pair(books.trips, way), kept), before)
+  season = Allowances(Weights.by(species => allowance(before, species))).season()
+  var choices = following(try suggest(season, by_pair(books.trips, way), kept), before)
   if may_lease {
-    choices.leased = plain.sail(books.trips, own, Choices { ..choices, leased: Weights {} }).lacking
+    choices.leased = plain.sail(books.trips, own(before), Choices { ..choices, leased: Weights {} }).lacking
   }
 
   choices
@@ -45,7 +47,7 @@ fn expect_near_the_best(before: Choices, may_lease: Bool) {
     return
   }
 
-  sailed = plain.sail(books.trips, own, after)
+  sailed = plain.sail(books.trips, own(after), after)
   goal = F64(sailed.profit + 5000)
   expect (before, sailed.stops_after, ceiling(before, may_lease, goal) <= goal)
     == (before, none, true)

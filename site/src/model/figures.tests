@@ -280,16 +280,18 @@ fn account(choices: Choices, species: Species) -> List<Text> {
   (left, leased) = (own(choices).kg(species), choices.leased.kg(species))
   caught = stop_with(choices, choices.leased)?.caught.kg(species) else 0
   var cell = allowance(choices, species).with_commas()
-  if choices.revised[Int(species)] is not none { cell.add(" Originally {books.allowance.kg(species).with_commas()}") }
-  if left == 0 { cell.add(" It can't go below the {kilograms(plain.landed(books.trips, species))} already landed.") }
+  if choices.revised[Int(species)] is not none {
+    cell.add(" Originally {books.allowance.kg(species).with_commas()}")
+  }
+
+  if left == 0 {
+    cell.add(
+      " It can't go below the {kilograms(plain.landed(books.trips, species))} already landed."
+    )
+  }
+
   var row: List<Text> = [species.label, cell]
-  for kg in [
-    plain.landed(books.trips, species),
-    left,
-    leased,
-    caught,
-    left + leased - caught,
-  ] {
+  for kg in [plain.landed(books.trips, species), left, leased, caught, left + leased - caught] {
     row.push(kg.with_commas())
   }
 

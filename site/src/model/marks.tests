@@ -143,9 +143,11 @@ const july_first = 181
 
 fn top_tenths(choices: Choices) -> Int {
   is_higher = Species.all.any(species => {
-    most = max(left_before(choices, 7, species), own(choices).kg(species) + choices.leased.kg(species))
+    most =
+      max(left_before(choices, 7, species), own(choices).kg(species) + choices.leased.kg(species))
     most * 10 > allowance(choices, species) * 6
   })
+
   if is_higher { 8 } else { 6 }
 }
 
@@ -183,7 +185,9 @@ fn year(choices: Choices, stop: Stop) -> Marks {
         ]),
       )
     )
-    all.push(("{group} .ahead", "d", line(choices, species, [today, (first_day, start), (last_day, end)])))
+    all.push(
+      ("{group} .ahead", "d", line(choices, species, [today, (first_day, start), (last_day, end)]))
+    )
     all.push(("{group} .idle", "d", line(choices, species, [(last_day, end), (365, end)])))
   }
 

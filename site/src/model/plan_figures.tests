@@ -111,7 +111,8 @@ pub fn plan_marks(choices: Choices) -> Marks {
   if choices.planned.sum() == 0 { return all }
 
   sailed = plain.sail(books.trips, own(choices), choices)
-  most = Species.all.map(species => own(choices).kg(species) + choices.leased.kg(species)).max() else 0
+  most =
+    Species.all.map(species => own(choices).kg(species) + choices.leased.kg(species)).max() else 0
   for species in Species.all {
     bar = "#plan-catch .species-{species.name}"
     all.push(sized("{bar} .solid", "width", sailed.caught.kg(species), most))

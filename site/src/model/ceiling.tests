@@ -24,6 +24,15 @@ fn sound_rates(choices: Choices) -> List<List<Rate>> {
   }))
 }
 
+fn daily(rate: Rate, gear: Int, rents: [F64]) -> F64 {
+  var pounds = -F64(day_costs[gear])
+  for at, species in Species.all {
+    pounds += rate[at] * (F64(species.sale_pence) / 100.0 - rents[at])
+  }
+
+  pounds
+}
+
 // Gives the ceiling at these rents, and the kilograms that would be left over.
 fn at_rents(
   rents: [F64],
@@ -31,8 +40,8 @@ fn at_rents(
   choices: Choices,
   may_lease: Bool,
 ) -> (F64, [F64; 6]) {
-  // Rounding can add £6, and can save a kilogram of each species for each pair.
-  var pounds = 6.0, spare = [F64(rates.sum(grounds => grounds.size)); 6]
+  // Rounding can add £6.
+  var pounds = 6.0, spare = [0.0; 6]
   for at, species in Species.all {
     price = F64(species.lease_pence) / 100.0
     leased = if not may_lease {
@@ -48,19 +57,21 @@ fn at_rents(
   }
 
   for gear, grounds in rates {
-    var most = 0.0, best: Int? = none
-    for ground, rate in grounds {
-      var daily = -F64(day_costs[gear])
-      for at, species in Species.all {
-        daily += rate[at] * (F64(species.sale_pence) / 100.0 - rents[at])
-      }
-
-      if daily > most { (most, best) = (daily, some(ground)) }
+    var most = 0.0, best: Rate = [0.0; 6]
+    for rate in grounds {
+      if daily(rate, gear, rents) > most { (most, best) = (daily(rate, gear, rents), copy rate) }
     }
 
-    ground = best else continue
     pounds += most * F64(gear_days_left[gear])
-    for at in 0..6 { spare[at] -= grounds[ground][at] * F64(gear_days_left[gear]) }
+    for at in 0..6 { spare[at] -= best[at] * F64(gear_days_left[gear]) }
+
+    // Rounding can also save a kilogram of each species at a ground, but that takes a day there.
+    for rate in grounds {
+      gain = daily(rate, gear, rents) - most + products(rents, [1.0; 6])
+      if gain <= 0.0 { continue }
+      pounds += gain
+      for at in 0..6 { spare[at] += 1.0 + best[at] - rate[at] }
+    }
   }
 
   (pounds, spare)
@@ -71,7 +82,7 @@ fn at_rents(
 pub fn ceiling(choices: Choices, may_lease: Bool, goal: F64) -> F64 {
   rates = sound_rates(choices)
   var rents = [0.0; 6], shape = [[0.0; 6]; 6], lowest = at_rents(rents, rates, choices, may_lease).0
-  for at in 0..6 { shape[at][at] = 100.0 * 100.0 }
+  for at in 0..6 { shape[at][at] = 10_000.0 * 10_000.0 }
   for _ in 0..2000 {
     if lowest <= goal { break }
     var slope = [0.0; 6]
@@ -87,11 +98,13 @@ pub fn ceiling(choices: Choices, may_lease: Bool, goal: F64) -> F64 {
 
     // The rents have settled, and floats can narrow them no further.
     if length < 1e-6 { break }
+
+    // The two parts of `toward` are multiplied first, or rounding would make the shape lopsided.
     for row in 0..6 {
       rents[row] -= toward[row] / length.sqrt() / 7.0
       for column in 0..6 {
         shape[row][column] =
-          (shape[row][column] - 2.0 / 7.0 * toward[row] * toward[column] / length) * 36.0 / 35.0
+          (shape[row][column] - toward[row] * toward[column] / length * 2.0 / 7.0) * 36.0 / 35.0
       }
     }
   }

@@ -6,13 +6,14 @@ import ../rules/made_up { books, on_offer }
 import ../rules/samples { trip }
 import ../rules/season { Season }
 import ../rules/slices { by_pair }
-import ../rules/species { Weights }
+import ../rules/species { Species, Weights }
 import ../rules/suggestion { Suggestion, suggest }
 import ../rules/trips { Gear, Trip, pairs }
 import ../rules/way { Way }
 import ./ceiling { ceiling, is_any_day_worth_sailing }
-import ./made_up_year { allowance, own }
+import ./made_up_year { allowance, own, revising }
 import ./plain { Choices }
+import ./steps { random_allowance }
 
 // The model has no search, so it takes the rules' plan and works out the rest for itself. Gives
 // none if nothing is suggested.
@@ -26,7 +27,8 @@ pub fn suggested(before: Choices, may_lease: Bool) -> Choices? {
   season = Allowances(Weights.by(species => allowance(before, species))).season()
   var choices = following(try suggest(season, by_pair(books.trips, way), kept), before)
   if may_lease {
-    choices.leased = plain.sail(books.trips, own(before), Choices { ..choices, leased: Weights {} }).lacking
+    choices.leased =
+      plain.sail(books.trips, own(before), Choices { ..choices, leased: Weights {} }).lacking
   }
 
   choices
@@ -41,9 +43,33 @@ fn following(suggestion: Suggestion, before: Choices) -> Choices {
   choices
 }
 
+// Whether one day of some pair fits what's left, and clears more than staying in port.
+fn does_a_day_fit_and_pay(before: Choices, may_lease: Bool) -> Bool {
+  kept = if may_lease { Weights {} } else { before.leased }
+  pairs.any(pair => {
+    var choices = Choices { ..before, leased: kept, planned: [0; 24] }
+    choices.planned[plain.place(pair.ground, pair.gear)] = 1
+    if may_lease {
+      choices.leased = plain.sail(books.trips, own(before), choices).lacking
+    }
+
+    sailed = plain.sail(books.trips, own(before), choices)
+    plain.pair_trips(books.trips, before, pair.ground, pair.gear).size >= 5
+      and sailed.stops_after is none
+      and sailed.profit > -plain.cost(kept)
+  })
+}
+
 fn expect_near_the_best(before: Choices, may_lease: Bool) {
   after = suggested(before, may_lease) else {
-    expect (before, is_any_day_worth_sailing(before)) == (before, false)
+    // Only a revision can leave no room for a day that would pay.
+    is_missed = if before.revised == [none; 6] {
+      is_any_day_worth_sailing(before)
+    } else {
+      does_a_day_fit_and_pay(before, may_lease)
+    }
+
+    expect (before, is_missed) == (before, false)
     return
   }
 
@@ -67,6 +93,33 @@ test "at every depth and month that can be brushed, each suggestion is within £
         expect_near_the_best(Choices { ..brush, leased }, true)
       }
     }
+  }
+}
+
+test "with revised allowances too, each suggestion is within £5,000 of any plan" {
+  set_time_limit(120s)
+  var rng = random.new(each(0..10))
+  for _ in 0..200 {
+    var choices = Choices {
+      depths: (rng.below(2) * rng.below(6) * 20, 239 - rng.below(2) * rng.below(6) * 20),
+      months: (1 + rng.below(2) * rng.below(4), 8 - rng.below(2) * rng.below(4)),
+      leased: Weights.by(species => rng.below(2) * rng.below(on_offer.kg(species) + 1)),
+    }
+
+    for _ in 0..=rng.below(8) {
+      species = Species.all[rng.below(6)]
+      choices = revising(choices, species, random_allowance(edit rng, species))
+    }
+
+    for may_lease in [false, true] { expect_near_the_best(choices, may_lease) }
+  }
+}
+
+// Some pairs catch a kilogram or two of plaice in a day, so rounding decides much here.
+test "with little or none of a species left, the search still ends within £5,000 of any plan" {
+  species = Species.all[each(0..6)]
+  for left in [0, 1, 2, 10, 128, 1000, 14_999, 15_000] {
+    expect_near_the_best(revising(Choices {}, species, books.landed.kg(species) + left), false)
   }
 }
 

@@ -36,3 +36,24 @@ test "the page fits a phone, a tablet and a laptop" {
     expect not tab.overflows_horizontally(css("html"))
   }
 }
+
+test "the page still fits with every allowance used up, or every one doubled" {
+  set_time_limit(120s)
+  kg = each(0, 9_999_999)
+  revisions =
+    ["cod", "haddock", "plaice", "saithe", "hake", "monkfish"].map(name => "{name}_allowance={kg}")
+  tab = open_tab("/?seine_at_fair_bank=1&{revisions.join("&")}")
+  for width in [340, 810, 1060, 1440] {
+    tab.resize(width, 800)
+    for part in [
+      "html",
+      "#projection",
+      "#leasing",
+      "#plan",
+      "#plan-catch :has(> table)",
+      "#ledger :has(> table)",
+    ] {
+      expect (width, part, tab.overflows_horizontally(css(part))) == (width, part, false)
+    }
+  }
+}

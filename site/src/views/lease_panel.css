@@ -8,6 +8,7 @@ section :global(.by-hand) { display: flex; flex: 1; flex-direction: column; gap:
 
 /* This is as tall with no button, so that the slider doesn't move as it's dragged. */
 #obstacle { display: flex; align-items: center; gap: 0.6rem; min-height: 2.25rem; margin-block: -0.5rem; outline: none; }
+#obstacle:has(button + button) { flex-wrap: wrap; }
 #obstacle p { margin: 0; font-weight: 600; }
 #obstacle button { flex: none; }
 

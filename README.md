@@ -67,6 +67,8 @@ These are proved for any trips, allowances, brush and leases.
 | A plan never lands a fish after an allowance has run out. The landings of all trips, its catch and what's left uncaught add up to each allowance and its lease. | reckoning.stet |
 | Leasing what a plan lacks lets it finish, with none of that to spare. It can be added to the leases exactly when all of it is still on offer. | reckoning.stet, leases.stet |
 | A suggested plan is never cut short, uses only pairs with five trips, and clears more than staying in port. It keeps the leases, or else has the fewest whole kilograms that it needs. That's checked on every call, since the search drops any plan that fails. | suggestion.stet |
+| An allowance is never below what's landed or above twice its original, whatever is typed or put in the address. A weight outside that is moved to the nearest end, and any other is taken as it is. Revising one changes no other, and one that an address doesn't name is the original. | allowances.stet, choices.stet |
+| Revised books have the revised allowances, and the same trips and landings, so every rule above holds of them too. With the originals back, they're exactly the original books. | allowances.stet, season.stet |
 
 ### Where the proofs stop
 
@@ -75,11 +77,12 @@ These are proved for any trips, allowances, brush and leases.
   time, as is that no weight is negative. The made-up books are over a million times too small to
   overflow.
 - They end at the values in site/src/rules. No claim says that a view passes a rule the right
-  arguments, or draws its answer. The limits on the leases and on each gear's days are the two
-  rules that cover the handlers.
-- The books are a constant that's built with the page, so no address can change them.
-- The prices, the costs of a day, the allowances, the offer and the lengths of the months are taken as
-  given.
+  arguments, or draws its answer. The limits on the leases, on each gear's days and on the allowances
+  are the three rules that cover the handlers.
+- The trips and the original allowances are constants that are built with the page, so no address can
+  change them.
+- The prices, the costs of a day, the original allowances, the offer and the lengths of the months are
+  taken as given.
 - Nothing is proved about the search for a suggestion, which works in floats, or that it ends.
 
 ### What's only tested
@@ -88,21 +91,26 @@ These are proved for any trips, allowances, brush and leases.
 - that an address reads back as the choices that wrote it, and which of its ranges, weights and days
   are ignored or moved
 - the order of the tiles, which species the leasing panel shows, and the names of dates
-- that a ready-made lease gains money, which is tested for each single trip and depends on the prices
+- that the whole page follows a revision, that it leaves the leases and the plan alone, and that every
+  figure comes back with the originals
+- that a ready-made lease gains money, which depends on the prices. It's tested for each single trip,
+  with the original allowances.
 - that the gears' days left are 240, 184, 178 and 173
 - that a suggestion is found if any day pays, is within £5,000 of the best, and repeats. The first two
   are tested at all 2,808 brushes of depth and month, against a profit that no plan can beat. That's
-  with no leases, with one random set of them, and with leases that it chooses.
+  with no leases, with one random set of them, and with leases that it chooses. They're also
+  tested for 2,000 random sets of revised allowances, and with little or none of each species left.
 
-A suggestion's speed was only measured. At one of the hardest brushes, it took 0.05 s in Chromium.
+A suggestion's speed was only measured. At one of the hardest brushes, it took 0.05 s in Chromium. With
+the plaice all but used up, it was no slower than on the plain address.
 
 site/src/model has a slow, plain version of the rules, which shares the trips and prices with the
 page and none of its sums. It has no search, so it takes a suggestion's days from the rules. The
 rules are compared with it on small generated books. So are the page's figures and the sizes of its
-marks, on random walks and on each screen whose figures a page test has written out, apart from the
-sailing plan's, which come from its ticket. The figures are also compared after a reload, while a
-weight is being typed, and after each kind of press that follows. To work them out again, give the
-steps and a part of a selector:
+marks, on random walks and on each screen whose figures a page test has written out, apart from those of
+the sailing plan and the revisions, which come from their tickets. The figures are also compared after
+a reload, while a weight is being typed, and after each kind of press that follows. To work them out
+again, give the steps and a part of a selector:
 
     stet eval site/src/model/page.tests 'worked_out([:ground(:long_hole), :lease(5000)], "#deal")'
 
@@ -176,12 +184,18 @@ at random while checking each row of the books.
 ### Revised allowances
 
 - An allowance is typed in the books as a lease is, from what's already landed to twice its original.
-  A number outside that counts at once as the nearest end.
+  A number outside that counts at once as the nearest end, and the field changes to that when it's
+  entered or left. A refused one goes back to the last that was entered.
+- A field's number is selected as it gets the focus. Whenever an allowance is just what's landed, a
+  note under it says that it can't go lower.
 - The whole page follows, as if that had been the allowance all year. A revision costs nothing, and
   changes no other allowance, lease, planned day, offer or price.
 - The original is shown beside a revised allowance. Typing it brings it back, as do the revision's
   choice in the bar at the bottom and "Start over". Every figure is then as if it had never been
   revised.
+- The revisions come after the plan in that bar, and before the brush.
+- The chart of the year is in shares of the revised allowances. It goes up to 80% if a line needs more
+  than 60%.
 - In the address, a revision looks like `cod_allowance=140000`. One that makes no sense is ignored,
   and one that's out of range is moved to the nearest end.
 
@@ -194,4 +208,5 @@ doesn't pan or zoom, so it has no use for extra/gestures.
 
 The plan's days are plain fields, grouped by gear, and not extra/data_table's grid. That keeps an edit
 only on Enter or Tab, where days count as they're typed, and a phone couldn't show its five columns
-with a gear's days left beside the field.
+with a gear's days left beside the field. The allowances count as they're typed too, so they're the
+same plain fields, in the cells of the books' table.

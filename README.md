@@ -40,50 +40,82 @@ don't catch that species.
 
 ## The rules that it keeps
 
-These are proved for any trips, allowances, brush and leases.
+The rules in these tables are proved, apart from the parts that say otherwise. The proofs are about
+the page's sums. That the page uses the right sums and shows their answers is only tested, and
+[Where the proofs stop](#where-the-proofs-stop) has the other gaps.
+
+### The books and the brush
 
 | Rule | Proved in |
 |-|-|
-| For each species, what all the trips landed and what remains add up to its allowance exactly. Books that are over an allowance are refused, and no others are. | season.stet |
-| Filters never restore quota. Whatever is brushed, and whichever stops the boats, the landings of all trips, the projected catch and the uncaught fish add up to the allowance and the lease, in each species' row of the books. | forecast.stet, accounts.stet |
-| A brush picks exactly the trips at its grounds, gear, depths and months, with both ends included. Each ring, bar and column adds up its own trips, with each species counted once, and no trip is in two bands of depth. | way.stet, slices.stet, species.stet |
-| A trip that caught nothing still adds its days to a mixture and to the fleet's pace, and what a trip caught never decides whether it's brushed. | mixture.stet, calendar.stet, way.stet |
-| The year has as many whole days at sea left as fit by 31 December at the fleet's pace. No forecast counts a day or a fish after that. | calendar.stet, room.stet, forecast.stet |
-| A projection stops at the first exhausted species or after those days, whichever is sooner. Every species is caught in the mixture's proportions until then, rounded down, and none beyond its allowance and lease. There's a projection whenever the brushed trips landed anything. | projection.stet, forecast.stet |
-| A projection names every species that runs out at that moment, even if the year ends then too, and no other. It says that the year ends first only if there's none. | projection.stet, forecast.stet |
-| Fishing at the mixture's rate for the days given breaks no allowance, and one more day would break one or be in the next year. | projection.stet, forecast.stet |
-| A larger lease never shortens the season, or lowers the catch of any species or what the catch sells for. | forecast.stet |
-| A lease's extra days, catch and value are the differences between the projections with it and without it. Its cost is for all of it. | leasing.stet |
-| The part of a lease that the boats could use catches as much as the whole, and has at most a kilogram of any species to spare. | leasing.stet |
-| Each ready-made lease is on offer, and the boats could use all of it. It has the fewest whole kilograms that last until they stop. It has more of the species that stopped the one before, and brings in no other. None follows one that reaches the year's end. The last goes as far as the whole offer would, and there are none only if the offer unlocks nothing. | ladder.stet |
-| The page's leases are never for more than is on offer, whatever is pressed, typed or put in the address. Setting one species' lease changes no other. | leases.stet |
-| The parts of any address give exactly the grounds and gear that they name, depths and months that the sliders could have made, and no lease of a species that they don't name. | choices.stet |
-| Every ground and gear has a tile, with its own forecast. The starred one leaves the least of those that have a catch and five trips. | comparison.stet |
-| The value or lease cost of one species is right to the nearest pound. A total is the sum of those, and so is within £3. | money.stet |
-| The day that the boats stop follows from the fleet's pace, rounded down. In the chart of the year, each month starts at what was left then, and the past ends at what remains. The line ahead falls to what's left uncaught on the day that the boats stop, or at the year's end. | calendar.stet, timeline.stet |
-| No gear is ever planned more days than it has left, whatever is typed, suggested or put in the address. A number that a pair can't have is moved to the nearest end, and no other pair changes. If a gear's grounds want too many at once, they take theirs in the tiles' order. A pair that an address doesn't name has none. | sailing_plan.stet, choices.stet |
-| Each of the 24 pairs takes its rate from its own trips at the brushed depths and months, whichever grounds and gear are brushed. A plan needs the sum of each pair's days times its rate, rounded down, and a pair with no trips adds no days, cost or fish. | trips.stet, slices.stet, reckoning.stet |
-| A plan finishes exactly when what remains, with the leases, covers every need. Otherwise its catches, days, cost and date are the share that the scarcest species covers. It names the species that it needs and leaves none of. Its profit is its sales less the days' cost and the whole cost of the leases. | reckoning.stet |
-| A plan never lands a fish after an allowance has run out. The landings of all trips, its catch and what's left uncaught add up to each allowance and its lease. | reckoning.stet |
-| Leasing what a plan lacks lets it finish, with none of that to spare. It can be added to the leases exactly when all of it is still on offer. | reckoning.stet, leases.stet |
-| A suggested plan is never cut short, uses only pairs with five trips, and clears more than staying in port. It keeps the leases, or else has the fewest whole kilograms that it needs. That's checked on every call, since the search drops any plan that fails. | suggestion.stet |
-| An allowance is never below what's landed or above twice its original, whatever is typed or put in the address. A weight outside that is moved to the nearest end, and any other is taken as it is. Revising one changes no other, and one that an address doesn't name is the original. | allowances.stet, choices.stet |
-| Revised books have the revised allowances, and the same trips and landings, so every rule above holds of them too. With the originals back, they're exactly the original books. | allowances.stet, season.stet |
+| For each species, what's landed and what remains add up to its allowance exactly. Books are refused if they're over an allowance, and only then. | season.stet |
+| Filters never restore quota. Whatever is brushed, each species' landings from all trips, projected catch and uncaught fish add up to its allowance and lease. | forecast.stet, accounts.stet |
+| A brush picks exactly the trips at its grounds, gear, depths and months, with both ends of a range included. | way.stet |
+| Each ring, bar and column adds up its own trips, and counts each species once. No trip is in two bands of depth. | way.stet, slices.stet, species.stet |
+| A trip that caught nothing is brushed like any other. Its days count toward the rate of catch and the fleet's pace. | mixture.stet, calendar.stet, way.stet |
+| Each species' value or lease cost is right to the nearest pound. A total is the sum of those, and so is right to within £3. | money.stet |
+
+### Projections
+
+| Rule | Proved in |
+|-|-|
+| There's a projection whenever the brushed trips landed anything. It stops when the first species runs out or the year ends, whichever is sooner. | projection.stet, forecast.stet |
+| Until then, every species is caught at the brushed trips' rate, rounded down, and none beyond its allowance and lease. | projection.stet, forecast.stet |
+| The days at sea left in the year are the whole days that fit by 31 December, at the fleet's pace so far. No projection counts a day or a fish after that. | calendar.stet, room.stet, forecast.stet |
+| A projection names every species that runs out as the boats stop, and no other. It says that the year ends first only if none does. | projection.stet, forecast.stet |
+| Fishing at that rate for the projection's days breaks no allowance. One more day would break one, or be in the next year. | projection.stet, forecast.stet |
+| The date that a projection stops follows from its days and the fleet's pace, rounded down. | calendar.stet |
+| In the chart of the year, a species' line has what was left at the start of each month so far. It then falls to what's left uncaught, on the day that the boats stop. | timeline.stet |
+| Every ground and gear has a tile, with its own projection. The star goes to the tile that leaves the least value uncaught, of those with a catch and at least five trips. | comparison.stet |
+
+### Leases
+
+| Rule | Proved in |
+|-|-|
+| No lease is ever for more than is on offer. Setting one species' lease changes no other. | leases.stet |
+| A larger lease never shortens a projection, or lowers its catch of any species or what that sells for. | forecast.stet |
+| A lease's extra days, catch and value are the differences between the projections with it and without it. All of it is paid for, used or not. | leasing.stet |
+| The part of a lease that the boats "could use" catches as much as the whole lease would, with at most a kilogram of any species to spare. | leasing.stet |
+| Each ready-made lease is on offer, and is the fewest whole kilograms that last until the boats next stop. | ladder.stet |
+| Each has more of the species that stopped the one before, and may top up those that were already leased. It has no others. None follows one that reaches the year's end. | ladder.stet |
+| The last ready-made lease catches as much as the whole offer would. There are none only if the offer unlocks nothing. | ladder.stet |
+
+### The plan
+
+A *pair* is one gear on one ground.
+
+| Rule | Proved in |
+|-|-|
+| No gear is ever planned more days than it has left. That each gear has the right number left is only tested. | sailing_plan.stet |
+| Setting a pair's days changes no other pair's. Fewer than 0 become 0, and too many become what the gear's other pairs leave. If several pairs are set at once, they take their days in the tiles' order. | sailing_plan.stet |
+| Each of the 24 pairs takes its rate of catch from its own trips at the brushed depths and months, whichever grounds and gear are brushed. | trips.stet, slices.stet |
+| A pair needs its days times its rate of each species, rounded down, and a plan needs the sum of those. A pair with no trips adds no days, cost or fish. | reckoning.stet |
+| A plan finishes if what remains, with the leases, covers all that it needs. If not, all the boats stop when the first species runs out, and its catch, days, cost and date are cut to that share of the plan. | reckoning.stet |
+| A plan lands no fish after an allowance that it needs has run out, and it names each such species. Landings so far, its catch and what's left add up to each allowance and its lease. | reckoning.stet |
+| A plan's profit is its sales, less the cost of its days and the whole cost of the leases. | reckoning.stet |
+| Leasing what a plan lacks lets it finish, with none of that to spare. It can be leased if all of it is still on offer, and only then. | reckoning.stet, leases.stet |
+| A suggested plan finishes, uses only pairs with at least five trips, and clears more than staying in port. It either keeps the leases or takes the fewest kilograms that it needs. This is checked on every call, and a plan that fails is dropped. That a good plan is found is only tested. | suggestion.stet |
+
+### Revisions and links
+
+| Rule | Proved in |
+|-|-|
+| An allowance is never below what's landed or above twice its original. A revision outside that is moved to the nearest end, and any other is taken as it is. Revising one changes no other. | allowances.stet |
+| A revision changes no trip or landing, so every rule above still holds. With the originals back, the books are exactly the original books. | allowances.stet, season.stet |
+| An address brushes exactly the grounds and gear that it names, and only depths and months that the sliders could have made. It gives no lease, planned days or revision that it doesn't name. | choices.stet |
 
 ### Where the proofs stop
 
-- They cover calls that return, so they don't rule out a panic. One could come from a sum that's too
-  large for 64 bits, or from appraising a lease for trips that caught nothing. That's checked at run
-  time, as is that no weight is negative. The made-up books are over a million times too small to
-  overflow.
-- They end at the values in site/src/rules. No claim says that a view passes a rule the right
-  arguments, or draws its answer. The limits on the leases, on each gear's days and on the allowances
-  are the three rules that cover the handlers.
-- The trips and the original allowances are constants that are built with the page, so no address can
+- **Reading a number is only tested,** whether it's typed or in the address. The limits on leases,
+  planned days and allowances are proved to hold whatever is pressed, typed or opened. But it isn't
+  proved that the page takes the number that you gave, or that a link brings back your choices.
+- **The page could still fail with an error,** in place of an answer. It would if a sum were too large
+  for 64 bits, a weight were negative, or a lease were valued for trips that caught nothing. The
+  made-up books are over a million times too small for such a sum.
+- **The search for a suggestion** isn't proved to end.
+- **Some figures are taken as given:** the trips, the prices, the costs of a day, the original
+  allowances, the offer and the lengths of the months. They're built into the page, so no address can
   change them.
-- The prices, the costs of a day, the original allowances, the offer and the lengths of the months are
-  taken as given.
-- Nothing is proved about the search for a suggestion, which works in floats, or that it ends.
 
 ### What's only tested
 
@@ -94,7 +126,7 @@ These are proved for any trips, allowances, brush and leases.
 - that the whole page follows a revision, that it leaves the leases and the plan alone, and that every
   figure comes back with the originals
 - that a ready-made lease gains money, which depends on the prices. It's tested for each single trip,
-  with the original allowances.
+  with the original allowances. With two allowances all but used up, a tiny one can lose a pound.
 - that the gears' days left are 240, 184, 178 and 173
 - that a suggestion is found if any day pays, is within £5,000 of the best, and repeats. The first two
   are tested at all 2,808 brushes of depth and month, against a profit that no plan can beat. That's

@@ -42,3 +42,59 @@ The likeliest to hurt is first.
 6. **A ready-made lease can lose money with revised allowances,** though only £1 was seen.
    `/?cod_allowance=110471&haddock_allowance=520184` says "Leasing 1 kg of cod for £3 would unlock £2
    of fish". The next ready-made lease gains £560,148.
+
+## 9 January 2027, a second review, of dc70117
+
+**One small bug was found, in the books' layout. No figure was worked out wrongly.**
+
+### The bug
+
+**On screens from 769 to about 800 px wide, the books cut off part of each allowance's last digit.**
+
+- **Input:** open the plain address in a window 770 px wide, or at 780 by 360 px, as on a phone that's
+  held sideways. Scroll to the books.
+- **The right answer:** each allowance shows in full, as it does at 768 px. The books are "to the
+  kilogram", and the ticket asks that they're easy to use on a phone.
+- **What it did:** in the window, 6 px of each figure is hidden, so saithe's 570,000 looks like
+  "570,00(". On the phone it's 2 px. The headings read "Allowa…", "Remai…", "Still to l…" and "Left
+  unca…". In the window, a field's figure came into view once it had been given the focus. The
+  digits are whole from 810 px, but the field has no right edge until about 880 px.
+
+### What was tried
+
+All of it was on the built page in Chromium, with phones and touch emulated.
+
+- 600 random addresses with brushes, leases and revisions, against a separate model that took its
+  trips from the page's own list. All 1,279 ready-made leases agreed. So did what the boats "could
+  use", the landings behind every ring, bar and column, and the year chart's ends and days tied up.
+- All 521 trips, paged through in each of the 26 orders. None was lost or out of order, and they add
+  up to the books. Brushing from the last page left no empty page.
+- 122 random walks of about 2,200 steps, by mouse and by touch, with drags, Escape, inserted text and
+  undo. Each ended with the same figures and marks as a fresh load of its address, and with no error.
+  The leasing panel's chart and the list of trips weren't compared.
+- Double clicks, reloading just after typing, leaving and coming back, composed input, and typing in
+  sorted books on a phone, also without `moveBefore`, which some browsers lack.
+- Every fourth width from 320 to 1,500 px for figures that are cut off, Tab under the bottom bar, dark
+  mode, forced colors and printing.
+
+### For the owner to decide
+
+The likeliest to hurt is first. The first review's six still stand.
+
+1. **Scrolling a phone from a slider changes it.** At 390 px, open `/?cod=3000`, put a finger 70% of
+   the way along the lease slider, and swipe straight up. The page scrolls, the lease becomes
+   17,800 kg, and what's left uncaught goes from £628,539 to £316,171. The sliders for months and
+   depths do the same, though a swipe from the month chart changes nothing. The bar shows the new
+   choice, but the old one can't be got back.
+2. **The bars vanish on paper and in forced colors.** Print without background graphics, or turn on
+   high contrast. The depth, month, gear and allowance bars are blank, and so are the keys' colors.
+   The figures remain. On A4 the year's chart is also split between two pages.
+3. **A tile's star can be cut off.** It's partly hidden on the plain address at 320 px, and at 360 px
+   with `/?cod_allowance=110471`. The sentence below still names the tile. A tile's label for screen
+   readers has neither its star nor that it has too few trips.
+4. **The star can go to a tile that's no better than the others.** With `/?cod_allowance=110471`, the
+   boats stop at once, and the page still says that "All gear across all grounds leaves the least
+   uncaught".
+5. **"Start over" can't free the leasing panel by itself.** On the plain address, choose Hake there.
+   README.md says that it stays until "Start over" is pressed, but that's disabled until something
+   else is chosen.

@@ -28,15 +28,11 @@ only in Chromium. These commands need Node 22.15 or later.
 
 The rules are in site/src/rules, which has no vars or views, and the views are in site/src/views.
 
-## An open question
+## A limit
 
-**Should an allowance be able to go below what's already landed?** The ticket for revisions asks for
-any figure from 0. But books that are over an allowance are refused, and what's landed, caught and
-left uncaught has to add up to each allowance and its lease. Those rules come first, so a lower
-figure is moved up to what's landed, and the books say so. That shows the boats stopping at once. It
-doesn't show the overshoot, or the lease that it would take to cover it. Going lower would need a
-rule for an overdrawn allowance: whether a lease pays it off first, and whether it stops boats that
-don't catch that species.
+An allowance can't go below what's already landed. A lower figure is moved up to that, and the books
+say so. The page doesn't show an overshoot, or the lease that would cover one, so after a cut below
+the landings a lease would unlock less than the page says.
 
 ## The rules that it keeps
 

@@ -255,3 +255,15 @@ test "a refusal is still there once the field is left, and goes when the lease i
 
   expect not says_refused(tab)
 }
+
+test "500 that's typed after a click or a tap in the middle of the field leases 500 kg" {
+  is_phone = each(false, true)
+  tab = open_blank_tab()
+  if is_phone { tab.add_touch_screen() }
+  tab.visit(each("/", "/?cod=3000"))
+  tab.resize(if is_phone { 390 } else { 1280 }, 800)
+  if is_phone { tab.tap("Lease in kilograms") } else { tab.click("Lease in kilograms") }
+  for key in ["5", "0", "0"] { tab.press(key) }
+  expect tab.value("Lease in kilograms") == "500" and tab.address() == "/?cod=500"
+  expect deal(tab)[1..] == ["£1,450", "£11,904"]
+}

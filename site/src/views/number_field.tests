@@ -1,0 +1,49 @@
+import test_tabs { BrowserTab, css, open_blank_tab }
+import ../rules/allowances { lowest }
+import ../rules/species { Species }
+import ../rules/trips { pairs }
+
+with test_tabs
+
+// Each field's label, and a number that it can take.
+fn fields() -> List<(Text, Int)> {
+  var all: List<(Text, Int)> = [("Lease in kilograms", 725)]
+  for pair in pairs {
+    all.push(("Days of {pair.gear.label} at {pair.ground.label}", 12))
+  }
+
+  for species in Species.all {
+    all.push(("Allowance of {species.name}", lowest(species) + 9))
+  }
+
+  all
+}
+
+type WayIn = click | tap | tab_key
+
+fn WayIn.go_into(self, tab: BrowserTab, field: Str) {
+  match self {
+    :click => tab.click(field)
+    :tap => tab.tap(field)
+    :tab_key => {
+      tab.press_in(field, "shift+tab")
+      tab.press("tab")
+    }
+  }
+}
+
+// `type` would empty the field first, so this presses each key.
+test "however any field is gone into, what's typed replaces its number" {
+  set_time_limit(120s)
+  way_in = each(WayIn.click, WayIn.tap, WayIn.tab_key)
+  tab = open_blank_tab()
+  if way_in == :tap { tab.add_touch_screen() }
+  tab.visit("/?cod=3000&seine_at_fair_bank=100")
+  tab.resize(if way_in == :tap { 390 } else { 1280 }, 800)
+  expect tab.count(css("input:not([type=range])")) == fields().size
+  for (field, number) in fields() {
+    way_in.go_into(tab, field)
+    for digit in "{number}".chars { tab.press("{digit}") }
+    expect (field, tab.value(field)) == (field, "{number}")
+  }
+}

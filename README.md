@@ -167,6 +167,7 @@ at random while checking each row of the books.
   chosen or there's a lease, even a ready-made one or one from a link, it stays until another is
   chosen or "Start over" is pressed. The panel also names what stops the boats now, with a button
   that goes to it.
+- Every field's number is selected as it gets the focus, so that what's typed replaces it.
 - A weight counts as it's typed. One outside the offer is moved to its nearest end. One that's blank,
   isn't a whole number or doesn't fit in 64 bits is refused, and the lease goes back to what it was.
   A message beside the field says so, until the lease is next set.
@@ -186,8 +187,7 @@ at random while checking each row of the books.
   trawl has 240 at £1,400 a day, the selective trawl 184 at £1,000, the seine 178 at £900 and the
   gillnet 173 at £600. Each is rounded down, so together they're 775 and not 777.
 - Days are typed as a lease is. A number below 0, or above what the gear's other pairs leave, counts
-  at once as the nearest end, and the field changes to that when it's entered or left. A field's
-  number is selected as it gets the focus, so that what's typed replaces it.
+  at once as the nearest end, and the field changes to that when it's entered or left.
 - A pair fishes at its tile's rate, and needs its days times that rate of each species, rounded down.
   One with under five trips is marked. One with no trips keeps its days, which count only as planned
   days, for its gear and in the bar at the bottom.
@@ -214,8 +214,7 @@ at random while checking each row of the books.
 - An allowance is typed in the books as a lease is, from what's already landed to twice its original.
   A number outside that counts at once as the nearest end, and the field changes to that when it's
   entered or left. A refused one goes back to the last that was entered.
-- A field's number is selected as it gets the focus. Whenever an allowance is just what's landed, a
-  note under it says that it can't go lower.
+- Whenever an allowance is just what's landed, a note under it says that it can't go lower.
 - The whole page follows, as if that had been the allowance all year. A revision costs nothing, and
   changes no other allowance, lease, planned day, offer or price.
 - The original is shown beside a revised allowance. Typing it brings it back, as do the revision's

@@ -14,7 +14,6 @@ pub view AllowanceField(species: Species, kg: Kg, on.choose: Int) {
         number={kg}
         least={lowest(species)}
         most={highest(species)}
-        selects_on_focus={true}
         is_refused={edit @is_refused}
         on.choose={on.choose(value)}
       />

@@ -9,7 +9,6 @@ pub view NumberField(
   number: Int,
   least: Int = 0,
   most: Int,
-  selects_on_focus: Bool = false,
   edit is_refused: Bool,
   on.choose: Int,
   ...input,
@@ -45,11 +44,7 @@ pub view NumberField(
     }
     on.change={if @typed is not none { show_number() }}
     // A tap could put the caret on either side of a 0, and typing 5 could then give 50.
-    on.focus={
-      if selects_on_focus {
-        browser.event_of(event.handle)?.target?.as<HTMLInputElement>()?.select()
-      }
-    }
+    on.focus={browser.event_of(event.handle)?.target?.as<HTMLInputElement>()?.select()}
     on.blur={show_number()}
     ...
   />

@@ -41,7 +41,6 @@ view PairDays(pair: Pair, rate: Mixture, days: Int, most: Int, on.choose: Int) {
       aria-describedby="trips-{pair.gear.name}-{pair.ground.name}"
       number={days}
       most={most}
-      selects_on_focus={true}
       is_refused={edit @is_refused}
       on.choose={on.choose(value)}
     />

@@ -47,3 +47,21 @@ test "however any field is gone into, what's typed replaces its number" {
     expect (field, tab.value(field)) == (field, "{number}")
   }
 }
+
+test "a tap goes into the lease field afresh after the slider, though the field kept the focus" {
+  tab = open_blank_tab()
+  tab.add_touch_screen()
+  tab.visit("/")
+  tab.resize(390, 800)
+  tab.tap("Lease in kilograms")
+  tab.press("9")
+  tab.tap("Lease of cod")
+  tab.tap("Lease in kilograms")
+  for key in ["5", "0", "0"] { tab.press(key) }
+  expect tab.address() == "/?cod=500"
+
+  // One more tap places the caret, so that a number can be corrected.
+  tab.tap("Lease in kilograms")
+  tab.press("1")
+  expect tab.value("Lease in kilograms").size == 4
+}

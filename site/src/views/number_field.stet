@@ -18,6 +18,15 @@ pub view NumberField(
   // The number goes back to this while the field has none in it.
   var before_typing = number
 
+  // A finger on a slider leaves the focus here, so a tap that comes back has to select the number.
+  var was_set_elsewhere = false
+
+  // A tap could put the caret on either side of a 0, and typing 5 could then give 50.
+  fn select_number(event: EventHandle) {
+    browser.event_of(event)?.target?.as<HTMLInputElement>()?.select()
+    @was_set_elsewhere = false
+  }
+
   fn show_number() {
     @typed = number
     @before_typing = number
@@ -31,6 +40,7 @@ pub view NumberField(
     if (@typed else @before_typing).clamp(least, most) != number {
       show_number()
       @is_refused = false
+      @was_set_elsewhere = true
     }
   }
 
@@ -43,8 +53,8 @@ pub view NumberField(
       on.choose(@typed else @before_typing)
     }
     on.change={if @typed is not none { show_number() }}
-    // A tap could put the caret on either side of a 0, and typing 5 could then give 50.
-    on.focus={browser.event_of(event.handle)?.target?.as<HTMLInputElement>()?.select()}
+    on.focus={select_number(event.handle)}
+    on.click={if @was_set_elsewhere { select_number(event.handle) }}
     on.blur={show_number()}
     ...
   />

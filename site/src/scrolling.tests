@@ -1,4 +1,5 @@
-import test_tabs { BrowserTab, css, open_blank_tab }
+import random
+import test_tabs { BrowserTab, css, open_blank_tab, role }
 
 with test_tabs
 
@@ -47,4 +48,59 @@ test "a tap or a sideways drag still sets a slider" {
   expect tab.value("Lease in kilograms") == "17800"
   _ = swipe(tab, lease_slider, 0.7, right: -100.0, up: 5.0)
   expect tab.value("Lease in kilograms") == "8700"
+}
+
+// Every slider, and one of each other kind of control that makes a choice.
+const sliders: List<Text> = [
+  "Shallowest band", "Deepest band", "First month", "Last month", "Lease of cod",
+]
+
+const other_controls: List<Text> = [
+  "Long Hole",
+  "Seine",
+  css(".by-depth .plot"),
+  css(".by-month .plot"),
+  css("#hint button"),
+  css(".tiles > :nth-child(10)"),
+  role(:tab, "Hake"),
+  "Lease in kilograms",
+  css("#ladder li:first-child button"),
+  "Suggest a plan and leases",
+  "Days of Seine at Fair Bank",
+  "Allowance of cod",
+  css(".choice:first-child"),
+]
+
+const some_choices = "/?depths=40-199&months=2-7&cod=3000&seine_at_fair_bank=100"
+
+// A swipe of 45 degrees is the most slanted that scrolls. Halfway along a chart is between two
+// columns, so a slant takes the finger out of its first one.
+test "no choice changes, even for a moment, in a swipe that scrolls from any control" {
+  set_time_limit(120s)
+  (right, up) = each((0.0, 120.0), (-120.0, 120.0), (-60.0, -120.0))
+  var rng = random.new(7 + (right + up).abs().to_int_clamped(0, 999))
+  tab = open_on_phone(some_choices)
+  expect tab.count(css("[type=range]")) == sliders.size
+  before = tab.screen()
+  for target in sliders + other_controls {
+    along = if target.contains(".plot") { 0.505 } else { 0.2 + 0.7 * rng.float() }
+    always(
+      () => tab.address() == some_choices,
+      () => expect (target, swipe(tab, target, along, right: right, up: up) != 0.0)
+        == (target, true),
+    )
+  }
+
+  expect tab.screen() == before
+}
+
+test "a second finger that lands on a slider while the page scrolls changes nothing" {
+  tab = open_on_phone(some_choices)
+  slider = sliders[each(0..sliders.size)]
+  tab.finger_down(slider, 10.0, 8.0)
+  tab.finger_move(slider, 10.0, -50.0)
+  tab.finger_down(slider, tab.bounding_box(slider).width * 0.7, 8.0, finger: 2)
+  tab.finger_up(finger: 2)
+  tab.finger_up()
+  expect tab.address() == some_choices
 }

@@ -171,6 +171,9 @@ at random while checking each row of the books.
 - A weight counts as it's typed. One outside the offer is moved to its nearest end. One that's blank,
   isn't a whole number or doesn't fit in 64 bits is refused, and the lease goes back to what it was.
   A message beside the field says so, until the lease is next set.
+- A swipe that scrolls the page changes no choice, even for a moment. So a finger on a slider or a
+  chart only counts once it lifts, or has gone further sideways than up or down. If the browser takes
+  over a finger's drag, what it had changed goes back.
 - On a wide screen, the bar at the bottom grows to show every choice. On a narrow one, they scroll.
 - The address looks like `/?ground=long_hole&gear=seine&depths=160-219&months=5-8&cod=3000`. A change
   replaces it, and adds nothing to the browser's history. "Start over" gives the plain address.

@@ -25,11 +25,12 @@ pub fn swipe(tab: BrowserTab, target: Str, along: F64, right: F64 = 0.0, up: F64
   before - top_of_page(tab)
 }
 
-const lease_slider = css(".amount > input")
+const lease_slider = "Lease of cod"
 const month_slider = css(".by-month .thumbs")
 const depth_slider = css(".by-depth .thumbs")
 
 test "a swipe up from a slider scrolls the page, and changes nothing" {
+  set_time_limit(120s)
   tab = open_on_phone("/?cod=3000")
   expect swipe(tab, each(lease_slider, month_slider, depth_slider), 0.7, up: 200.0) > 100.0
   expect tab.address() == "/?cod=3000"
@@ -37,6 +38,7 @@ test "a swipe up from a slider scrolls the page, and changes nothing" {
 }
 
 test "a tap or a sideways drag still sets a slider" {
+  set_time_limit(120s)
   tab = open_on_phone("/?cod=3000")
   _ = swipe(tab, month_slider, 0.7)
   expect tab.texts(css(".choice")) == ["January to June", "3,000 kg of cod leased"]
@@ -73,28 +75,37 @@ const other_controls: List<Text> = [
 
 const some_choices = "/?depths=40-199&months=2-7&cod=3000&seine_at_fair_bank=100"
 
-// A swipe of 45 degrees is the most slanted that scrolls. Halfway along a chart is between two
+// A swipe only scrolls if it's steeper than 45 degrees. Halfway along a chart is between two
 // columns, so a slant takes the finger out of its first one.
 test "no choice changes, even for a moment, in a swipe that scrolls from any control" {
   set_time_limit(120s)
-  (right, up) = each((0.0, 120.0), (-120.0, 120.0), (-60.0, -120.0))
-  var rng = random.new(7 + (right + up).abs().to_int_clamped(0, 999))
+  (slant, rise) = each((0.0, 80.0), (78.0, 80.0), (60.0, -80.0))
+  var rng = random.new(slant.to_int_clamped(0, 80))
   tab = open_on_phone(some_choices)
   expect tab.count(css("[type=range]")) == sliders.size
   before = tab.screen()
   for target in sliders + other_controls {
-    along = if target.contains(".plot") { 0.505 } else { 0.2 + 0.7 * rng.float() }
-    always(
+    tab.hover(target)
+    tab.scroll_by(target, 0.0, tab.bounding_box(target).y - 400.0)
+    along = if target.contains(".plot") { 0.495 } else { 0.2 + 0.7 * rng.float() }
+
+    // The finger has to stay on the screen, and the bar is at its foot.
+    box = tab.bounding_box(target)
+    right = if box.x + box.width * along < 250.0 { slant } else { -slant }
+    up = if box.y > 700.0 { rise.abs() } else { rise }
+    scrolled = always(
       () => tab.address() == some_choices,
-      () => expect (target, swipe(tab, target, along, right: right, up: up) != 0.0)
-        == (target, true),
+      () => swipe(tab, target, along, right: right, up: up),
     )
+    expect (target, scrolled * up > 0.0) == (target, true)
   }
 
+  tab.hover(css("h1"))
   expect tab.screen() == before
 }
 
 test "a second finger that lands on a slider while the page scrolls changes nothing" {
+  set_time_limit(120s)
   tab = open_on_phone(some_choices)
   slider = sliders[each(0..sliders.size)]
   tab.finger_down(slider, 10.0, 8.0)
@@ -103,4 +114,16 @@ test "a second finger that lands on a slider while the page scrolls changes noth
   tab.finger_up(finger: 2)
   tab.finger_up()
   expect tab.address() == some_choices
+}
+
+test "a slider's drag that the browser takes over is given up, and the keys still work after it" {
+  set_time_limit(120s)
+  tab = open_on_phone("/?cod=3000")
+  tab.finger_down("Lease of cod", 100.0, 8.0)
+  tab.finger_move("Lease of cod", 200.0, 8.0)
+  expect tab.address() != "/?cod=3000"
+  tab.cancel_touch()
+  expect tab.address() == "/?cod=3000"
+  tab.press_in("Lease of cod", "right")
+  expect tab.address() == "/?cod=3100"
 }

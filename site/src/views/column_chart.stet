@@ -2,10 +2,12 @@ import widgets/range_slider { Range }
 import ../rules/calendar
 import ../rules/drag { Drag }
 import ../rules/mixture { Mixture }
+import ../rules/press { Press }
 import ../rules/slices { heaviest, only }
 import ../rules/way { all_depths, all_months, band_meters }
 import ../words
 import ./marks { Stack }
+import ./slider_guard { SliderGuard }
 
 pub table Axis | title: Str      | everything: Range | step: Int   | low_label: Str    | high_label: Str {
   depth        | "Depth, metres" | all_depths        | band_meters | "Shallowest band" | "Deepest band"
@@ -23,27 +25,29 @@ fn Axis.describe(self, column: Int) -> Text {
 // Columns that can be brushed by dragging across them, or by the slider below them.
 pub view ColumnChart(axis: Axis, slices: [(Int, Mixture)], edit brush: Range) {
   var drag: Drag? = none
+  var thumbs = @brush
 
   fn column_under(event: PointerEvent) -> Int {
     slices[(event.x / event.width * F64(slices.size)).to_int_clamped(0, slices.size - 1)].0
   }
 
   fn press(event: PointerEvent) {
-    is_second_finger = @drag is some(held) and held.pointer != event.id
+    is_second_finger = @drag is some(held) and held.press.pointer != event.id
     if event.button != 0 or is_second_finger { return }
-    @drag = Drag { pointer: event.id, start: column_under(event), before: @brush }
+    @drag = Drag { press: Press(event), start: column_under(event), before: @brush }
   }
 
   fn sweep(event: PointerEvent) {
     var held = @drag else return
-    if held.pointer != event.id { return }
+    if held.press.pointer != event.id { return }
+    held.press.follow(event)
     @brush = held.move_to(column_under(event))
     @drag = held
   }
 
   fn release(event: PointerEvent) {
     held = @drag else return
-    if held.pointer != event.id { return }
+    if held.press.pointer != event.id { return }
     if not held.has_moved { @brush = held.after_click(axis.everything) }
     @drag = none
   }
@@ -86,15 +90,17 @@ pub view ColumnChart(axis: Axis, slices: [(Int, Mixture)], edit brush: Range) {
     <div class="ticks" aria-hidden="true">
       for (column, _) in slices key column { <span>{axis.tick(column)}</span> }
     </div>
-    <range_slider.Slider
-      class="thumbs"
-      aria-label={axis.title}
-      low_label={axis.low_label}
-      high_label={axis.high_label}
-      min={axis.everything.low}
-      max={axis.everything.high}
-      step={axis.step}
-      value={edit @brush}
-    />
+    <SliderGuard chosen={@brush} thumb={edit @thumbs} on.choose={@brush = value}>
+      <range_slider.Slider
+        class="thumbs"
+        aria-label={axis.title}
+        low_label={axis.low_label}
+        high_label={axis.high_label}
+        min={axis.everything.low}
+        max={axis.everything.high}
+        step={axis.step}
+        value={edit @thumbs}
+      />
+    </SliderGuard>
   </figure>
 }

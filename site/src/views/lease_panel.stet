@@ -12,6 +12,7 @@ import ./fish { Fish }
 import ./lease_chart { LeaseChart }
 import ./lease_ladder { LeaseLadder }
 import ./number_field { NumberField }
+import ./slider_guard { SliderGuard }
 
 pub view LeasePanel(season: Season, mixture: Mixture, on_offer: Weights, edit leases: Leases) {
   var chosen: Species? = none
@@ -100,16 +101,18 @@ view Obstacle(exhausted: [Species], shown: Species, on.choose: Species) {
 
 view Amount(species: Species, kg: Kg, offer: Kg, on.choose: Int) {
   var is_refused = false
+  var thumb: Int = kg
 
   <div class="amount species-{species.name}">
-    <input
-      type="range"
-      aria-label="Lease of {species.name}"
-      max={offer}
-      step="100"
-      value={Int(kg)}
-      on.input={on.choose(value)}
-    />
+    <SliderGuard class="slider" chosen={Int(kg)} thumb={edit @thumb} on.choose={on.choose(value)}>
+      <input
+        type="range"
+        aria-label="Lease of {species.name}"
+        max={offer}
+        step="100"
+        value={edit @thumb}
+      />
+    </SliderGuard>
     <label>
       "Lease"
       <NumberField

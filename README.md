@@ -132,6 +132,8 @@ A *pair* is one gear on one ground.
 A suggestion's speed was only measured. At one of the hardest brushes, it took 0.05 s in Chromium. With
 the plaice all but used up, it was no slower than on the plain address.
 
+A touch that stops a gliding page was only tried by hand, since a test's page never glides.
+
 site/src/model has a slow, plain version of the rules, which shares the trips and prices with the
 page and none of its sums. It has no search, so it takes a suggestion's days from the rules. The
 rules are compared with it on small generated books. So are the page's figures and the sizes of its
@@ -173,7 +175,8 @@ at random while checking each row of the books.
   A message beside the field says so, until the lease is next set.
 - A swipe that scrolls the page changes no choice, even for a moment. So a finger on a slider or a
   chart only counts once it lifts, or has gone further sideways than up or down. If the browser takes
-  over a finger's drag, what it had changed goes back.
+  over a finger's drag, what it had changed goes back. A touch that only stops the page gliding isn't
+  a tap.
 - On a wide screen, the bar at the bottom grows to show every choice. On a narrow one, they scroll.
 - The address looks like `/?ground=long_hole&gear=seine&depths=160-219&months=5-8&cod=3000`. A change
   replaces it, and adds nothing to the browser's history. "Start over" gives the plain address.

@@ -7,7 +7,7 @@ import ../rules/slices { heaviest, only }
 import ../rules/way { all_depths, all_months, band_meters }
 import ../words
 import ./marks { Stack }
-import ./slider_guard { SliderGuard }
+import ./slider_guard { SliderGuard, stops_a_glide }
 
 pub table Axis | title: Str      | everything: Range | step: Int   | low_label: Str    | high_label: Str {
   depth        | "Depth, metres" | all_depths        | band_meters | "Shallowest band" | "Deepest band"
@@ -48,7 +48,7 @@ pub view ColumnChart(axis: Axis, slices: [(Int, Mixture)], edit brush: Range) {
   fn release(event: PointerEvent) {
     held = @drag else return
     if held.press.pointer != event.id { return }
-    if not held.has_moved { @brush = held.after_click(axis.everything) }
+    if not (held.has_moved or held.press.stopped_a_glide) { @brush = held.after_click(axis.everything) }
     @drag = none
   }
 
@@ -63,6 +63,9 @@ pub view ColumnChart(axis: Axis, slices: [(Int, Mixture)], edit brush: Range) {
       class.is-brushed={@brush != axis.everything}
       tabindex="-1"
       on.pointerdown={press(event)}
+      on.touchstart={
+        if edit @drag is some(held) { held.press.stopped_a_glide = stops_a_glide(event.handle) }
+      }
       on.pointermove={sweep(event)}
       on.pointerup={release(event)}
       on.pointercancel={cancel()}

@@ -1,4 +1,10 @@
+import browser
 import ../rules/press { Press }
+
+// A browser won't let a touchstart be canceled while the page is gliding after a swipe.
+pub fn stops_a_glide(touchstart: EventHandle) -> Bool {
+  browser.event_of(touchstart)?.cancelable == false
+}
 
 // A browser's slider jumps to a finger as it lands, even if the finger goes on to scroll the page.
 // So the slider in here is tied to `thumb`, and its moves are only passed on once they're known to
@@ -51,9 +57,10 @@ pub view SliderGuard<T: Copy + Owned + Equal>(
   }
 
   fn lift(event: PointerEvent) {
-    if @press?.pointer != event.id { return }
+    held = @press else return
+    if held.pointer != event.id { return }
     @press = none
-    pass_on()
+    if held.stopped_a_glide { @held_back = none } else { pass_on() }
   }
 
   fn cancel() {
@@ -67,7 +74,10 @@ pub view SliderGuard<T: Copy + Owned + Equal>(
     on.pointermove={follow(event)}
     on.pointerup={lift(event)}
     on.pointercancel={cancel()}
-    on.touchstart={@is_touched = true}
+    on.touchstart={
+      @is_touched = true
+      if edit @press is some(held) { held.stopped_a_glide = stops_a_glide(event.handle) }
+    }
     on.touchend={@is_touched = false}
     on.touchcancel={@is_touched = false}
     ...

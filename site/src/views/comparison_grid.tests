@@ -52,3 +52,18 @@ test "the tiles follow the depths" {
   tab.type("Shallowest band", "160")
   expect tab.is_visible("Seine across all grounds: Hake runs out first, leaving £546,162")
 }
+
+test "with the cod used up no tile is starred, until a lease lets the boats land something" {
+  tab = open_tab("/?cod_allowance=110471")
+  expect tab.texts(css(".tile strong")) == List.filled(35, "£1,107k")
+  expect tab.texts(css("#advice")) == ["None of the tiles that count would land any more fish."]
+
+  tab.type("Lease in kilograms", "8000")
+  expect tab.count(css(".tile"), showing: "★") == 1
+  expect tab.texts(css("#advice"))
+    == ["★ Selective trawl at Fair Bank leaves the least uncaught: £571,378."]
+
+  tab.click("Start over")
+  expect tab.texts(css("#advice"))
+    == ["★ Selective trawl across all grounds leaves the least uncaught: £171,246."]
+}

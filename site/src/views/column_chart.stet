@@ -48,7 +48,10 @@ pub view ColumnChart(axis: Axis, slices: [(Int, Mixture)], edit brush: Range) {
   fn release(event: PointerEvent) {
     held = @drag else return
     if held.press.pointer != event.id { return }
-    if not (held.has_moved or held.press.stopped_a_glide) { @brush = held.after_click(axis.everything) }
+    if not (held.has_moved or held.press.stopped_a_glide) {
+      @brush = held.after_click(axis.everything)
+    }
+
     @drag = none
   }
 

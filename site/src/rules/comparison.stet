@@ -1,7 +1,7 @@
 import ./forecast { Forecast, forecast }
 import ./money { Pounds, total_sale_value }
 import ./season { Season }
-import ./species { Weights }
+import ./species { Species, Weights }
 import ./trips { Gear, Ground, Trip }
 import ./way { Way, is_brushed }
 
@@ -77,4 +77,19 @@ pub fn least_wasteful(outcomes: [Outcome]) -> Outcome? {
   }
 
   outcomes.filter(each => each.is_sound).min_by(each => each.uncaught_value)
+}
+
+// Whatever the books, the brush and the leases, the star never sends the boats to land nothing, and
+// is only missing if no tile that counts would land anything.
+pub proof fn the_star_is_for_landing_fish(season: Season, way: Way, leased: Weights) {
+  spec tiles = compare(season, way, leased)
+  claim match least_wasteful(tiles) {
+    some(best) => has_a_catch_ahead(best)
+    none => every tile in tiles { not (tile.is_sound and has_a_catch_ahead(tile)) }
+  }
+}
+
+spec fn has_a_catch_ahead(tile: Outcome) -> Bool {
+  tile.outlook.projection is some(projection)
+    and any species: Species { projection.caught.kg(species) > 0 }
 }

@@ -62,7 +62,7 @@ the page's sums. That the page uses the right sums and shows their answers is on
 | Fishing at that rate for the projection's days breaks no allowance. One more day would break one, or be in the next year. | projection.stet, forecast.stet |
 | The date that a projection stops follows from its days and the fleet's pace, rounded down. | calendar.stet |
 | In the chart of the year, a species' line has what was left at the start of each month so far. It then falls to what's left uncaught, on the day that the boats stop. | timeline.stet |
-| Every ground and gear has a tile, with its own projection. The star goes to the tile that leaves the least value uncaught, of those with a catch and at least five trips. | comparison.stet |
+| Every ground and gear has a tile, with its own projection. A tile counts if it has a catch and at least five trips. The star goes to the one of those that leaves the least value uncaught, and never to one that would land nothing. There's only no star if no tile that counts would land anything. | comparison.stet |
 
 ### Leases
 
@@ -160,7 +160,8 @@ at random while checking each row of the books.
 - Species that run out at exactly the same moment are named together, and the one that's listed
   first gives the color. An allowance that's used up doesn't stop a way of fishing that never
   catches that species.
-- Any tile with a catch and five trips can be starred.
+- Any tile that counts and would land a kilogram can be starred. If some count and none of them would
+  land anything, the page says so.
 - Leases are only tried out, and never change the books. They stay when the brush changes. One is
   paid for in full, and any of it that's unused counts as uncaught. Gains are before fuel and crew,
   and prices are fixed.

@@ -128,7 +128,7 @@ pub fn tile_name(tile: Tile) -> Text {
 fn grid(choices: Choices) -> Figures {
   all = tiles(choices)
   best = all
-    .filter(tile => tile.counts())
+    .filter(tile => tile.counts() and tile.stop?.caught != Weights {})
     .min_by(tile => tile.stop.map(stop => worth(stop.uncaught)) else 0)
   var names = List<Text>()
   var values = List<Text>()
@@ -152,6 +152,11 @@ fn grid(choices: Choices) -> Figures {
     }
   }
 
+  counted = all.filter(tile => tile.counts())
+  advice += only_if(
+    not counted.is_empty() and counted.all(tile => tile.stop?.caught == Weights {}),
+    "None of the tiles that count would land any more fish.",
+  )
   advice += only_if(
     not dashed.is_empty(),
     "Dashed tiles don't count, since they have too few trips.",

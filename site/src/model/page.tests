@@ -208,6 +208,8 @@ const pinned: List<List<Step>> = [
   [:gear(:seine), :ground(:fair_bank), :ground(:the_edge), :ready_made(2)],
   [:ground(:long_hole), :gear(:gillnet), :months(1, 5), :ready_made(2)],
   [:revise(:cod, 0)],
+  [:revise(:cod, 0), :lease(8000)],
+  [:revise(:cod, 0), :months(1, 1)],
   [:revise(:cod, 256_000)],
   [:revise(:cod, 0), :revise(:hake, 0), :hint],
 ]

@@ -1,5 +1,5 @@
 import ./forecast { Forecast, forecast }
-import ./money { Pounds, total_sale_value }
+import ./money { Pounds, more_fish_sells_for_no_less, total_sale_value }
 import ./season { Season }
 import ./species { Species, Weights }
 import ./trips { Gear, Ground, Trip }
@@ -35,8 +35,13 @@ pub data Outcome { pairing: Pairing, outlook: Forecast, uncaught_value: Pounds, 
 spec fn is_right(tile: Outcome, season: Season, way: Way, leased: Weights) -> Bool {
   tile.outlook == forecast(season, tile.pairing.applied_to(way), leased: leased)
     and if tile.outlook.projection is some(projection) {
-      tile.uncaught_value == total_sale_value(projection.uncaught)
+      total_sale_value(projection.uncaught) returns _
+        and tile.uncaught_value == total_sale_value(projection.uncaught)
         and tile.is_sound == (tile.outlook.mixture.trips >= 5)
+        and every species: Species {
+          projection.caught.kg(species) + projection.uncaught.kg(species)
+            == season.remaining.kg(species) + leased.kg(species)
+        }
     } else {
       not tile.is_sound
     }
@@ -67,16 +72,59 @@ fn outcome(season: Season, way: Way, leased: Weights, pairing: Pairing) -> Outco
   Outcome { pairing, outlook, uncaught_value: total_sale_value(uncaught), is_sound }
 }
 
-// The pairing that leaves least uncaught, out of those that have enough trips to go by.
+// A tile needs enough trips to go by, and some fish to land before its boats stop.
+fn Outcome.can_be_starred(self) -> Bool {
+  @is_sound and @outlook.projection is some(projection) and not projection.caught.is_empty()
+}
+
+// The pairing that leaves least uncaught, out of those that can be starred.
 pub fn least_wasteful(outcomes: [Outcome]) -> Outcome? {
-  claim (result is none) == not outcomes.any(each => each.is_sound)
+  claim (result is none) == not outcomes.any(each => each.can_be_starred())
   claim if result is some(best) {
-    best.is_sound and outcomes.has(best) and every other in outcomes {
+    best.can_be_starred() and outcomes.has(best) and every other in outcomes {
+      if other.can_be_starred() { best.uncaught_value <= other.uncaught_value }
+    }
+  }
+
+  outcomes.filter(each => each.can_be_starred()).min_by(each => each.uncaught_value)
+}
+
+// No tile that counts leaves less than the starred one, even among those that would land nothing.
+pub proof fn the_star_leaves_the_least(season: Season, way: Way, leased: Weights) {
+  spec tiles = compare(season, way, leased)
+  claim if least_wasteful(tiles) is some(best) {
+    best.is_sound and every other in tiles {
       if other.is_sound { best.uncaught_value <= other.uncaught_value }
     }
   }
 
-  outcomes.filter(each => each.is_sound).min_by(each => each.uncaught_value)
+  if least_wasteful(tiles) is some(best) {
+    prove every other in tiles {
+      if other.is_sound and not has_a_catch_ahead(other) {
+        best.uncaught_value <= other.uncaught_value
+      }
+    } by {
+      if other.is_sound and not has_a_catch_ahead(other) {
+        landing_nothing_leaves_the_most(other, best, season, way, leased)
+      }
+    }
+  }
+}
+
+proof fn landing_nothing_leaves_the_most(
+  idle: Outcome,
+  other: Outcome,
+  season: Season,
+  way: Way,
+  leased: Weights,
+) {
+  require is_right(idle, season, way, leased) and is_right(other, season, way, leased)
+  require idle.is_sound and other.is_sound and not has_a_catch_ahead(idle)
+  claim other.uncaught_value <= idle.uncaught_value
+
+  if other.outlook.projection is some(less) and idle.outlook.projection is some(all) {
+    more_fish_sells_for_no_less(less.uncaught, all.uncaught)
+  }
 }
 
 // Whatever the books, the brush and the leases, the star never sends the boats to land nothing, and

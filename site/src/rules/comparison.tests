@@ -36,3 +36,11 @@ test "a mixture that lasts the year is judged by what it leaves on 31 December" 
 }
 
 test "with no trips, nothing is recommended" { expect best_of(Season(allowance, [])) is none }
+
+test "with an allowance used up, only a way that avoids it is recommended" {
+  used_up = Weights { cod: 500, hake: 1000 }
+  no_cod = trip(Weights { hake: 1 }, gear: :gillnet)
+  expect best_of(Season(used_up, uneven + List.filled(4, no_cod))) is none
+  expect best_of(Season(used_up, uneven + List.filled(5, no_cod)))
+    == Pairing { ground: none, gear: :gillnet }
+}

@@ -43,6 +43,8 @@ pub view ComparisonGrid(season: Season, leased: Weights, edit way: Way) {
       if @best is some(best) {
         <strong>"★ {name(best.pairing)}"</strong>
         " leaves the least uncaught: {words.pounds(best.uncaught_value)}. "
+      } else if @outcomes.any(each => each.is_sound) {
+        "None of the tiles that count would land any more fish. "
       }
       if @outcomes.any(each => each.outlook.projection is not none and not each.is_sound) {
         <span class="muted">"Dashed tiles don't count, since they have too few trips."</span>

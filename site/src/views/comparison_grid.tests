@@ -67,3 +67,10 @@ test "with the cod used up no tile is starred, until a lease lets the boats land
   expect tab.texts(css("#advice"))
     == ["★ Selective trawl across all grounds leaves the least uncaught: £171,246."]
 }
+
+test "the page only says that no tile would land any more if some tile counts" {
+  dashed = "Dashed tiles don't count, since they have too few trips."
+  expect open_tab("/?months=1-1&cod_allowance=110471").texts(css("#advice"))
+    == ["None of the tiles that count would land any more fish. {dashed}"]
+  expect open_tab("/?months=1-1&depths=0-19").texts(css("#advice")) == [dashed]
+}

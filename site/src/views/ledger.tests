@@ -67,3 +67,18 @@ test "whatever is clicked and typed, each species' row balances, and only a revi
     }
   }
 }
+
+const widest_figures = "/?haddock_allowance=1580000&haddock=150000"
+
+// A cell hides what it has no room for, and so does a heading's text.
+fn expect_books_whole(tab: BrowserTab, width: Int) {
+  tab.resize(width, 800)
+  is_cut = tab.overflows_horizontally(css("#ledger :is(:has(> table), td, th span, .figure)"))
+  expect (width, is_cut) == (width, false)
+}
+
+test "the books show each allowance, heading and species whole" {
+  set_time_limit(120s)
+  tab = open_tab(each("/", widest_figures))
+  for width in [320, 768, 770, 780, 844, 1440] { expect_books_whole(tab, width) }
+}

@@ -82,3 +82,32 @@ test "the books show each allowance, heading and species whole" {
   tab = open_tab(each("/", widest_figures))
   for width in [320, 768, 770, 780, 844, 1440] { expect_books_whole(tab, width) }
 }
+
+// The widths on each side of a change of layout, where there's least room, and others between.
+fn many_widths() -> List<Int> {
+  var widths: List<Int> = [768, 769, 1055, 1056]
+  for width in 320..=1500 by 20 { widths.push(width) }
+  widths
+}
+
+test "at any width, nothing in the books is cut off, with their widest figures, notes and headings" {
+  set_time_limit(120s)
+  kg = each(0, 9_999_999)
+  amounts = Species.all.map(species => "{species.name}_allowance={kg}&{species.name}=9999999")
+  tab = open_tab("/?{amounts.join("&")}")
+  tab.type("Allowance of hake", "lots")
+
+  // A heading has its place in the order beside it, when there are several.
+  tab.key_down("shift")
+  for column in 1..=7 { tab.click(css("#ledger th:nth-child({column}) button")) }
+  tab.key_up("shift")
+
+  for width in many_widths() {
+    expect_books_whole(tab, width)
+    cells = tab.bounding_boxes(css("#ledger td:has(input)"))
+    for at, field in tab.bounding_boxes(css("#ledger input")) {
+      is_inside = cells[at].x <= field.x and field.x + field.width <= cells[at].x + cells[at].width
+      expect (width, is_inside) == (width, true)
+    }
+  }
+}

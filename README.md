@@ -227,6 +227,8 @@ at random while checking each row of the books.
 - The original is shown beside a revised allowance. Typing it brings it back, as do the revision's
   choice in the bar at the bottom and "Start over". Every figure is then as if it had never been
   revised.
+- From 320 to 1,500 px wide, the books' figures, fields, headings and species each show whole. A
+  heading wraps if it has to.
 - The revisions come after the plan in that bar, and before the brush.
 - The chart of the year is in shares of the revised allowances. It goes up to 80% if a line needs more
   than 60%.

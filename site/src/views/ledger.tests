@@ -90,6 +90,15 @@ fn many_widths() -> List<Int> {
   widths
 }
 
+fn are_inside(tab: BrowserTab, part: Str, cell: Str) -> Bool {
+  cells = tab.bounding_boxes(css("#ledger {cell}:has({part})"))
+  for at, box in tab.bounding_boxes(css("#ledger {cell} {part}")) {
+    if box.x < cells[at].x or box.x + box.width > cells[at].x + cells[at].width { return false }
+  }
+
+  true
+}
+
 test "at any width, nothing in the books is cut off, with their widest figures, notes and headings" {
   set_time_limit(120s)
   kg = each(0, 9_999_999)
@@ -104,10 +113,11 @@ test "at any width, nothing in the books is cut off, with their widest figures, 
 
   for width in many_widths() {
     expect_books_whole(tab, width)
-    cells = tab.bounding_boxes(css("#ledger td:has(input)"))
-    for at, field in tab.bounding_boxes(css("#ledger input")) {
-      is_inside = cells[at].x <= field.x and field.x + field.width <= cells[at].x + cells[at].width
-      expect (width, is_inside) == (width, true)
+    expect (width, are_inside(tab, "input", "td")) == (width, true)
+
+    // Cards have no row of headings.
+    if width > 768 {
+      expect (width, are_inside(tab, "span:first-child", "th")) == (width, true)
     }
   }
 }

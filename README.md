@@ -235,6 +235,18 @@ at random while checking each row of the books.
 - In the address, a revision looks like `cod_allowance=140000`. One that makes no sense is ignored,
   and one that's out of range is moved to the nearest end.
 
+### Undo
+
+- The bar at the bottom offers "Undo" after either suggestion, "Start over", or removing the plan
+  there. It brings back the brush, leases, plan and revisions from just before that press.
+- It also brings back the leasing panel's species, since that panel's figures depend on it. Choosing
+  a species there, or sorting a table, doesn't end the offer.
+- Such presses in a row are undone one at a time, latest first. One that changed no choice isn't
+  counted.
+- Any other change to the choices ends the offer, even if it's then changed back, and so does a
+  reload. There's no redo.
+- Like "Start over", it clears any message about a refused number.
+
 ## Stet's parts
 
 The page uses the look, icons, tooltips, tabs, range_slider, and extra/data_table for all three tables.

@@ -37,7 +37,7 @@
 }
 
 /* The padding keeps whatever has the focus clear of the summary bar. */
-html { scroll-padding-bottom: 6rem; }
+html { scroll-padding-bottom: 8rem; }
 html, body { background: var(--paper); }
 h1, h2 { margin: 0; font-family: var(--font-heading); letter-spacing: -0.01em; }
 h3 { margin: 0; font-family: var(--font-sans); font-size: 0.875rem; font-weight: 650; }

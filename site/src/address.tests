@@ -135,6 +135,8 @@ test "a damaged revision is ignored and the other is kept, until the bar removes
     == ["Hake revised to 180,000 kg", "Hake runs out first, leaving £845,995 uncaught"]
   expect tab.address() == "/?hake_allowance=180000"
 
-  tab.click(each("Remove Hake revised to 180,000 kg", "Start over"))
-  expect tab.address() == "/" and tab.screen() == open_tab("/", browser: "board").screen()
+  (button, undo) = each(("Remove Hake revised to 180,000 kg", ""), ("Start over", "[Undo]\n"))
+  tab.click(button)
+  plain = open_tab("/", browser: "board").screen()
+  expect tab.address() == "/" and tab.screen() == plain.replace("[Start over", "{undo}[Start over")
 }

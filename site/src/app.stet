@@ -4,6 +4,9 @@ import widgets/tooltips
 import ./rules/forecast { forecast }
 import ./rules/made_up { books, on_offer }
 import ./rules/choices { Choices }
+import ./rules/sailing_plan { no_plan }
+import ./rules/species { Species }
+import ./rules/undo_offer { Snapshot, UndoOffer }
 import ./rules/way { Way }
 import ./views/brushes { Brushes }
 import ./views/comparison_grid { ComparisonGrid }
@@ -29,7 +32,10 @@ fn address_of(choices: Choices) -> Href {
 
 view Page() {
   var choices = choices_at(router.url)
+  var lease_species: Species? = none
+  var offer = UndoOffer()
   var fresh_starts = 0
+  live snapshot = Snapshot { choices: @choices, lease_species: @lease_species }
   live season = @choices.allowances.season()
   live outlook = forecast(@season, @choices.way, leased: @choices.leases.taken)
 
@@ -46,8 +52,26 @@ view Page() {
     if router.arrival == :back_forward { @choices = choices_at(router.url) }
   }
 
+  task end_offer_to_undo {
+    restart on @choices
+
+    @offer = @offer.seeing(@choices)
+  }
+
+  fn choose_undoably(choices: Choices) {
+    @offer = @offer.after_press(@snapshot, choices)
+    @choices = choices
+  }
+
   fn start_over() {
-    @choices = Choices {}
+    choose_undoably(Choices {})
+    @lease_species = none
+    @fresh_starts += 1
+  }
+
+  fn undo() {
+    (rest, earlier) = @offer.undone(@snapshot)
+    (@offer, @choices, @lease_species) = (rest, earlier.choices, earlier.lease_species)
     @fresh_starts += 1
   }
 
@@ -77,21 +101,22 @@ view Page() {
       }
     </section>
     <ComparisonGrid season={@season} leased={@choices.leases.taken} way={edit @choices.way}/>
-    // The key makes the panel forget its species when the page starts over.
+    // These keys clear the panels' messages when the page starts over or a press is undone.
     <LeasePanel
       key={@fresh_starts}
       season={@season}
       mixture={@outlook.mixture}
       on_offer={on_offer}
       leases={edit @choices.leases}
+      chosen={edit @lease_species}
     />
-    // This one's key clears its messages.
     <PlanPanel
       key={@fresh_starts}
       season={@season}
       way={@choices.way}
       plan={edit @choices.plan}
       leases={edit @choices.leases}
+      on.suggest={choose_undoably(Choices { ..@choices, plan: value.plan, leases: value.leases })}
     />
     <Ledger
       season={@season}
@@ -105,8 +130,11 @@ view Page() {
     outlook={@outlook}
     way={edit @choices.way}
     leases={edit @choices.leases}
-    plan={edit @choices.plan}
+    plan={@choices.plan}
     allowances={edit @choices.allowances}
+    can_undo={@offer.is_open()}
+    on.remove_plan={choose_undoably(Choices { ..@choices, plan: no_plan })}
+    on.undo={undo()}
     on.start_over={start_over()}
   />
   <tooltips.Tooltips/>

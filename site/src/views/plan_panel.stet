@@ -4,13 +4,14 @@ import ../rules/reckoning { needs_of, reckon }
 import ../rules/sailing_plan { SailingPlan, no_plan }
 import ../rules/season { Season }
 import ../rules/slices { by_pair }
+import ../rules/suggestion { Suggestion }
 import ../rules/way { Way }
 import ../words
 import ./plan_days { PlanDays }
 import ./plan_result { PlanResult }
 import ./plan_suggestions { PlanSuggestions }
 
-pub view PlanPanel(season: Season, way: Way, edit plan: SailingPlan, edit leases: Leases) {
+pub view PlanPanel(season: Season, way: Way, edit plan: SailingPlan, edit leases: Leases, on.suggest: Suggestion) {
   var suggestions_taken = 0
   live rates = by_pair(season.trips, way)
   live needs = needs_of(@plan, @rates)
@@ -30,7 +31,7 @@ pub view PlanPanel(season: Season, way: Way, edit plan: SailingPlan, edit leases
       rates={@rates}
       leases={@leases}
       on.find={
-        (@plan, @leases) = (value.plan, value.leases)
+        on.suggest(value)
         @suggestions_taken += 1
       }
     />

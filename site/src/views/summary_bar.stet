@@ -14,18 +14,21 @@ pub view SummaryBar(
   outlook: Forecast,
   edit way: Way,
   edit leases: Leases,
-  edit plan: SailingPlan,
+  plan: SailingPlan,
   edit allowances: Allowances,
+  can_undo: Bool,
+  on.remove_plan,
+  on.undo,
   on.start_over,
 ) {
   live is_untouched =
-    @way == Way {} and @leases.taken.is_empty() and @plan == no_plan and @allowances == originals
+    @way == Way {} and @leases.taken.is_empty() and plan == no_plan and @allowances == originals
 
   <aside aria-label="Your choices" tabindex="-1">
     <div id="choices">
       // The plan and the revisions are first so that a phone shows them without scrolling.
-      if @plan != no_plan {
-        <Chip text="{words.count(@plan.total_days(), "day")} planned" on.remove={@plan = no_plan}/>
+      if plan != no_plan {
+        <Chip text="{words.count(plan.total_days(), "day")} planned" on.remove={on.remove_plan()}/>
       }
       for species in Species.all if @allowances.is_revised(species) {
         <Chip
@@ -55,17 +58,23 @@ pub view SummaryBar(
         />
       }
     </div>
-    <p role="status" id="summary">
-      if outlook.projection is some(projection) {
-        <Stopper limit={projection.stopped_by}/>
-        <span>
-          <strong>{words.headline(projection.exhausted)}</strong>
-          ", leaving {words.pounds(total_sale_value(projection.uncaught))} uncaught"
-        </span>
-      } else {
-        "There's no catch to run forward"
+    // Undo is beside the summary, so that when it goes, a second press doesn't land on a choice.
+    <div class="outcome">
+      <p role="status" id="summary">
+        if outlook.projection is some(projection) {
+          <Stopper limit={projection.stopped_by}/>
+          <span>
+            <strong>{words.headline(projection.exhausted)}</strong>
+            ", leaving {words.pounds(total_sale_value(projection.uncaught))} uncaught"
+          </span>
+        } else {
+          "There's no catch to run forward"
+        }
+      </p>
+      if can_undo {
+        <button class="plain undo" on.click={on.undo()}>"Undo"</button>
       }
-    </p>
+    </div>
     <button class="plain restart" disabled={@is_untouched} on.click={on.start_over()}>
       "Start over"
     </button>

@@ -37,7 +37,7 @@ test "starting over clears the brushes and the leases" {
   choose_one_of_everything(tab)
   expect tab.screen() != at_first
   tab.click("Start over")
-  expect tab.screen() == at_first
+  expect tab.screen() == at_first.replace("[Start over", "[Undo]\n[Start over")
 }
 
 test "the summary follows the brush, even to where nobody has fished" {

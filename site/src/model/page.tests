@@ -101,6 +101,42 @@ test "through random revisions the page shows what the model works out, and they
   expect_marks(tab, choices)
 }
 
+const undoable: List<Step> = [:suggest(false), :suggest(true), :start_over, :drop_plan]
+
+test "through random presses and undos, each undo brings back the whole screen and its address" {
+  set_time_limit(120s)
+  var rng = random.new(each(1, 2, 3)), choices = Choices {}, undos = 0
+  var earlier = List<(Choices, Text)>()
+  tab = open_still_page()
+  for _ in 0..40 {
+    if rng.below(2) == 0 and earlier.pop() is some((before, screen)) {
+      tab.click("Undo")
+      expect tab.screen() == screen
+      expect_figures(tab, before)
+      (choices, undos) = (before, undos + 1)
+      continue
+    }
+
+    step = if rng.below(3) == 0 { random_revision_step(edit rng) } else { undoable[rng.below(4)] }
+    next = after(step, choices) else continue
+    is_change = Choices { ..next, panel: choices.panel } != choices
+    if undoable.has(step) {
+      if is_change { earlier.push((choices, tab.screen())) }
+    } else if is_change {
+      earlier.clear()
+    } else if step is not :species(_) {
+      // Typing a number over itself changes it on the way, which the model doesn't follow.
+      continue
+    }
+
+    perform(tab, step)
+    choices = next
+    expect tab.is_visible("Undo") == not earlier.is_empty()
+  }
+
+  expect undos >= 3
+}
+
 // One of each kind of press. Some of them put another species on the lease slider.
 const presses: List<Step> = [
   :hint,

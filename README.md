@@ -14,7 +14,8 @@ to August, and asks how the fleet should fish for the rest of the year.
 - **Plan** each gear's days on each ground, or have a plan suggested, and see what it clears after
   fuel, crew and leases.
 - **Revise** any allowance in the books, to see what the autumn's figures would do.
-- **Check** it against the books and the list of trips. The bar at the bottom undoes any choice.
+- **Check** it against the books and the list of trips. The bar at the bottom removes any choice.
+- **Undo** a suggestion, starting over or removing the plan, in that bar.
 - **Share** it. The address holds the brush, the leases, the plan and the revised allowances, so a
   reload or a link shows the same.
 
@@ -92,13 +93,15 @@ A *pair* is one gear on one ground.
 | Leasing what a plan lacks lets it finish, with none of that to spare. It can be leased if all of it is still on offer, and only then. | reckoning.stet, leases.stet |
 | A suggested plan finishes, uses only pairs with at least five trips, and clears more than staying in port. It either keeps the leases or takes the fewest kilograms that it needs. This is checked on every call, and a plan that fails is dropped. That a good plan is found is only tested. | suggestion.stet |
 
-### Revisions and links
+### Revisions, links and Undo
 
 | Rule | Proved in |
 |-|-|
 | An allowance is never below what's landed or above twice its original. A revision outside that is moved to the nearest end, and any other is taken as it is. Revising one changes no other. | allowances.stet |
 | A revision changes no trip or landing, so every rule above still holds. With the originals back, the books are exactly the original books. | allowances.stet, season.stet |
 | An address brushes exactly the grounds and gear that it names, and only depths and months that the sliders could have made. It gives no lease, planned days or revision that it doesn't name. | choices.stet |
+| Undoing a press that changed the choices gives back exactly those from before it. Two in a row are undone latest first, and a press that changed nothing isn't counted. Which presses can be undone is only tested. | undo_offer.stet |
+| Undo never replaces choices other than those that the latest press left, so it can't lose a later change. | undo_offer.stet |
 
 ### Where the proofs stop
 
@@ -121,6 +124,9 @@ A *pair* is one gear on one ground.
 - the order of the tiles, which species the leasing panel shows, and the names of dates
 - that the whole page follows a revision, that it leaves the leases and the plan alone, and that every
   figure comes back with the originals
+- that every figure and the address come back with "Undo", however many presses there were
+- that typing replaces a field's number, that a scroll changes no choice, and that nothing in the books
+  is cut off
 - that a ready-made lease gains money, which depends on the prices. It's tested for each single trip,
   with the original allowances. With two allowances all but used up, a tiny one can lose a pound.
 - that the gears' days left are 240, 184, 178 and 173
@@ -249,7 +255,9 @@ at random while checking each row of the books.
 
 ## Stet's parts
 
-The page uses the look, icons, tooltips, tabs, range_slider, and extra/data_table for all three tables.
+The page uses the look, icons, tooltips, tabs, range_slider, extra/undo, and extra/data_table for all
+three tables. "Undo" isn't a toast, since it belongs in the bar and mustn't go away by itself.
+
 Stet has no part for charts, so those are drawn here. The grid of grounds and gear is one of them,
 and not a data_table, since it's a heat map of buttons with nothing to sort or page. The sea chart
 doesn't pan or zoom, so it has no use for extra/gestures.

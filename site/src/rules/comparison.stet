@@ -122,6 +122,7 @@ proof fn landing_nothing_leaves_the_most(
   require idle.is_sound and other.is_sound and not has_a_catch_ahead(idle)
   claim other.uncaught_value <= idle.uncaught_value
 
+  // The idle tile leaves every kilogram that there is, and no other can leave more of any species.
   if other.outlook.projection is some(less) and idle.outlook.projection is some(all) {
     more_fish_sells_for_no_less(less.uncaught, all.uncaught)
   }

@@ -15,7 +15,13 @@ import ./number_field { NumberField }
 import ./slider_guard { SliderGuard }
 
 // Until a species is `chosen`, the panel shows the one that runs out.
-pub view LeasePanel(season: Season, mixture: Mixture, on_offer: Weights, edit leases: Leases, edit chosen: Species?) {
+pub view LeasePanel(
+  season: Season,
+  mixture: Mixture,
+  on_offer: Weights,
+  edit leases: Leases,
+  edit chosen: Species?,
+) {
   live room = room_left(season)
   live species = @chosen else (project(mixture, @room)?.exhausted.first() else Species.cod)
 

@@ -37,7 +37,8 @@ pub view Ledger(season: Season, outlook: Forecast, edit allowances: Allowances, 
         if field == "species" {
           <span class="species"><Fish species={row.species}/>{row.species.label}</span>
         } else if field == "allowance" {
-          // The key clears a refusal on starting over or undoing, and leaves the table's order alone.
+          // The key clears a refusal on starting over or undoing, and leaves the table's order
+          // alone.
           <AllowanceField
             key={fresh_starts}
             species={row.species}

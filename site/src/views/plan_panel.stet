@@ -11,7 +11,13 @@ import ./plan_days { PlanDays }
 import ./plan_result { PlanResult }
 import ./plan_suggestions { PlanSuggestions }
 
-pub view PlanPanel(season: Season, way: Way, edit plan: SailingPlan, edit leases: Leases, on.suggest: Suggestion) {
+pub view PlanPanel(
+  season: Season,
+  way: Way,
+  edit plan: SailingPlan,
+  edit leases: Leases,
+  on.suggest: Suggestion,
+) {
   var suggestions_taken = 0
   live rates = by_pair(season.trips, way)
   live needs = needs_of(@plan, @rates)

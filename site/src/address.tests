@@ -1,13 +1,13 @@
 import test_tabs { BrowserTab, css, open_tab, role }
-import ./views/allowance_field { revise }
-import ./views/plan_days { open_plan_a, planned }
-import ./views/plan_result { plan_a_figures }
+import ./helpers {
+  enter, open_sample_plan, plan_totals, planned_days, sample_plan, sample_plan_totals,
+}
 
 with test_tabs
 
 const link = "/?ground=long_hole&gear=seine&months=5-8&cod=3000&hake=10000"
 
-fn figures(tab: BrowserTab) -> List<Text> {
+fn main_figures(tab: BrowserTab) -> List<Text> {
   tab.texts(css("#stop strong, #figures dd, #deal dd, .tile strong, #ledger td, .choice, #summary"))
 }
 
@@ -26,10 +26,10 @@ test "a reload and another browser show the same choices and figures, until the 
   expect tab.texts(css("#figures dt + dd"))[2] == "300"
   expect tab.address() == link
 
-  shown = figures(tab)
+  shown = main_figures(tab)
   tab.reload()
-  expect figures(tab) == shown
-  expect figures(open_tab(link, browser: "board")) == shown
+  expect main_figures(tab) == shown
+  expect main_figures(open_tab(link, browser: "board")) == shown
 
   tab.click("Start over")
   expect tab.address() == "/"
@@ -73,16 +73,13 @@ test "a link's leases keep the panel on the species that it opens with" {
   expect tab.value("Lease of hake") == "10000"
 }
 
-const plan_a_link =
-  "/?selective_trawl_at_fair_bank=100&seine_at_fair_bank=100&gillnet_at_the_edge=100"
-
 test "a reload and another browser show the same sailing plan, until the page starts over" {
   set_time_limit(120s)
-  tab = open_plan_a()
-  expect tab.address() == plan_a_link
+  tab = open_sample_plan()
+  expect tab.address() == sample_plan
   tab.reload()
-  for each_tab in [tab, open_tab(plan_a_link, browser: "board")] {
-    expect plan_result.figures(each_tab) == plan_a_figures
+  for each_tab in [tab, open_tab(sample_plan, browser: "board")] {
+    expect plan_totals(each_tab) == sample_plan_totals
     expect each_tab.value("Days of Gillnet at The Edge") == "100"
   }
 
@@ -92,11 +89,11 @@ test "a reload and another browser show the same sailing plan, until the page st
 
 test "a damaged address can't give a gear more days than it has" {
   tab = open_tab(
-    plan_a_link
+    sample_plan
       .replace("seine_at_fair_bank=100", "seine_at_fair_bank=9999")
       .replace("edge=100", "edge=many")
   )
-  expect planned(tab) == ["0", "100", "178", "0"]
+  expect planned_days(tab) == ["0", "100", "178", "0"]
   expect tab.address() == "/?selective_trawl_at_fair_bank=100&seine_at_fair_bank=178"
 
   tab.visit("/?seine_at_fair_bank=150&seine_at_sandwick_bay=150")
@@ -109,9 +106,9 @@ const revised_link = "/?cod_allowance=140000&hake_allowance=180000"
 test "a reload and another browser show the same revisions, until the page starts over" {
   set_time_limit(120s)
   tab = open_tab("/")
-  originals = figures(tab)
-  revise(tab, "cod", "140000")
-  revise(tab, "hake", "180000")
+  originals = main_figures(tab)
+  enter(tab, "Allowance of cod", "140000")
+  enter(tab, "Allowance of hake", "180000")
   expect tab.texts(css(".choice, #summary")) == [
     "Cod revised to 140,000 kg",
     "Hake revised to 180,000 kg",
@@ -119,13 +116,13 @@ test "a reload and another browser show the same revisions, until the page start
   ]
   expect tab.address() == revised_link
 
-  shown = figures(tab)
+  shown = main_figures(tab)
   tab.reload()
-  expect figures(tab) == shown
-  expect figures(open_tab(revised_link, browser: "board")) == shown
+  expect main_figures(tab) == shown
+  expect main_figures(open_tab(revised_link, browser: "board")) == shown
 
   tab.click("Start over")
-  expect tab.address() == "/" and figures(tab) == originals
+  expect tab.address() == "/" and main_figures(tab) == originals
   expect tab.value("Allowance of hake") == "220000"
 }
 

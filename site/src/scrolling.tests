@@ -1,29 +1,8 @@
 import random
-import test_tabs { BrowserTab, css, open_blank_tab, role }
+import test_tabs { css, role }
+import ./helpers { open_on_phone, swipe }
 
 with test_tabs
-
-pub fn open_on_phone(address: Str) -> BrowserTab {
-  tab = open_blank_tab()
-  tab.add_touch_screen()
-  tab.visit(address)
-  tab.resize(390, 800)
-  tab
-}
-
-fn top_of_page(tab: BrowserTab) -> F64 { tab.bounding_box(css("h1")).y }
-
-// Puts a finger that share of the way along the target, and moves it. Gives how far the page
-// scrolled.
-pub fn swipe(tab: BrowserTab, target: Str, along: F64, right: F64 = 0.0, up: F64 = 0.0) -> F64 {
-  box = tab.bounding_box(target)
-  (x, y) = (box.width * along, box.height / 2.0)
-  tab.finger_down(target, x, y)
-  before = top_of_page(tab)
-  if right != 0.0 or up != 0.0 { tab.finger_move(target, x + right, y - up) }
-  tab.finger_up()
-  before - top_of_page(tab)
-}
 
 const lease_slider = "Lease of cod"
 const month_slider = css(".by-month .thumbs")

@@ -1,19 +1,15 @@
-import test_tabs { BrowserTab, css, open_tab, role }
-import ./scrolling { open_on_phone, swipe }
-import ./views/allowance_field { revise }
-import ./views/plan_days { open_plan_a }
-import ./views/plan_result { ending, figures }
+import test_tabs { css, open_tab, role }
+import ./helpers {
+  enter, open_on_phone, open_sample_plan, plan_ending, plan_totals, sample_plan_with_lease, swipe,
+}
 
 with test_tabs
 
-const my_plan =
-  "/?cod=3000&selective_trawl_at_fair_bank=100&seine_at_fair_bank=100&gillnet_at_the_edge=100"
-
 test "suggestions are undone one at a time, and one that changed nothing isn't counted" {
   set_time_limit(120s)
-  tab = open_plan_a()
+  tab = open_sample_plan()
   tab.type("Lease in kilograms", "3000")
-  expect ending(tab)[0] == "The plan finishes" and figures(tab)[0] == "£419,664"
+  expect plan_ending(tab)[0] == "The plan finishes" and plan_totals(tab)[0] == "£419,664"
   expect not tab.is_visible("Undo")
   mine = tab.screen()
 
@@ -26,16 +22,17 @@ test "suggestions are undone one at a time, and one that changed nothing isn't c
   expect tab.screen() == suggested
   expect tab.texts(css(".choice"))[1..] == ["3,000 kg of cod leased"]
   tab.click("Undo")
-  expect tab.screen() == mine and tab.address() == my_plan and not tab.is_visible("Undo")
+  expect tab.screen() == mine
+    and tab.address() == sample_plan_with_lease
+    and not tab.is_visible("Undo")
 }
 
 test "starting over can be undone, and a phone has the button in sight" {
   set_time_limit(120s)
   width = each(320, 390)
-  tab = open_on_phone(my_plan)
-  tab.resize(width, 700)
+  tab = open_on_phone(sample_plan_with_lease, width: width, height: 700)
   tab.tap("Seine")
-  revise(tab, "haddock", "700000")
+  enter(tab, "Allowance of haddock", "700000")
   before = tab.screen()
   tab.tap("Start over")
   expect tab.address() == "/"
@@ -47,8 +44,8 @@ test "starting over can be undone, and a phone has the button in sight" {
   expect tab.screen() == before
   expect tab.texts(css(".choice"))
     == ["300 days planned", "Haddock revised to 700,000 kg", "Seine", "3,000 kg of cod leased"]
-  expect ending(tab)[1] == "All the boats stop after 256 of the plan's 300 days."
-  expect figures(tab)[0] == "£356,953"
+  expect plan_ending(tab)[1] == "All the boats stop after 256 of the plan's 300 days."
+  expect plan_totals(tab)[0] == "£356,953"
 
   // A second tap in the same place would do no harm.
   expect not button.overlaps(tab.bounding_box(css("#choices")))
@@ -56,10 +53,10 @@ test "starting over can be undone, and a phone has the button in sight" {
 }
 
 test "removing the plan can be undone, until another change or a reload" {
-  tab = open_tab(my_plan)
+  tab = open_tab(sample_plan_with_lease)
   tab.click("Remove 300 days planned")
   tab.click("Undo")
-  expect tab.address() == my_plan
+  expect tab.address() == sample_plan_with_lease
 
   tab.click("Remove 300 days planned")
   for _ in 0..2 {
@@ -97,7 +94,7 @@ test "the list of trips comes back to its page" {
 }
 
 test "a refused number doesn't end the offer, and undoing clears its message" {
-  tab = open_tab(my_plan)
+  tab = open_tab(sample_plan_with_lease)
   before = tab.screen()
   tab.click("Remove 300 days planned")
   tab.type(each("Lease in kilograms", "Days of Seine at Long Hole", "Allowance of cod"), "lots")
@@ -108,19 +105,19 @@ test "a refused number doesn't end the offer, and undoing clears its message" {
 
 test "scrolling from a slider or a chart doesn't end the offer" {
   set_time_limit(120s)
-  tab = open_on_phone(my_plan)
+  tab = open_on_phone(sample_plan_with_lease)
   tab.tap("Start over")
   for target in ["Last month", css(".by-month .plot"), "Lease of cod"] {
     expect swipe(tab, target, 0.495, right: 30.0, up: 40.0) > 0.0
   }
 
   tab.tap("Undo")
-  expect tab.address() == my_plan
+  expect tab.address() == sample_plan_with_lease
 }
 
 test "undoing adds nothing to the history" {
   tab = open_tab("/?gear=gillnet")
-  tab.visit(my_plan)
+  tab.visit(sample_plan_with_lease)
   for button in ["Start over", "Undo"] { tab.click(button) }
   tab.back()
   expect tab.address() == "/?gear=gillnet"

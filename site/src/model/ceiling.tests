@@ -123,6 +123,7 @@ pub fn is_any_day_worth_sailing(choices: Choices) -> Bool {
   at_rents([0.0; 6], sound_rates(choices), choices, true).0 > 6.0
 }
 
-// The ticket knows plans that clear these, and the ceiling is a little above each.
+// The best plans that are known for the plain address clear these, without leases and with them.
+// The ceiling is a little above each.
 expect 670_541.0 <= ceiling(Choices {}, false, 0.0) < 673_000.0
 expect 805_318.0 <= ceiling(Choices {}, true, 0.0) < 806_000.0

@@ -1,5 +1,6 @@
 import random
-import test_tabs { BrowserTab, css, open_blank_tab, open_tab }
+import test_tabs { BrowserTab, css, open_tab }
+import ../helpers { Pointer, open_for }
 import ../rules/species { Species, Weights }
 import ../rules/trips { Gear, Ground, Pair, pairs }
 import ./figures { figures }
@@ -8,7 +9,7 @@ import ./marks { marks }
 import ./plain { Choices }
 import ./plan_figures { plan_figures, plan_marks }
 import ./steps {
-  Pointer, Step, after, choices_after, on_slider, perform, random_plan_step, random_revision_step,
+  Step, after, choices_after, on_slider, perform, random_plan_step, random_revision_step,
   random_step,
 }
 
@@ -155,9 +156,7 @@ test "a weight that's still being typed is what the page shows, and what any pre
   set_time_limit(120s)
   pointer = each(Pointer.mouse, Pointer.finger)
   var rng = random.new(Int(pointer)), choices = Choices {}
-  tab = open_blank_tab()
-  if pointer == :finger { tab.add_touch_screen() }
-  tab.visit("/")
+  tab = open_for(pointer, "/")
   tab.set_reduced_motion(true)
   for press in presses {
     kg = 1 + rng.below(999)

@@ -1,6 +1,7 @@
 // What a person can do on the page, and what the model expects it to do to their choices.
 import random { Rng }
 import test_tabs { BrowserTab, css, role }
+import ../helpers { Pointer, enter }
 import ../rules/made_up { books, on_offer }
 import ../rules/species { Species, Weights }
 import ../rules/trips { Gear, Ground, Month }
@@ -196,12 +197,6 @@ pub fn tile_selector(ground: Ground?, gear: Gear?) -> Text {
   ".tiles > :nth-child({8 + row * 6 + column})"
 }
 
-pub type Pointer = mouse | finger
-
-fn Pointer.press(self, tab: BrowserTab, target: Str) {
-  if self == :finger { tab.tap(target) } else { tab.click(target) }
-}
-
 pub fn perform(tab: BrowserTab, step: Step, pointer: Pointer = :mouse) {
   match step {
     :ground(picked) => pointer.press(tab, picked.label)
@@ -220,27 +215,18 @@ pub fn perform(tab: BrowserTab, step: Step, pointer: Pointer = :mouse) {
     :tile(ground, gear) => pointer.press(tab, css(tile_selector(ground, gear)))
     :species(picked) => pointer.press(tab, role(:tab, picked.label))
     :obstacle => pointer.press(tab, css("#obstacle button:first-of-type"))
-    :lease(kg) => {
-      tab.type("Lease in kilograms", "{kg}")
-      tab.press("enter")
-    }
+    :lease(kg) => enter(tab, "Lease in kilograms", "{kg}")
     :ready_made(number) => pointer.press(tab, css("#ladder li:nth-child({number}) button"))
     :hint => pointer.press(tab, css("#hint button"))
     :drop_lease(species) =>
       pointer.press(tab, css(".choice[aria-label$=' of {species.name} leased']"))
     :start_over => pointer.press(tab, "Start over")
-    :days(ground, gear, days) => {
-      tab.type("Days of {gear.label} at {ground.label}", "{days}")
-      tab.press("enter")
-    }
+    :days(ground, gear, days) => enter(tab, "Days of {gear.label} at {ground.label}", "{days}")
     :suggest(may_lease) =>
       pointer.press(tab, if may_lease { "Suggest a plan and leases" } else { "Suggest a plan" })
     :lease_lack => pointer.press(tab, css("#lack button"))
     :drop_plan => pointer.press(tab, css(".choice[aria-label$=' planned']"))
-    :revise(species, kg) => {
-      tab.type("Allowance of {species.name}", "{kg}")
-      tab.press("enter")
-    }
+    :revise(species, kg) => enter(tab, "Allowance of {species.name}", "{kg}")
     :drop_revision(species) =>
       pointer.press(tab, css(".choice[aria-label^='Remove {species.label} revised']"))
   }

@@ -1,14 +1,7 @@
-import test_tabs { BrowserTab, css, open_blank_tab, open_tab }
-import ./plan_days { open_plan_a }
-import ./plan_result { ending, figures }
-import ./plan_suggestions { number }
+import test_tabs { BrowserTab, css, open_tab }
+import ../helpers { enter, number_in, open_on_phone, open_sample_plan, plan_ending, plan_totals }
 
 with test_tabs
-
-pub fn revise(tab: BrowserTab, species: Str, kilograms: Str) {
-  tab.type("Allowance of {species}", kilograms)
-  tab.press("enter")
-}
 
 // The allowance, any notes under it, what's landed and what remains.
 fn in_the_books(tab: BrowserTab, species: Str) -> List<Text> {
@@ -24,21 +17,21 @@ fn verdict(tab: BrowserTab) -> List<Text> {
 test "a larger allowance is no lease, and typing the original undoes it" {
   tab = open_tab("/")
   at_first = tab.screen()
-  revise(tab, "cod", "140000")
+  enter(tab, "Allowance of cod", "140000")
   expect in_the_books(tab, "cod") == ["140,000", "Originally 128,000", "110,471", "29,529"]
   expect verdict(tab) == ["Cod runs out first", "around 4 November", "£418,667", "413"]
   expect tab.texts(css(".choice")) == ["Cod revised to 140,000 kg"]
   expect tab.texts(css("#ladder li:first-child :is(.terms, strong)"))
     == ["Lease 4,575 kg of cod", "£108,947"]
 
-  revise(tab, "cod", "128000")
+  enter(tab, "Allowance of cod", "128000")
   expect tab.count(css(".choice")) == 0 and tab.address() == "/"
   expect verdict(tab)[2] == "£698,493" and tab.screen() == at_first
 }
 
 test "a lease makes up for a cut, and stays when the cut is removed" {
   tab = open_tab("/")
-  revise(tab, "cod", "120000")
+  enter(tab, "Allowance of cod", "120000")
   expect verdict(tab) == ["Cod runs out first", "around 21 September", "£885,045", "133"]
   tab.type("Lease in kilograms", "8000")
   expect verdict(tab) == ["Cod runs out first", "around 9 October", "£698,493", "245"]
@@ -51,7 +44,7 @@ test "a lease makes up for a cut, and stays when the cut is removed" {
 
 test "a cut can change what runs out, and the star and the leasing panel follow" {
   tab = open_tab("/")
-  revise(tab, "hake", "180000")
+  enter(tab, "Allowance of hake", "180000")
   expect in_the_books(tab, "hake") == ["180,000", "Originally 220,000", "168,105", "11,895"]
   expect verdict(tab) == ["Hake runs out first", "around 18 September", "£845,995", "109"]
   expect tab.texts(css("#advice strong")) == ["★ All gear at Fair Bank"]
@@ -63,7 +56,7 @@ test "a cut can change what runs out, and the star and the leasing panel follow"
 test "too much becomes twice the original, and what isn't a whole number is refused" {
   set_time_limit(120s)
   tab = open_tab("/")
-  revise(tab, "cod", "999999")
+  enter(tab, "Allowance of cod", "999999")
   expect tab.value("Allowance of cod") == "256000"
   doubled = verdict(tab)
   expect doubled[..3] == ["Hake runs out first", "around 14 November", "£690,851"]
@@ -77,7 +70,7 @@ test "too much becomes twice the original, and what isn't a whole number is refu
   tab.click("Seine")
   expect tab.value("Allowance of cod") == "256000" and tab.count(css("#ledger [role=alert]")) == 1
   if each(false, true) {
-    revise(tab, "cod", "140,000")
+    enter(tab, "Allowance of cod", "140,000")
   } else {
     tab.click("Remove Cod revised to 256,000 kg")
   }
@@ -87,7 +80,7 @@ test "too much becomes twice the original, and what isn't a whole number is refu
 
 test "less than is already landed becomes just that, the books say so, and the boats stop at once" {
   tab = open_tab("/")
-  revise(tab, "cod", each("110470", "0", "-5"))
+  enter(tab, "Allowance of cod", each("110470", "0", "-5"))
   expect tab.value("Allowance of cod") == "110471"
   expect in_the_books(tab, "cod") == [
     "110,471",
@@ -102,26 +95,26 @@ test "less than is already landed becomes just that, the books say so, and the b
 }
 
 test "a plan keeps its days through a cut, and a suggestion fits what's left" {
-  tab = open_plan_a()
-  revise(tab, "haddock", "700000")
+  tab = open_sample_plan()
+  enter(tab, "Allowance of haddock", "700000")
   expect tab.texts(css(".choice")) == ["300 days planned", "Haddock revised to 700,000 kg"]
-  expect ending(tab) == [
+  expect plan_ending(tab) == [
     "Haddock runs out around 14 December",
     "All the boats stop after 256 of the plan's 300 days.",
   ]
   expect tab.texts(css("#lack p")) == ["The plan lacks 30,833 kg of haddock."]
-  expect figures(tab)[0] == "£365,653"
+  expect plan_totals(tab)[0] == "£365,653"
 
   tab.click("Suggest a plan")
-  expect ending(tab)[0] == "The plan finishes"
-  expect number(figures(tab)[0]) >= 585_640
+  expect plan_ending(tab)[0] == "The plan finishes"
+  expect number_in(plan_totals(tab)[0]) >= 585_640
 }
 
 test "a search that found nothing is forgotten when an allowance is revised" {
   tab = open_tab("/?haddock_allowance=0")
   tab.click("Suggest a plan")
   expect tab.count(css("#suggestions p")) == 1
-  revise(tab, "haddock", "600000")
+  enter(tab, "Allowance of haddock", "600000")
   expect tab.count(css("#suggestions p")) == 0
 }
 
@@ -144,10 +137,7 @@ test "sorted books keep the focus in a field as its row moves, and their order o
 
 test "a field suits a finger, stays put as a figure is typed over it, and the bar shows the revision" {
   set_time_limit(120s)
-  tab = open_blank_tab()
-  tab.add_touch_screen()
-  tab.visit("/")
-  tab.resize(each(340, 820, 1440), 700)
+  tab = open_on_phone("/", width: each(340, 820, 1440), height: 700)
   tab.tap("Allowance of hake")
   field = tab.bounding_box("Allowance of hake")
   expect field.width >= 44.0 and field.height >= 44.0

@@ -1,4 +1,5 @@
-import test_tabs { BrowserTab, css, open_blank_tab, open_tab }
+import test_tabs { BrowserTab, css, open_tab }
+import ../helpers { open_for }
 
 with test_tabs
 
@@ -76,9 +77,7 @@ test "Escape gives up a drag, and brings back the brush from before it" {
 }
 
 test "a touch that the browser takes over changes nothing, and the next one works" {
-  tab = open_blank_tab()
-  tab.add_touch_screen()
-  tab.visit("/")
+  tab = open_for(:finger, "/")
   tab.finger_down(column("month", 2), 10.0, 50.0)
   tab.finger_move(column("month", 5), 10.0, 50.0)
   expect brushed_months(tab) == ("2", "5")
@@ -95,9 +94,7 @@ test "a right click brushes nothing" {
 }
 
 test "a second finger doesn't disturb the first one's drag" {
-  tab = open_blank_tab()
-  tab.add_touch_screen()
-  tab.visit("/")
+  tab = open_for(:finger, "/")
   tab.finger_down(column("month", 2), 10.0, 50.0)
   tab.finger_move(column("month", 4), 10.0, 50.0)
   tab.finger_down(column("month", 8), 10.0, 50.0, finger: 2)

@@ -1,12 +1,8 @@
 import random
-import test_tabs { BrowserTab, css, open_blank_tab, open_tab, role }
+import test_tabs { BrowserTab, css, open_tab, role }
+import ../helpers { Pointer, enter, open_for, open_on_phone }
 
 with test_tabs
-
-fn lease(tab: BrowserTab, kilograms: Str) {
-  tab.type("Lease in kilograms", kilograms)
-  tab.press("enter")
-}
 
 fn deal(tab: BrowserTab) -> List<Text> { tab.texts(css("#deal dt + dd")) }
 
@@ -28,7 +24,7 @@ test "the chart's landings level off where hake runs out, and its cost goes on r
   expect tab.attribute(css("path.landings"), "d") == "M0 0L66.3 100L100 100"
   expect tab.attribute(css("path.cost"), "d") == "M0 0L66.3 10.85L100 16.37"
   expect tab.attribute(css(".unused"), "style") == "left: 66.3%;"
-  lease(tab, "5000")
+  enter(tab, "Lease in kilograms", "5000")
   expect tab.attribute(css(".chosen"), "style") == "left: 20%;"
   expect tab.attribute(css(".chosen .solid"), "style") == "bottom: 30.17%;"
   expect tab.attribute(css(".chosen .cost"), "style") == "bottom: 3.27%;"
@@ -56,7 +52,7 @@ test "the slider leases cod, and the whole page follows" {
 
 test "a lease is held to what's on offer, and the part that goes unused is still paid for" {
   tab = open_tab("/")
-  lease(tab, "999999999")
+  enter(tab, "Lease in kilograms", "999999999")
   expect tab.value("Lease in kilograms") == "25000"
   expect deal(tab) == ["£442,841", "£72,500", "£370,341"]
   expect tab.texts(css("#verdict")) == ["Hake runs out first"]
@@ -74,24 +70,24 @@ test "a weight over the offer stays in the field until it's entered, so it can b
 
 test "words are no lease, and a negative weight is none at all" {
   tab = open_tab("/")
-  lease(tab, "5000")
-  lease(tab, "lots")
+  enter(tab, "Lease in kilograms", "5000")
+  enter(tab, "Lease in kilograms", "lots")
   expect deal(tab) == ["£133,593", "£14,500", "£119,093"]
-  lease(tab, "-40")
+  enter(tab, "Lease in kilograms", "-40")
   expect deal(tab) == ["£0", "£0", "£0"]
 }
 
 test "a weight may have commas, but a fraction or twenty digits leaves the lease as it was" {
   tab = open_tab("/")
   for typed in ["5,000", "12.5", "99999999999999999999"] {
-    lease(tab, typed)
+    enter(tab, "Lease in kilograms", typed)
     expect tab.texts(css(".choice")) == ["5,000 kg of cod leased"]
   }
 }
 
 test "a lease of cod is a loss on a ground where hake runs out" {
   tab = open_tab("/")
-  lease(tab, "5000")
+  enter(tab, "Lease in kilograms", "5000")
   tab.click("Long Hole")
   expect deal(tab) == ["£0", "£14,500", "−£14,500"]
   expect tab.value("Lease in kilograms") == "5000"
@@ -107,9 +103,7 @@ test "a weight that's typed and left is for the species that it was typed for" {
 }
 
 test "a weight that's typed and left by a finger on a chart isn't lost" {
-  tab = open_blank_tab()
-  tab.add_touch_screen()
-  tab.visit("/")
+  tab = open_for(:finger, "/")
   tab.type("Lease in kilograms", "5000")
   tab.tap(css(".by-depth .column:nth-child(9)"))
   expect tab.texts(css(".choice")) == ["160–179 m", "5,000 kg of cod leased"]
@@ -128,13 +122,13 @@ fn shown(tab: BrowserTab) -> List<Text> { tab.texts(css("#leasing [aria-selected
 
 test "one press goes to the species that stops the boats now, and the lease before it stays" {
   tab = open_tab("/")
-  lease(tab, "25000")
+  enter(tab, "Lease in kilograms", "25000")
   expect tab.texts(css("#obstacle p")) == ["Hake stops the boats now."]
   expect tab.texts(css("#figures dt + dd"))[2] == "477"
   expect shown(tab) == ["Cod"]
 
   tab.click("Go to hake")
-  lease(tab, "5000")
+  enter(tab, "Lease in kilograms", "5000")
   expect tab.texts(css(".choice")) == ["25,000 kg of cod leased", "5,000 kg of hake leased"]
   expect tab.texts(css("#verdict, #stop strong")) == ["Hake runs out first", "around 22 November"]
   expect tab.texts(css("#figures dt + dd"))[2] == "523"
@@ -150,7 +144,7 @@ test "five species can be leased by hand, and what the year has no time for is l
     ("Monkfish", "12091"),
   ] {
     tab.click(role(:tab, species))
-    lease(tab, kilograms)
+    enter(tab, "Lease in kilograms", kilograms)
   }
 
   expect tab.texts(css("#figures dd"))[2..5] == ["£1,360,472", "745,339 kg", "777"]
@@ -225,7 +219,7 @@ test "after any key, the field has the lease, or the page says that it wasn't ta
   var rng = random.new(each(1, 2))
   tab = open_tab("/")
   for _ in 0..6 {
-    lease(tab, "70")
+    enter(tab, "Lease in kilograms", "70")
     for _ in 0..5 {
       tab.press(keys[rng.below(keys.size)])
       text = tab.value("Lease in kilograms")
@@ -240,7 +234,7 @@ test "after any key, the field has the lease, or the page says that it wasn't ta
 
 test "a refusal is still there once the field is left, and goes when the lease is next set" {
   tab = open_tab("/")
-  lease(tab, "700")
+  enter(tab, "Lease in kilograms", "700")
   tab.type("Lease in kilograms", "5")
   for key in ["space", "0"] { tab.press(key) }
   tab.click("Seine")
@@ -257,12 +251,10 @@ test "a refusal is still there once the field is left, and goes when the lease i
 }
 
 test "500 that's typed after a click or a tap in the middle of the field leases 500 kg" {
-  is_phone = each(false, true)
-  tab = open_blank_tab()
-  if is_phone { tab.add_touch_screen() }
-  tab.visit(each("/", "/?cod=3000"))
-  tab.resize(if is_phone { 390 } else { 1280 }, 800)
-  if is_phone { tab.tap("Lease in kilograms") } else { tab.click("Lease in kilograms") }
+  pointer = each(Pointer.mouse, Pointer.finger)
+  address = each("/", "/?cod=3000")
+  tab = if pointer == :finger { open_on_phone(address) } else { open_tab(address) }
+  pointer.press(tab, "Lease in kilograms")
   for key in ["5", "0", "0"] { tab.press(key) }
   expect tab.value("Lease in kilograms") == "500" and tab.address() == "/?cod=500"
   expect deal(tab)[1..] == ["£1,450", "£11,904"]

@@ -1,4 +1,5 @@
 import test_tabs { BrowserTab, css, open_tab }
+import ../helpers { number_in }
 import ../rules/made_up { on_offer }
 
 with test_tabs
@@ -28,10 +29,9 @@ test "no brush or lease gives back quota that's been used" {
 }
 
 // A species' figures, wherever its row has been sorted to.
-fn figures(tab: BrowserTab, species: Species) -> List<Int> {
+fn row_of(tab: BrowserTab, species: Species) -> List<Int> {
   row = "#ledger tbody tr:has(.species-{species.name})"
-  tab.texts(css("{row} :is(.figure, td:nth-child(n + 3))"))
-    .map(cell => cell.replace(",", "").to_int() else panic("{cell} isn't a number"))
+  tab.texts(css("{row} :is(.figure, td:nth-child(n + 3))")).map(cell => number_in(cell))
 }
 
 table original_and_landed(species: Species) -> (Int, Int) {
@@ -50,7 +50,7 @@ test "whatever is clicked and typed, each species' row balances, and only a revi
     tab.run_random_steps(10)
     for species in Species.all {
       [allowance, landed, remaining, leased, caught, uncaught] =
-        figures(tab, species) else panic("a row has six figures")
+        row_of(tab, species) else panic("a row has six figures")
       (original, all_landed) = original_and_landed(species)
       expect (landed, remaining) == (all_landed, allowance - all_landed)
       expect landed <= allowance <= 2 * original

@@ -1,4 +1,5 @@
-import test_tabs { BrowserTab, css, open_blank_tab }
+import test_tabs { BrowserTab, css, open_tab }
+import ../helpers { open_on_phone }
 import ../rules/allowances { lowest }
 import ../rules/species { Species }
 import ../rules/trips { pairs }
@@ -36,10 +37,8 @@ fn WayIn.go_into(self, tab: BrowserTab, field: Str) {
 test "however any field is gone into, what's typed replaces its number" {
   set_time_limit(120s)
   way_in = each(WayIn.click, WayIn.tap, WayIn.tab_key)
-  tab = open_blank_tab()
-  if way_in == :tap { tab.add_touch_screen() }
-  tab.visit("/?cod=3000&seine_at_fair_bank=100")
-  tab.resize(if way_in == :tap { 390 } else { 1280 }, 800)
+  address = "/?cod=3000&seine_at_fair_bank=100"
+  tab = if way_in == :tap { open_on_phone(address) } else { open_tab(address) }
   expect tab.count(css("input:not([type=range])")) == fields().size
   for (field, number) in fields() {
     way_in.go_into(tab, field)
@@ -49,10 +48,7 @@ test "however any field is gone into, what's typed replaces its number" {
 }
 
 test "a tap goes into the lease field afresh after the slider, though the field kept the focus" {
-  tab = open_blank_tab()
-  tab.add_touch_screen()
-  tab.visit("/")
-  tab.resize(390, 800)
+  tab = open_on_phone("/")
   tab.tap("Lease in kilograms")
   tab.press("9")
   tab.tap("Lease of cod")

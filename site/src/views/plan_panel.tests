@@ -1,10 +1,10 @@
 import test_tabs { css, open_tab }
-import ./plan_days { enter, open_plan_a }
+import ../helpers { enter, open_sample_plan }
 
 with test_tabs
 
 test "on a phone, the plan's gist stays in sight of each field, and the fields stay where they are" {
-  tab = open_plan_a()
+  tab = open_sample_plan()
   tab.resize(340, 500)
   expect tab.texts(css("#plan-gist")) == ["Finishes, with a profit of £428,364"]
   for pair in [
@@ -18,7 +18,7 @@ test "on a phone, the plan's gist stays in sight of each field, and the fields s
   }
 
   before = tab.bounding_boxes(css("#plan input"))
-  enter(tab, "Otter trawl at The Ridges", "50")
+  enter(tab, "Days of Otter trawl at The Ridges", "50")
   expect tab.texts(css("#plan-gist")) == ["Cut short, with a profit of £381,506"]
   expect tab.bounding_boxes(css("#plan input")) == before
 }

@@ -1,27 +1,22 @@
 import test_tabs { BrowserTab, css, open_tab, role }
+import ../helpers { enter, number_in, open_sample_plan, plan_ending, plan_totals }
 import ../rules/species { Species }
-import ./plan_days { enter, open_plan_a }
-import ./plan_result { ending, figures }
 
 with test_tabs
 
-pub fn number(text: Str) -> Int {
-  text.replace("£", "").replace(",", "").to_int() else panic("{text} isn't a number")
-}
-
 fn leased(tab: BrowserTab) -> List<Int> {
-  tab.texts(css("#ledger tbody td:nth-child(5)")).map(cell => number(cell))
+  tab.texts(css("#ledger tbody td:nth-child(5)")).map(cell => number_in(cell))
 }
 
 test "a suggested plan finishes with nothing leased, and the same choices repeat it" {
   tab = open_tab("/")
   tab.click("Suggest a plan")
-  expect ending(tab)[0] == "The plan finishes" and leased(tab).sum() == 0
-  expect number(figures(tab)[0]) >= 665_541
+  expect plan_ending(tab)[0] == "The plan finishes" and leased(tab).sum() == 0
+  expect number_in(plan_totals(tab)[0]) >= 665_541
 
   suggested = tab.address()
-  enter(tab, "Otter trawl at The Ridges", "50")
-  enter(tab, "Otter trawl at The Edge", "ten")
+  enter(tab, "Days of Otter trawl at The Ridges", "50")
+  enter(tab, "Days of Otter trawl at The Edge", "ten")
   expect tab.has_text(css("#plan"), "wasn't taken")
   tab.click("Suggest a plan")
   expect tab.address() == suggested and not tab.has_text(css("#plan"), "wasn't taken")
@@ -30,28 +25,28 @@ test "a suggested plan finishes with nothing leased, and the same choices repeat
 test "a suggested plan keeps the leases, and makes use of them" {
   tab = open_tab("/?cod=5000&saithe=100000")
   tab.click("Suggest a plan")
-  expect ending(tab)[0] == "The plan finishes" and leased(tab) == [5000, 0, 0, 100_000, 0, 0]
-  expect number(tab.texts(css("#plan-catch tbody td"))[1]) > 17_529
+  expect plan_ending(tab)[0] == "The plan finishes" and leased(tab) == [5000, 0, 0, 100_000, 0, 0]
+  expect number_in(tab.texts(css("#plan-catch tbody td"))[1]) > 17_529
 }
 
 test "suggested leases take the place of any others, and a kilogram less of any cuts the plan short" {
   set_time_limit(120s)
   tab = open_tab(each("/", "/?saithe=100000&cod=25000"))
   tab.click("Suggest a plan and leases")
-  expect ending(tab)[0] == "The plan finishes" and number(figures(tab)[0]) >= 800_318
+  expect plan_ending(tab)[0] == "The plan finishes" and number_in(plan_totals(tab)[0]) >= 800_318
   expect leased(tab).sum() > 0
   for at, kg in leased(tab) {
     if kg == 0 { continue }
     species = Species.all[at]
     tab.click(role(:tab, species.label))
     tab.type("Lease in kilograms", "{kg - 1}")
-    expect ending(tab)[0] == "{species.label} runs out around 31 December"
+    expect plan_ending(tab)[0] == "{species.label} runs out around 31 December"
     tab.type("Lease in kilograms", "{kg}")
   }
 }
 
 test "where no pair has five trips, both buttons say that they found nothing, and change nothing" {
-  tab = open_plan_a()
+  tab = open_sample_plan()
   tab.type("Lease of cod", "5000")
   tab.type("Last month", "1")
   tab.type("Deepest band", "0")

@@ -106,3 +106,14 @@ test "a slider's drag that the browser takes over is given up, and the keys stil
   tab.press_in("Lease of cod", "right")
   expect tab.address() == "/?cod=3100"
 }
+
+test "a drag of the months that the browser takes over gives back both ends" {
+  set_time_limit(120s)
+  tab = open_on_phone("/?months=2-7")
+  box = tab.bounding_box(month_slider)
+  tab.finger_down(month_slider, box.width * 0.8, box.height / 2.0)
+  tab.finger_move(month_slider, box.width * 0.8 - 100.0, box.height / 2.0)
+  expect tab.address() == "/?months=2-4"
+  tab.cancel_touch()
+  expect tab.address() == "/?months=2-7"
+}

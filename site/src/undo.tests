@@ -122,3 +122,27 @@ test "undoing adds nothing to the history" {
   tab.back()
   expect tab.address() == "/?gear=gillnet"
 }
+
+test "a drag that's given up still ends the offer, since the choices did change" {
+  tab = open_tab(sample_plan_with_lease)
+  tab.click("Start over")
+  tab.hover(css(".by-month .column:nth-child(2)"))
+  tab.pointer_down()
+  tab.hover(css(".by-month .column:nth-child(4)"))
+  expect tab.address() == "/?months=2-4"
+  tab.press("escape")
+  tab.pointer_up()
+  expect tab.address() == "/" and not tab.is_visible("Undo")
+}
+
+test "the books keep their order through starting over and undoing" {
+  tab = open_tab("/?cod=3000")
+  tab.resize(1440, 900)
+  for button in [css("#ledger th:nth-child(4) button"), "Start over", "Undo"] {
+    tab.click(button)
+    expect tab.texts(css("#ledger tbody td:first-child"))
+      == ["Cod", "Monkfish", "Hake", "Plaice", "Saithe", "Haddock"]
+  }
+
+  expect tab.address() == "/?cod=3000"
+}

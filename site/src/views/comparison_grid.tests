@@ -74,3 +74,22 @@ test "the page only says that no tile would land any more if some tile counts" {
     == ["None of the tiles that count would land any more fish. {dashed}"]
   expect open_tab("/?months=1-1&depths=0-19").texts(css("#advice")) == [dashed]
 }
+
+test "one kilogram of cod is enough for a star" {
+  tab = open_tab("/?cod_allowance=110472")
+  expect tab.texts(css("#advice"))
+    == ["★ Selective trawl at The Edge leaves the least uncaught: £1,106,956."]
+  expect tab.texts(css("#summary")) == ["Cod runs out first, leaving £1,107,225 uncaught"]
+}
+
+test "four trips are too few for a tile and for its field in the plan, and five are enough" {
+  tab = open_tab("/?months=3-4")
+  (name, field, trips, marks) = each(
+    ("Gillnet at Long Hole", "#trips-gillnet-long_hole", 4, 1),
+    ("Otter trawl at Fair Bank", "#trips-otter_trawl-fair_bank", 5, 0),
+  )
+  tile = ".tile[aria-label^='{name}:'][data-tip$='From {trips} trips.']"
+  expect tab.count(css(tile)) == 1 and tab.count(css("{tile}.unsound")) == marks
+  expect tab.count(css(field), showing: "Too few trips") == marks
+  expect tab.count(css(".tile.unsound")) == 7 and tab.count(css("#plan .thin")) == 7
+}

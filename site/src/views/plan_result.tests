@@ -1,6 +1,6 @@
 import test_tabs { BrowserTab, css, open_tab }
 import ../helpers {
-  enter, open_sample_plan, plan_ending, plan_totals, planned_days, sample_plan_totals,
+  enter, open_sample_plan, plan_ending, plan_totals, planned_days, sample_plan, sample_plan_totals,
 }
 
 with test_tabs
@@ -110,4 +110,33 @@ test "a pair whose one trip caught nothing is marked, and its days still cost" {
   expect column(tab, 2) == ["0", "0", "0", "0", "0", "0"]
   expect plan_totals(tab) == ["−£18,000", "20", "£1,166,843", "£0", "£18,000", "£0"]
   expect tab.texts(css(".planned"))[2] == "20 of 178 days planned"
+}
+
+test "a plan that needs two species that are used up never sails, until one press leases both" {
+  tab = open_tab("/?cod_allowance=0&hake_allowance=0&seine_at_fair_bank=100")
+  expect plan_ending(tab) == [
+    "Cod and hake run out around 1 September",
+    "All the boats stop after 0 of the plan's 100 days.",
+  ]
+  expect tab.texts(css("#lack p")) == ["The plan lacks 4,216 kg of cod and 1,600 kg of hake."]
+
+  tab.click("Lease it for £14,946")
+  expect plan_ending(tab)
+    == ["The plan finishes", "It takes 100 days, and uses up the cod and hake exactly."]
+  expect plan_totals(tab)[0] == "£118,436"
+}
+
+test "the catch stays sorted through a suggestion, but not through an undo or an empty plan" {
+  tab = open_tab(sample_plan)
+  unsorted = column(tab, 1)
+  tab.click(css("#plan-catch th:nth-child(2) button"))
+  tab.click("Suggest a plan")
+  expect column(tab, 1) != unsorted
+  if each(false, true) {
+    tab.click("Undo")
+  } else {
+    for button in ["Remove 463 days planned", "Suggest a plan"] { tab.click(button) }
+  }
+
+  expect column(tab, 1) == unsorted
 }

@@ -66,3 +66,21 @@ test "where no pair has five trips, both buttons say that they found nothing, an
   tab.click("Remove January")
   expect tab.count(css("#suggestions p")) == 0
 }
+
+// Other plans would be close enough too, so this shows any change to the search.
+test "each suggestion is the one that the page has always made" {
+  (address, button, days, profit, leases) = each(
+    ("/", "Suggest a plan", "463", "£670,195", [0; 6]),
+    (
+      "/",
+      "Suggest a plan and leases",
+      "747",
+      "£804,531",
+      [12_483, 148_913, 49_439, 0, 10_634, 39_791],
+    ),
+    ("/?plaice_allowance=132101", "Suggest a plan", "202", "£327,005", [0; 6]),
+  )
+  tab = open_tab(address)
+  tab.click(button)
+  expect plan_totals(tab)[..2] == [profit, days] and leased(tab) == leases
+}

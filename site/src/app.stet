@@ -13,7 +13,9 @@ import ./views/comparison_grid { ComparisonGrid }
 import ./views/lease_hint { LeaseHint }
 import ./views/lease_panel { LeasePanel }
 import ./views/ledger { Ledger }
+import ./views/messages
 import ./views/nothing_to_project { NothingToProject }
+import ./views/plan_catch
 import ./views/plan_panel { PlanPanel }
 import ./views/summary_bar { SummaryBar }
 import ./views/trip_log { TripLog }
@@ -34,7 +36,6 @@ view Page() {
   var choices = choices_at(router.url)
   var lease_species: Species? = none
   var offer = UndoOffer()
-  var fresh_starts = 0
   live snapshot = Snapshot { choices: @choices, lease_species: @lease_species }
   live season = @choices.allowances.season()
   live outlook = forecast(@season, @choices.way, leased: @choices.leases.taken)
@@ -66,13 +67,14 @@ view Page() {
   fn start_over() {
     choose_undoably(Choices {})
     @lease_species = none
-    @fresh_starts += 1
+    messages.clear_all()
   }
 
   fn undo() {
     (rest, earlier) = @offer.undone(@snapshot)
     (@offer, @choices, @lease_species) = (rest, earlier.choices, earlier.lease_species)
-    @fresh_starts += 1
+    messages.clear_all()
+    plan_catch.unsort()
   }
 
   <header class="masthead">
@@ -101,9 +103,7 @@ view Page() {
       }
     </section>
     <ComparisonGrid season={@season} leased={@choices.leases.taken} way={edit @choices.way}/>
-    // These keys clear the panels' messages when the page starts over or a press is undone.
     <LeasePanel
-      key={@fresh_starts}
       season={@season}
       mixture={@outlook.mixture}
       on_offer={on_offer}
@@ -111,19 +111,13 @@ view Page() {
       chosen={edit @lease_species}
     />
     <PlanPanel
-      key={@fresh_starts}
       season={@season}
       way={@choices.way}
       plan={edit @choices.plan}
       leases={edit @choices.leases}
       on.suggest={choose_undoably(Choices { ..@choices, plan: value.plan, leases: value.leases })}
     />
-    <Ledger
-      season={@season}
-      outlook={@outlook}
-      allowances={edit @choices.allowances}
-      fresh_starts={@fresh_starts}
-    />
+    <Ledger season={@season} outlook={@outlook} allowances={edit @choices.allowances}/>
     <TripLog trips={@choices.way.brushed(books.trips)}/>
   </main>
   <SummaryBar

@@ -8,6 +8,5 @@
 .revised .field { font-weight: 700; }
 .revised .field :global(input) { background: var(--selected); }
 
-p { margin: 0.15rem 0 0; font-size: 0.82rem; white-space: normal; }
+p, .refusal { margin: 0.15rem 0 0; font-size: 0.82rem; white-space: normal; }
 .original { color: var(--muted-foreground); }
-.danger { color: var(--destructive); }

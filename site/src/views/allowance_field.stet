@@ -1,20 +1,19 @@
 import ../rules/allowances { highest, lowest, original }
 import ../rules/species { Kg, Species }
 import ../words
+import ./messages { Refusal }
 import ./number_field { NumberField }
 
 // One species' allowance in the books, which can be typed over.
 pub view AllowanceField(species: Species, kg: Kg, on.choose: Int) {
-  var is_refused = false
-
   <div class.revised={kg != original(species)}>
     <span class="field">
       <NumberField
         aria-label="Allowance of {species.name}"
+        field={:allowance(species)}
         number={kg}
         least={lowest(species)}
         most={highest(species)}
-        is_refused={edit @is_refused}
         on.choose={on.choose(value)}
       />
       // The field has plain digits, which read the same in any language. Until it has the focus,
@@ -24,11 +23,7 @@ pub view AllowanceField(species: Species, kg: Kg, on.choose: Int) {
     if kg != original(species) {
       <p class="original">"Originally {original(species).with_commas()}"</p>
     }
-    if @is_refused {
-      <p class="danger" role="alert">
-        "That allowance wasn't taken. Type whole kilograms, such as {original(species)}."
-      </p>
-    }
+    <Refusal class="refusal" field={:allowance(species)}/>
     if kg == lowest(species) {
       <p class="warning" role="status">"It can't go below the {words.kg(kg)} already landed."</p>
     }

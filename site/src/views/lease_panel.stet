@@ -11,6 +11,7 @@ import ../words
 import ./fish { Fish }
 import ./lease_chart { LeaseChart }
 import ./lease_ladder { LeaseLadder }
+import ./messages { Refusal }
 import ./number_field { NumberField }
 import ./slider_guard { SliderGuard }
 
@@ -106,7 +107,6 @@ view Obstacle(exhausted: [Species], shown: Species, on.choose: Species) {
 }
 
 view Amount(species: Species, kg: Kg, offer: Kg, on.choose: Int) {
-  var is_refused = false
   var thumb: Int = kg
 
   <div class="amount species-{species.name}">
@@ -123,19 +123,15 @@ view Amount(species: Species, kg: Kg, offer: Kg, on.choose: Int) {
       "Lease"
       <NumberField
         aria-label="Lease in kilograms"
+        field={:lease}
         number={kg}
         most={offer}
-        is_refused={edit @is_refused}
         on.choose={on.choose(value)}
       />
       "kg of {species.name}"
     </label>
     <small>{words.kg(offer)}</small>
-    if @is_refused {
-      <p class="danger" role="alert">
-        "That weight wasn't taken. Type whole kilograms, such as 5000."
-      </p>
-    }
+    <Refusal class="refusal" field={:lease}/>
   </div>
 }
 

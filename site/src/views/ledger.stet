@@ -8,7 +8,7 @@ import ../words
 import ./allowance_field { AllowanceField }
 import ./fish { Fish }
 
-pub view Ledger(season: Season, outlook: Forecast, edit allowances: Allowances, fresh_starts: Int) {
+pub view Ledger(season: Season, outlook: Forecast, edit allowances: Allowances) {
   live columns = [
     column("species", "Species"),
     column("allowance", "Allowance"),
@@ -37,10 +37,7 @@ pub view Ledger(season: Season, outlook: Forecast, edit allowances: Allowances, 
         if field == "species" {
           <span class="species"><Fish species={row.species}/>{row.species.label}</span>
         } else if field == "allowance" {
-          // The key clears a refusal on starting over or undoing, and leaves the table's order
-          // alone.
           <AllowanceField
-            key={fresh_starts}
             species={row.species}
             kg={@allowances.kg(row.species)}
             on.choose={@allowances.revise(row.species, value)}

@@ -1,19 +1,21 @@
 import browser
+import ./messages { Field }
 
 // A field for a whole number from `least` to `most`, which counts as it's typed. If it waited for
 // the field to be left, the press that left it would act on a page that the person hadn't seen.
 //
-// `is_refused` outlasts the refused text, or a message that it shows would go, and the page would
-// shift, under the press that leaves the field.
+// A refusal outlasts the refused text, or its message would go, and the page would shift, under the
+// press that leaves the field.
 pub view NumberField(
+  field: Field,
   number: Int,
   least: Int = 0,
   most: Int,
-  edit is_refused: Bool,
   on.choose: Int,
   ...input,
 ) {
   var typed: Int? = number
+  var is_typing = false
 
   // The number goes back to this while the field has none in it.
   var before_typing = number
@@ -30,6 +32,7 @@ pub view NumberField(
   fn show_number() {
     @typed = number
     @before_typing = number
+    @is_typing = false
   }
 
   // A number that's out of range stays in the field until it's entered, so that it can be
@@ -37,11 +40,20 @@ pub view NumberField(
   task follow_other_controls {
     restart on number
 
-    if (@typed else @before_typing).clamp(least, most) != number {
+    shown = @typed else @before_typing
+    meant = if @is_typing { shown.clamp(least, most) } else { shown }
+    if meant != number {
       show_number()
-      @is_refused = false
+      messages.clear_refusal(field)
       @was_set_elsewhere = true
     }
+  }
+
+  // Some browsers leave the focus here when a button is pressed, and the refused text with it.
+  task drop_refused_text {
+    run while not messages.is_refused(field)
+
+    if @typed is none { show_number() }
   }
 
   <input
@@ -49,7 +61,8 @@ pub view NumberField(
     value={edit @typed}
     aria-invalid={@typed is none}
     on.input={
-      @is_refused = @typed is none
+      @is_typing = true
+      if @typed is none { messages.refuse(field) } else { messages.clear_refusal(field) }
       on.choose(@typed else @before_typing)
     }
     on.change={if @typed is not none { show_number() }}

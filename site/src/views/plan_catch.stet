@@ -1,5 +1,5 @@
 import fields
-import extra/data_table { column }
+import extra/data_table { Query, column }
 import ../rules/money { sale_value }
 import ../rules/reckoning { Reckoning }
 import ../rules/species { Species }
@@ -19,6 +19,11 @@ fn row(reckoning: Reckoning, species: Species) -> Row {
   }
 }
 
+// The table's order lasts until the table goes, or a press is undone.
+var order = Query {}
+
+pub fn unsort() { @order = Query {} }
+
 // Each species' figures, with a bar under its name. The bars share one scale, in kilograms.
 pub view PlanCatch(reckoning: Reckoning) {
   live rows = Species.all.map(species => row(reckoning, species))
@@ -29,7 +34,10 @@ pub view PlanCatch(reckoning: Reckoning) {
     column("uncaught", "Left"),
     column("value_left", "Value left"),
   ]
-  live table = data_table.table(@rows, each => each.species.name, @columns)
+  live table =
+    data_table.table(@rows, each => each.species.name, @columns, @order, on.query: @order = value)
+
+  task start_unsorted { unsort() }
 
   <figure id="plan-catch">
     <figcaption>

@@ -23,4 +23,4 @@ label :global(input) { width: 100%; min-height: 44px; font-size: max(1rem, 16px)
 label small { min-height: 1lh; font-size: 0.72rem; }
 .thin.sailed small { font-weight: 600; color: var(--warning); }
 
-.danger { grid-column: 1 / -1; order: 1; color: var(--destructive); }
+.refusal { grid-column: 1 / -1; order: 1; margin: 0; }

@@ -2,6 +2,7 @@ import ../rules/mixture { Mixture }
 import ../rules/sailing_plan { SailingPlan, days_left }
 import ../rules/trips { Gear, Pair }
 import ../words
+import ./messages { Refusal }
 import ./number_field { NumberField }
 
 // The fields are grouped by gear, so that a phone shows a gear's days left above its keyboard.
@@ -32,25 +33,19 @@ pub view PlanDays(rates: [(Pair, Mixture)], edit plan: SailingPlan) {
 }
 
 view PairDays(pair: Pair, rate: Mixture, days: Int, most: Int, on.choose: Int) {
-  var is_refused = false
-
   <label class.thin={rate.is_thin()} class.sailed={days > 0}>
     <span>{pair.ground.label}</span>
     <NumberField
       aria-label="Days of {words.pair(pair)}"
       aria-describedby="trips-{pair.gear.name}-{pair.ground.name}"
+      field={:days(pair)}
       number={days}
       most={most}
-      is_refused={edit @is_refused}
       on.choose={on.choose(value)}
     />
     <small id="trips-{pair.gear.name}-{pair.ground.name}">
       if rate.trips == 0 { "No trips" } else if rate.is_thin() { "Too few trips" }
     </small>
   </label>
-  if @is_refused {
-    <p class="danger" role="alert">
-      "That number for {pair.ground.label} wasn't taken. Type whole days, such as 20."
-    </p>
-  }
+  <Refusal class="refusal" field={:days(pair)}/>
 }

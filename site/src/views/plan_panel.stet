@@ -18,7 +18,6 @@ pub view PlanPanel(
   edit leases: Leases,
   on.suggest: Suggestion,
 ) {
-  var suggestions_taken = 0
   live rates = by_pair(season.trips, way)
   live needs = needs_of(@plan, @rates)
   live reckoning = reckon(season, @needs, @leases.taken)
@@ -32,15 +31,7 @@ pub view PlanPanel(
         </p>
       </hgroup>
     </header>
-    <PlanSuggestions
-      season={season}
-      rates={@rates}
-      leases={@leases}
-      on.find={
-        on.suggest(value)
-        @suggestions_taken += 1
-      }
-    />
+    <PlanSuggestions season={season} rates={@rates} leases={@leases} on.find={on.suggest(value)}/>
     <div class="halves">
       <div>
         <p id="plan-gist">
@@ -52,8 +43,7 @@ pub view PlanPanel(
             <strong>{words.pounds(@reckoning.profit())}</strong>
           }
         </p>
-        // A suggestion sets every pair's days, so the key clears any refusal.
-        <PlanDays key={@suggestions_taken} rates={@rates} plan={edit @plan}/>
+        <PlanDays rates={@rates} plan={edit @plan}/>
       </div>
       if @plan == no_plan {
         <div class="empty" id="plan-invitation">

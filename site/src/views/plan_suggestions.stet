@@ -3,6 +3,7 @@ import ../rules/mixture { Mixture }
 import ../rules/season { Season }
 import ../rules/suggestion { Suggestion, suggest }
 import ../rules/trips { Pair }
+import ./messages { FailedSearch }
 
 pub view PlanSuggestions(
   season: Season,
@@ -10,28 +11,25 @@ pub view PlanSuggestions(
   leases: Leases,
   on.find: Suggestion,
 ) {
-  var regret: Text? = none
-
   task forget_old_search {
     restart on season.remaining, rates, leases
 
-    @regret = none
+    messages.clear_search()
   }
 
   fn search(kept: Leases?) {
     found = suggest(season, rates, kept) else {
-      even = if kept is none { ", even with leases" } else { "" }
-      @regret = "Found no days worth sailing at your depths and months{even}. Nothing was changed."
+      messages.fail_search(if kept is none { :for_plan_and_leases } else { :for_plan })
       return
     }
 
-    @regret = none
+    messages.clear_for_suggestion()
     on.find(found)
   }
 
   <div id="suggestions">
     <button on.click={search(leases)}>"Suggest a plan"</button>
     <button on.click={search(none)}>"Suggest a plan and leases"</button>
-    if @regret is some(regret) { <p class="warning" role="alert">{regret}</p> }
+    <FailedSearch/>
   </div>
 }

@@ -1,6 +1,5 @@
-// When each message about something that didn't work comes and goes.
 import test_tabs { BrowserTab, css, open_tab, role }
-import ./helpers { sample_plan, sample_plan_with_lease }
+import ../helpers { sample_plan, sample_plan_with_lease }
 
 with test_tabs
 
@@ -78,4 +77,12 @@ test "a search's message outlasts a change to the plan, but not a search that fi
   expect alerts(tab) == [no_days]
   tab.click("Suggest a plan and leases")
   expect alerts(tab) == []
+}
+
+// In some browsers a button doesn't take the focus, and nor does it when its click is only fired.
+test "refused text goes with its message, even from a field that keeps the focus" {
+  tab = open_tab("/?gear=seine")
+  tab.type("Days of Seine at Long Hole", "lots")
+  tab.fire_event("Start over", "click")
+  expect alerts(tab) == [] and tab.value("Days of Seine at Long Hole") == "0"
 }

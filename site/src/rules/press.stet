@@ -3,14 +3,7 @@ const wobble = 8.0
 
 // A pointer that's down. A mouse is dragging from the start. A finger or a pen may only be about to
 // scroll the page, so it isn't dragging until it has gone further sideways than up or down.
-pub type Press {
-  pub readonly pointer: Int,
-  x: F64,
-  y: F64,
-  pub readonly is_dragging: Bool,
-  // A finger that lands to stop the page gliding isn't a tap.
-  pub stopped_a_glide: Bool = false,
-}
+pub type Press { pub readonly pointer: Int, x: F64, y: F64, pub readonly is_dragging: Bool }
 
 pub fn Press.new(event: PointerEvent) -> Press {
   Press {

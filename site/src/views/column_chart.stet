@@ -2,12 +2,12 @@ import widgets/range_slider { Range }
 import ../rules/calendar
 import ../rules/drag { Drag }
 import ../rules/mixture { Mixture }
-import ../rules/press { Press }
 import ../rules/slices { heaviest, only }
 import ../rules/way { all_depths, all_months, band_meters }
 import ../words
 import ./marks { Stack }
-import ./slider_guard { SliderGuard, stops_a_glide }
+import ./pointer { follower }
+import ./sliders { RangeSlider }
 
 pub table Axis | title: Str      | everything: Range | step: Int   | low_label: Str    | high_label: Str {
   depth        | "Depth, metres" | all_depths        | band_meters | "Shallowest band" | "Deepest band"
@@ -24,39 +24,27 @@ fn Axis.describe(self, column: Int) -> Text {
 
 // Columns that can be brushed by dragging across them, or by the slider below them.
 pub view ColumnChart(axis: Axis, slices: [(Int, Mixture)], edit brush: Range) {
-  var drag: Drag? = none
-  var thumbs = @brush
+  // This is the latest press, and starts afresh as each one lands.
+  var drag = Drag { start: 0 }
+  live pointer = follower(
+    @brush,
+    on.land: @drag = Drag { start: column_under(value) },
+    on.move: sweep(value),
+    on.lift: release(),
+    on.give_back: @brush = value,
+  )
 
   fn column_under(event: PointerEvent) -> Int {
     slices[(event.x / event.width * F64(slices.size)).to_int_clamped(0, slices.size - 1)].0
   }
 
-  fn press(event: PointerEvent) {
-    is_second_finger = @drag is some(held) and held.press.pointer != event.id
-    if event.button != 0 or is_second_finger { return }
-    @drag = Drag { press: Press(event), start: column_under(event), before: @brush }
-  }
-
   fn sweep(event: PointerEvent) {
-    var held = @drag else return
-    if held.press.pointer != event.id { return }
-    held.press.follow(event)
-    @brush = held.move_to(column_under(event))
-    @drag = held
+    swept = if @pointer.is_dragging { @drag.move_to(column_under(event)) } else { none }
+    @brush = swept else @pointer.before
   }
 
-  fn release(event: PointerEvent) {
-    held = @drag else return
-    if held.press.pointer != event.id { return }
-    if not (held.has_moved or held.press.stopped_a_glide) {
-      @brush = held.after_click(axis.everything)
-    }
-
-    @drag = none
-  }
-
-  fn cancel() {
-    if @drag.take() is some(held) { @brush = held.before }
+  fn release() {
+    if not @drag.has_moved { @brush = @drag.after_click(@pointer.before, axis.everything) }
   }
 
   <figure class="by-{axis.name}" style.--columns={slices.size}>
@@ -65,14 +53,12 @@ pub view ColumnChart(axis: Axis, slices: [(Int, Mixture)], edit brush: Range) {
       class="plot"
       class.is-brushed={@brush != axis.everything}
       tabindex="-1"
-      on.pointerdown={press(event)}
-      on.touchstart={
-        if edit @drag is some(held) { held.press.stopped_a_glide = stops_a_glide(event.handle) }
-      }
-      on.pointermove={sweep(event)}
-      on.pointerup={release(event)}
-      on.pointercancel={cancel()}
-      on.keydown.escape={cancel()}
+      on.pointerdown={if event.button == 0 { @pointer.land(event) }}
+      on.touchstart={@pointer.touch(event.handle)}
+      on.pointermove={@pointer.move(event)}
+      on.pointerup={@pointer.lift(event)}
+      on.pointercancel={@pointer.cancel()}
+      on.keydown.escape={@pointer.cancel()}
     >
       for (column, mixture) in slices key column {
         description = "{axis.describe(column)}: {words.landings(mixture)}"
@@ -81,7 +67,7 @@ pub view ColumnChart(axis: Axis, slices: [(Int, Mixture)], edit brush: Range) {
           class.picked={@brush.low <= column <= @brush.high}
           role="img"
           aria-label={description}
-          data-tip={if @drag is none { description }}
+          data-tip={if not @pointer.is_down { description }}
         >
           <span
             class="bar"
@@ -96,17 +82,14 @@ pub view ColumnChart(axis: Axis, slices: [(Int, Mixture)], edit brush: Range) {
     <div class="ticks" aria-hidden="true">
       for (column, _) in slices key column { <span>{axis.tick(column)}</span> }
     </div>
-    <SliderGuard chosen={@brush} thumb={edit @thumbs} on.choose={@brush = value}>
-      <range_slider.Slider
-        class="thumbs"
-        aria-label={axis.title}
-        low_label={axis.low_label}
-        high_label={axis.high_label}
-        min={axis.everything.low}
-        max={axis.everything.high}
-        step={axis.step}
-        value={edit @thumbs}
-      />
-    </SliderGuard>
+    <RangeSlider
+      class="thumbs"
+      aria-label={axis.title}
+      low_label={axis.low_label}
+      high_label={axis.high_label}
+      whole={axis.everything}
+      step={axis.step}
+      chosen={edit @brush}
+    />
   </figure>
 }

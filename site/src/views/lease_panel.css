@@ -14,7 +14,7 @@ section :global(.by-hand) { display: flex; flex: 1; flex-direction: column; gap:
 
 .amount { display: grid; grid-template-columns: 1fr auto; gap: 0.1rem; margin: -0.7rem 0 0 3rem; }
 .slider { display: grid; grid-column: 1 / -1; }
-.slider input { width: 100%; margin: 0; accent-color: var(--species); }
+.slider :global(input) { width: 100%; margin: 0; accent-color: var(--species); }
 .refusal { grid-column: 1 / -1; margin: 0.2rem 0 0; }
 label { display: flex; align-items: center; gap: 0.45rem; margin: 0; }
 label :global(input) { width: 5.5rem; text-align: end; }

@@ -13,7 +13,7 @@ import ./lease_chart { LeaseChart }
 import ./lease_ladder { LeaseLadder }
 import ./messages { Refusal }
 import ./number_field { NumberField }
-import ./slider_guard { SliderGuard }
+import ./sliders { Slider }
 
 // Until a species is `chosen`, the panel shows the one that runs out.
 pub view LeasePanel(
@@ -107,18 +107,15 @@ view Obstacle(exhausted: [Species], shown: Species, on.choose: Species) {
 }
 
 view Amount(species: Species, kg: Kg, offer: Kg, on.choose: Int) {
-  var thumb: Int = kg
-
   <div class="amount species-{species.name}">
-    <SliderGuard class="slider" chosen={Int(kg)} thumb={edit @thumb} on.choose={on.choose(value)}>
-      <input
-        type="range"
-        aria-label="Lease of {species.name}"
-        max={offer}
-        step="100"
-        value={edit @thumb}
-      />
-    </SliderGuard>
+    <Slider
+      class="slider"
+      label="Lease of {species.name}"
+      chosen={kg}
+      max={offer}
+      step={100}
+      on.choose={on.choose(value)}
+    />
     <label>
       "Lease"
       <NumberField

@@ -165,7 +165,7 @@ fn grid(choices: Choices) -> Figures {
     (".tile .species", names),
     (".tile strong", values),
     (".tile.blank", blank),
-    (".tile.unsound strong", dashed),
+    (".tile.thin strong", dashed),
     (".tile[aria-pressed=true] strong", pressed),
     ("#advice", [advice.join(" ")]),
   ]

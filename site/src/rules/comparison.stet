@@ -1,3 +1,4 @@
+// The grid that compares every ground with every gear. star.stet picks the best of its tiles.
 import ./forecast { Forecast, forecast }
 import ./money { Pounds, more_fish_sells_for_no_less, total_sale_value }
 import ./season { Season }
@@ -5,14 +6,16 @@ import ./species { Species, Weights }
 import ./trips { Gear, Ground, Trip }
 import ./way { Way, is_brushed }
 
-// One ground fished with one gear. None stands for all of them, as the fleet has used them so far.
-pub data Pairing { ground: Ground?, gear: Gear? }
+// A tile's row and column. None stands for all grounds or all gear, as the fleet has used them so
+// far.
+pub data Cell { ground: Ground?, gear: Gear? }
 
-pub const rows: List<Ground?> = [none] + Ground.all.map(ground => some(ground))
+const rows: List<Ground?> = [none] + Ground.all.map(ground => some(ground))
 pub const columns: List<Gear?> = [none] + Gear.all.map(gear => some(gear))
+const cells: List<Cell> = rows.flat_map(ground => columns.map(gear => Cell { ground, gear }))
 
-// The pairing takes the place of the way's grounds and gear, and keeps its depths and months.
-pub fn Pairing.applied_to(self, way: Way) -> Way {
+// The cell takes the place of the way's grounds and gear, and keeps its depths and months.
+pub fn Cell.applied_to(self, way: Way) -> Way {
   claim every trip: Trip {
     is_brushed(result, trip)
       == ((@ground is none or @ground == trip.ground)
@@ -28,117 +31,69 @@ pub fn Pairing.applied_to(self, way: Way) -> Way {
   }
 }
 
-pub data Outcome { pairing: Pairing, outlook: Forecast, uncaught_value: Pounds, is_sound: Bool }
+// A tile counts if it has a catch, and five trips to go by.
+pub data Tile { cell: Cell, outlook: Forecast, uncaught_value: Pounds, counts: Bool }
 
-// A tile has its own pairing's forecast, and values what that leaves. It counts if it has five
-// trips to go by.
-spec fn is_right(tile: Outcome, season: Season, way: Way, leased: Weights) -> Bool {
-  tile.outlook == forecast(season, tile.pairing.applied_to(way), leased: leased)
+// A tile with no catch is blank, however many trips it has.
+pub fn Tile.has_too_few_trips(self) -> Bool { @outlook.projection is not none and not @counts }
+
+pub spec fn would_land_fish(tile: Tile) -> Bool {
+  tile.outlook.projection is some(projection)
+    and any species: Species { projection.caught.kg(species) > 0 }
+}
+
+// `available_value` is that of all the fish that's left to catch, with the leases.
+pub type Comparison { pub readonly tiles: List<Tile>, pub readonly available_value: Pounds }
+  claim every tile in @tiles { leaves_part_of(tile, @available_value) }
+
+// No tile leaves more than there is, and one that would land nothing leaves all of it.
+pub spec fn leaves_part_of(tile: Tile, available_value: Pounds) -> Bool {
+  tile.uncaught_value <= available_value
+    and (would_land_fish(tile) or tile.uncaught_value == available_value)
+}
+
+// A tile has its own cell's forecast, and values what that leaves.
+spec fn is_right(tile: Tile, season: Season, way: Way, leased: Weights) -> Bool {
+  tile.outlook == forecast(season, tile.cell.applied_to(way), leased: leased)
     and if tile.outlook.projection is some(projection) {
       total_sale_value(projection.uncaught) returns _
         and tile.uncaught_value == total_sale_value(projection.uncaught)
-        and tile.is_sound == (tile.outlook.mixture.trips >= 5)
+        and tile.counts == (tile.outlook.mixture.trips >= 5)
         and every species: Species {
           projection.caught.kg(species) + projection.uncaught.kg(species)
             == season.remaining.kg(species) + leased.kg(species)
         }
     } else {
-      not tile.is_sound
+      not tile.counts
     }
 }
 
-// Forecasts every pairing, row by row.
-pub fn compare(season: Season, way: Way, leased: Weights) -> List<Outcome> {
+// Forecasts every cell, row by row.
+pub fn compare(season: Season, way: Way, leased: Weights) -> Comparison {
   claim every ground: Ground? {
     every gear: Gear? {
-      any tile in result { tile.pairing == Pairing { ground, gear } }
+      any tile in result.tiles { tile.cell == Cell { ground, gear } }
     }
   }
 
-  claim every tile in result { is_right(tile, season, way, leased) }
+  claim every tile in result.tiles { is_right(tile, season, way, leased) }
 
-  rows.flat_map(ground => columns.map(gear => outcome(season, way, leased, Pairing {
-    ground,
-    gear,
-  })))
-}
-
-fn outcome(season: Season, way: Way, leased: Weights, pairing: Pairing) -> Outcome {
-  claim result.pairing == pairing and is_right(result, season, way, leased)
-
-  outlook = forecast(season, pairing.applied_to(way), leased: leased)
-  uncaught = outlook.projection?.uncaught else season.remaining.plus(leased)
-  is_sound = outlook.projection is not none and not outlook.mixture.is_thin()
-  Outcome { pairing, outlook, uncaught_value: total_sale_value(uncaught), is_sound }
-}
-
-// A tile needs enough trips to go by, and some fish to land before its boats stop.
-fn Outcome.can_be_starred(self) -> Bool {
-  @is_sound and @outlook.projection is some(projection) and not projection.caught.is_empty()
-}
-
-// The pairing that leaves least uncaught, out of those that can be starred.
-pub fn least_wasteful(outcomes: [Outcome]) -> Outcome? {
-  claim (result is none) == not outcomes.any(each => each.can_be_starred())
-  claim if result is some(best) {
-    best.can_be_starred() and outcomes.has(best) and every other in outcomes {
-      if other.can_be_starred() { best.uncaught_value <= other.uncaught_value }
-    }
-  }
-
-  outcomes.filter(each => each.can_be_starred()).min_by(each => each.uncaught_value)
-}
-
-// No tile that counts leaves less than the starred one, even among those that would land nothing.
-pub proof fn the_star_leaves_the_least(season: Season, way: Way, leased: Weights) {
-  spec tiles = compare(season, way, leased)
-  claim if least_wasteful(tiles) is some(best) {
-    best.is_sound and every other in tiles {
-      if other.is_sound { best.uncaught_value <= other.uncaught_value }
-    }
-  }
-
-  if least_wasteful(tiles) is some(best) {
-    prove every other in tiles {
-      if other.is_sound and not has_a_catch_ahead(other) {
-        best.uncaught_value <= other.uncaught_value
-      }
-    } by {
-      if other.is_sound and not has_a_catch_ahead(other) {
-        landing_nothing_leaves_the_most(other, best, season, way, leased)
-      }
-    }
+  Comparison {
+    tiles: cells.map(cell => tile_at(cell, season, way, leased)),
+    available_value: total_sale_value(season.remaining.plus(leased)),
   }
 }
 
-proof fn landing_nothing_leaves_the_most(
-  idle: Outcome,
-  other: Outcome,
-  season: Season,
-  way: Way,
-  leased: Weights,
-) {
-  require is_right(idle, season, way, leased) and is_right(other, season, way, leased)
-  require idle.is_sound and other.is_sound and not has_a_catch_ahead(idle)
-  claim other.uncaught_value <= idle.uncaught_value
-
-  // The idle tile leaves every kilogram that there is, and no other can leave more of any species.
-  if other.outlook.projection is some(less) and idle.outlook.projection is some(all) {
-    more_fish_sells_for_no_less(less.uncaught, all.uncaught)
+fn tile_at(cell: Cell, season: Season, way: Way, leased: Weights) -> Tile {
+  claim result.cell == cell and is_right(result, season, way, leased)
+  claim if total_sale_value(season.remaining.plus(leased)) returns value {
+    leaves_part_of(result, value)
   }
-}
 
-// Whatever the books, the brush and the leases, the star never sends the boats to land nothing, and
-// is only missing if no tile that counts would land anything.
-pub proof fn the_star_is_for_landing_fish(season: Season, way: Way, leased: Weights) {
-  spec tiles = compare(season, way, leased)
-  claim match least_wasteful(tiles) {
-    some(best) => has_a_catch_ahead(best)
-    none => every tile in tiles { not (tile.is_sound and has_a_catch_ahead(tile)) }
-  }
-}
-
-spec fn has_a_catch_ahead(tile: Outcome) -> Bool {
-  tile.outlook.projection is some(projection)
-    and any species: Species { projection.caught.kg(species) > 0 }
+  outlook = forecast(season, cell.applied_to(way), leased: leased)
+  available = season.remaining.plus(leased)
+  uncaught = outlook.projection?.uncaught else available
+  proof more_fish_sells_for_no_less(uncaught, available)
+  counts = outlook.projection is not none and not outlook.mixture.is_thin()
+  Tile { cell, outlook, uncaught_value: total_sale_value(uncaught), counts }
 }

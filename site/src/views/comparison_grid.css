@@ -19,8 +19,8 @@ button.tile:hover { border-color: var(--foreground); }
 .species { display: flex; align-items: center; gap: 0.3rem; font-size: 0.72rem; }
 .species :global(.fish) { display: none; width: 1.6rem; }
 
-.unsound { background: none; border: 1px dashed var(--input); }
-.unsound strong { font-weight: 400; }
+.thin { background: none; border: 1px dashed var(--input); }
+.thin strong { font-weight: 400; }
 .blank { place-content: center; padding: 0; font-size: 0.72rem; color: var(--muted-foreground); border-color: var(--rule); }
 
 #advice { margin: 0; }

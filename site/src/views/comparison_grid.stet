@@ -1,15 +1,14 @@
-import ../rules/comparison { Outcome, Pairing, compare, least_wasteful }
-import ../rules/money { total_sale_value }
+import ../rules/comparison { Cell, Tile, compare }
 import ../rules/season { Season }
 import ../rules/species { Weights }
+import ../rules/star { star_of }
 import ../rules/way { Way }
 import ../words
 import ./fish { Fish }
 
 pub view ComparisonGrid(season: Season, leased: Weights, edit way: Way) {
-  live outcomes = compare(season, @way, leased)
-  live best = least_wasteful(@outcomes)
-  live available_value = total_sale_value(season.remaining.plus(leased))
+  live grid = compare(season, @way, leased)
+  live star = star_of(@grid)
 
   <section class="panel" id="comparison" aria-label="Grounds and gear compared">
     <header class="heading">
@@ -25,54 +24,51 @@ pub view ComparisonGrid(season: Season, leased: Weights, edit way: Way) {
       for at, gear in comparison.columns key at {
         <span class="gear">{gear?.label else "All gear"}</span>
       }
-      for at, outcome in @outcomes key at {
-        pairing = outcome.pairing
-        if pairing.gear is none {
-          <span class="ground">{pairing.ground?.label else "All grounds"}</span>
+      for at, tile in @grid.tiles key at {
+        cell = tile.cell
+        if cell.gear is none {
+          <span class="ground">{cell.ground?.label else "All grounds"}</span>
         }
-        <Tile
-          outcome={outcome}
-          available_value={@available_value}
-          is_best={pairing == @best?.pairing}
-          is_picked={pairing.applied_to(@way) == @way}
-          on.pick={@way = pairing.applied_to(@way)}
+        <TileButton
+          tile={tile}
+          available_value={@grid.available_value}
+          is_starred={@star is :on(best) and best.cell == cell}
+          is_picked={cell.applied_to(@way) == @way}
+          on.pick={@way = cell.applied_to(@way)}
         />
       }
     </div>
     <p id="advice">
-      if @best is some(best) {
-        <strong>"★ {name(best.pairing)}"</strong>
-        " leaves the least uncaught: {words.pounds(best.uncaught_value)}. "
-      } else if @outcomes.any(each => each.is_sound) {
-        "None of the tiles that count would land any more fish. "
+      match @star {
+        :on(best) => {
+          <strong>"★ {name(best.cell)}"</strong>
+          " leaves the least uncaught: {words.pounds(best.uncaught_value)}. "
+        }
+        :none_would_land_fish => "None of the tiles that count would land any more fish. "
+        :no_tile_counts => {}
       }
-      if @outcomes.any(each => each.outlook.projection is not none and not each.is_sound) {
+      if @grid.tiles.any(tile => tile.has_too_few_trips()) {
         <span class="muted">"Dashed tiles don't count, since they have too few trips."</span>
       }
     </p>
   </section>
 }
 
-fn name(pairing: Pairing) -> Text {
-  gear = pairing.gear?.label else "All gear"
-  if pairing.ground is some(ground) {
-    "{gear} at {ground.label}"
-  } else {
-    "{gear} across all grounds"
-  }
+fn name(cell: Cell) -> Text {
+  gear = cell.gear?.label else "All gear"
+  if cell.ground is some(ground) { "{gear} at {ground.label}" } else { "{gear} across all grounds" }
 }
 
-view Tile(outcome: Outcome, available_value: Int, is_best: Bool, is_picked: Bool, on.pick) {
-  if outcome.outlook.projection is some(projection) {
-    result =
-      "{words.headline(projection.exhausted)}, leaving {words.pounds(outcome.uncaught_value)}"
+view TileButton(tile: Tile, available_value: Int, is_starred: Bool, is_picked: Bool, on.pick) {
+  if tile.outlook.projection is some(projection) {
+    result = "{words.headline(projection.exhausted)}, leaving {words.pounds(tile.uncaught_value)}"
     first = projection.exhausted.first()
     <button
       class="plain tile species-{first?.name else "none"}"
-      class.unsound={not outcome.is_sound}
-      aria-label="{name(outcome.pairing)}: {result}"
+      class.thin={tile.has_too_few_trips()}
+      aria-label="{name(tile.cell)}: {result}"
       aria-pressed={is_picked}
-      data-tip="{result}. From {words.count(outcome.outlook.mixture.trips, "trip")}."
+      data-tip="{result}. From {words.count(tile.outlook.mixture.trips, "trip")}."
       on.click={on.pick()}
     >
       <span class="species">
@@ -84,16 +80,13 @@ view Tile(outcome: Outcome, available_value: Int, is_best: Bool, is_picked: Bool
         }
       </span>
       <strong>
-        "{words.thousands_of_pounds(outcome.uncaught_value)}{if is_best { " ★" } else { "" }}"
+        "{words.thousands_of_pounds(tile.uncaught_value)}{if is_starred { " ★" } else { "" }}"
       </strong>
-      <i
-        class="hatched"
-        style.width="{words.percent(outcome.uncaught_value, available_value)}%"
-      ></i>
+      <i class="hatched" style.width="{words.percent(tile.uncaught_value, available_value)}%"></i>
     </button>
   } else {
     <span class="tile blank">
-      if outcome.outlook.mixture.trips == 0 { "No trips" } else { "No catch" }
+      if tile.outlook.mixture.trips == 0 { "No trips" } else { "No catch" }
     </span>
   }
 }

@@ -37,10 +37,10 @@ test "a tile brushes its ground and gear, in place of those that were picked" {
   expect tab.attribute(css(".tile[aria-pressed=true] .hatched"), "style") == "width: 14.68%;"
 }
 
-test "the tiles follow the months, and mark the pairings that have too few trips" {
+test "the tiles follow the months, and mark those that have too few trips" {
   tab = open_tab("/")
   tab.type("Last month", "1")
-  expect tab.count(css(".tile.unsound")) == 20
+  expect tab.count(css(".tile.thin")) == 20
   expect tab.count(css(".tile.blank")) == 3
   expect tab.has_text(css("#advice"), "All gear at Long Hole leaves the least uncaught: £418,355.")
   tab.click(css(".tile strong", text: "£418k ★"))
@@ -89,7 +89,7 @@ test "four trips are too few for a tile and for its field in the plan, and five 
     ("Otter trawl at Fair Bank", "#trips-otter_trawl-fair_bank", 5, 0),
   )
   tile = ".tile[aria-label^='{name}:'][data-tip$='From {trips} trips.']"
-  expect tab.count(css(tile)) == 1 and tab.count(css("{tile}.unsound")) == marks
+  expect tab.count(css(tile)) == 1 and tab.count(css("{tile}.thin")) == marks
   expect tab.count(css(field), showing: "Too few trips") == marks
-  expect tab.count(css(".tile.unsound")) == 7 and tab.count(css("#plan .thin")) == 7
+  expect tab.count(css(".tile.thin")) == 7 and tab.count(css("#plan .thin")) == 7
 }

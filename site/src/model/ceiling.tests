@@ -13,7 +13,7 @@ import ./plain { Choices, day_costs }
 type Rate = List<F64>
 
 // For each gear, the rates of its grounds that have five trips.
-fn sound_rates(choices: Choices) -> List<List<Rate>> {
+fn usable_rates(choices: Choices) -> List<List<Rate>> {
   near = plain.picked(books.trips, Choices { depths: choices.depths, months: choices.months })
   Gear.all.map(gear => Ground.all.filter_map(ground => {
     trips = plain.pair_trips(near, choices, ground, gear)
@@ -80,7 +80,7 @@ fn at_rents(
 // Looks for rents that bring the ceiling down to `goal`, by the ellipsoid method. A slip in that
 // could only leave the ceiling too high, and so fail a test.
 pub fn ceiling(choices: Choices, may_lease: Bool, goal: F64) -> F64 {
-  rates = sound_rates(choices)
+  rates = usable_rates(choices)
   var rents = [0.0; 6], shape = [[0.0; 6]; 6], lowest = at_rents(rents, rates, choices, may_lease).0
   for at in 0..6 { shape[at][at] = 10_000.0 * 10_000.0 }
   for _ in 0..2000 {
@@ -120,7 +120,7 @@ fn products(one: [F64], other: [F64]) -> F64 {
 
 // With no rents, the ceiling is 0 only if no ground pays for any gear's day.
 pub fn is_any_day_worth_sailing(choices: Choices) -> Bool {
-  at_rents([0.0; 6], sound_rates(choices), choices, true).0 > 6.0
+  at_rents([0.0; 6], usable_rates(choices), choices, true).0 > 6.0
 }
 
 // The best plans that are known for the plain address clear these, without leases and with them.

@@ -1,13 +1,14 @@
 import random
 import widgets/range_slider { Range }
 import ../rules/allowances { Allowances }
+import ../rules/judge { Suggestion }
 import ../rules/leases { Leases, no_leases }
 import ../rules/made_up { books, on_offer }
 import ../rules/samples { trip }
 import ../rules/season { Season }
 import ../rules/slices { by_pair }
 import ../rules/species { Species, Weights }
-import ../rules/suggestion { Suggestion, suggest }
+import ../rules/suggestion { suggest }
 import ../rules/trips { Gear, Trip, pairs }
 import ../rules/way { Way }
 import ./ceiling { ceiling, is_any_day_worth_sailing }

@@ -1,6 +1,4 @@
-import widgets/range_slider { Range }
 import ./leases { no_leases }
-import ./made_up { books }
 import ./samples { trip }
 import ./slices { by_pair }
 import ./way { Way }
@@ -37,21 +35,4 @@ test "days are worth sailing if they clear anything, even less than the leases t
   (left, kept) = (Weights { cod: 99_000 }, Leases(Weights { hake: 50_000 }))
   expect suggested(Weights { cod: 265 }, 5, left, kept)?.profit == 178 - 85_000
   expect suggested(Weights { cod: 264 }, 5, left, kept) is none
-}
-
-test "a plan that would be cut short, or that uses a thin pair, is never suggested" {
-  var plan = no_plan
-  plan.choose(seine, 100)
-  expect judge(plan, books, by_pair(books.trips, Way {}), no_leases) is not none
-  expect judge(
-    plan,
-    books,
-    by_pair(books.trips, Way {
-      months: Range { low: 1, high: 1 },
-      depths: Range { low: 60, high: 60 },
-    }),
-    no_leases,
-  ) is none
-  plan.choose(Pair { ground: :the_ridges, gear: :otter_trawl }, 240)
-  expect judge(plan, books, by_pair(books.trips, Way {}), each(none, some(no_leases))) is none
 }

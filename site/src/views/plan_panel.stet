@@ -1,10 +1,10 @@
 import icons { Icon }
+import ../rules/judge { Suggestion }
 import ../rules/leases { Leases }
 import ../rules/reckoning { needs_of, reckon }
 import ../rules/sailing_plan { SailingPlan, no_plan }
 import ../rules/season { Season }
 import ../rules/slices { by_pair }
-import ../rules/suggestion { Suggestion }
 import ../rules/way { Way }
 import ../words
 import ./plan_days { PlanDays }

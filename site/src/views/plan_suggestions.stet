@@ -1,7 +1,8 @@
+import ../rules/judge { Suggestion }
 import ../rules/leases { Leases }
 import ../rules/mixture { Mixture }
 import ../rules/season { Season }
-import ../rules/suggestion { Suggestion, suggest }
+import ../rules/suggestion { suggest }
 import ../rules/trips { Pair }
 import ./messages { FailedSearch }
 

@@ -7,14 +7,14 @@ import ../rules/made_up { books, on_offer }
 import ../rules/species { Species }
 import ../rules/trips { Gear, Ground }
 import ./made_up_year { gear_days_left, own }
-import ./plain { Choices, day_costs }
+import ./plain { PlainChoices, day_costs }
 
 // The kilograms of each species in a day.
 type Rate = List<F64>
 
 // For each gear, the rates of its grounds that have five trips.
-fn usable_rates(choices: Choices) -> List<List<Rate>> {
-  near = plain.picked(books.trips, Choices { depths: choices.depths, months: choices.months })
+fn usable_rates(choices: PlainChoices) -> List<List<Rate>> {
+  near = plain.picked(books.trips, PlainChoices { depths: choices.depths, months: choices.months })
   Gear.all.map(gear => Ground.all.filter_map(ground => {
     trips = plain.pair_trips(near, choices, ground, gear)
     if trips.size < 5 { return none }
@@ -37,7 +37,7 @@ fn daily(rate: Rate, gear: Int, rents: [F64]) -> F64 {
 fn at_rents(
   rents: [F64],
   rates: [List<Rate>],
-  choices: Choices,
+  choices: PlainChoices,
   may_lease: Bool,
 ) -> (F64, [F64; 6]) {
   // Rounding can add £6.
@@ -79,7 +79,7 @@ fn at_rents(
 
 // Looks for rents that bring the ceiling down to `goal`, by the ellipsoid method. A slip in that
 // could only leave the ceiling too high, and so fail a test.
-pub fn ceiling(choices: Choices, may_lease: Bool, goal: F64) -> F64 {
+pub fn ceiling(choices: PlainChoices, may_lease: Bool, goal: F64) -> F64 {
   rates = usable_rates(choices)
   var rents = [0.0; 6], shape = [[0.0; 6]; 6], lowest = at_rents(rents, rates, choices, may_lease).0
   for at in 0..6 { shape[at][at] = 10_000.0 * 10_000.0 }
@@ -119,11 +119,11 @@ fn products(one: [F64], other: [F64]) -> F64 {
 }
 
 // With no rents, the ceiling is 0 only if no ground pays for any gear's day.
-pub fn is_any_day_worth_sailing(choices: Choices) -> Bool {
+pub fn is_any_day_worth_sailing(choices: PlainChoices) -> Bool {
   at_rents([0.0; 6], usable_rates(choices), choices, true).0 > 6.0
 }
 
 // The best plans that are known for the plain address clear these, without leases and with them.
 // The ceiling is a little above each.
-expect 670_541.0 <= ceiling(Choices {}, false, 0.0) < 673_000.0
-expect 805_318.0 <= ceiling(Choices {}, true, 0.0) < 806_000.0
+expect 670_541.0 <= ceiling(PlainChoices {}, false, 0.0) < 673_000.0
+expect 805_318.0 <= ceiling(PlainChoices {}, true, 0.0) < 806_000.0

@@ -2,15 +2,15 @@
 import ../rules/made_up { books, on_offer }
 import ../rules/species { Species, Weights }
 import ../rules/trips { Gear, Ground, Trip }
-import ./made_up_year { Tile, allowance, brushed, day_of, days_left, own, stop_with, tiles }
-import ./plain { Choices, Stop, cost, weight, worth }
+import ./made_up_year { PlainTile, allowance, brushed, day_of, days_left, own, stop_with, tiles }
+import ./plain { PlainChoices, Stop, cost, weight, worth }
 import ./steps { obstacles, on_slider, ready_made, with_one }
 import ./wording { headline, kilograms, money, so_many, thousands, tonnes }
 
 // The texts of all that a selector matches.
 pub type Figures = List<(Text, List<Text>)>
 
-pub fn figures(choices: Choices) -> Figures {
+pub fn figures(choices: PlainChoices) -> Figures {
   var all = charts(choices) + grid(choices) + tables(choices)
   if stop_with(choices, choices.leased) is some(stop) {
     all += verdict(choices, stop) + leasing(choices) + ladder(choices)
@@ -22,26 +22,26 @@ pub fn figures(choices: Choices) -> Figures {
   all
 }
 
-pub fn at_ground(choices: Choices, ground: Ground) -> List<Trip> {
-  brushed(Choices { ..choices, grounds: [ground] })
+pub fn at_ground(choices: PlainChoices, ground: Ground) -> List<Trip> {
+  brushed(PlainChoices { ..choices, grounds: [ground] })
 }
 
-pub fn with_gear(choices: Choices, gear: Gear) -> List<Trip> {
-  brushed(Choices { ..choices, gears: [gear] })
+pub fn with_gear(choices: PlainChoices, gear: Gear) -> List<Trip> {
+  brushed(PlainChoices { ..choices, gears: [gear] })
 }
 
-pub fn by_band(choices: Choices) -> List<List<Trip>> {
-  List.filled_by(12, band => brushed(Choices {
+pub fn by_band(choices: PlainChoices) -> List<List<Trip>> {
+  List.filled_by(12, band => brushed(PlainChoices {
     ..copy choices,
     depths: (band * 20, band * 20 + 19),
   }))
 }
 
-pub fn by_month(choices: Choices) -> List<List<Trip>> {
-  List.filled_by(8, at => brushed(Choices { ..copy choices, months: (at + 1, at + 1) }))
+pub fn by_month(choices: PlainChoices) -> List<List<Trip>> {
+  List.filled_by(8, at => brushed(PlainChoices { ..copy choices, months: (at + 1, at + 1) }))
 }
 
-fn charts(choices: Choices) -> Figures {
+fn charts(choices: PlainChoices) -> Figures {
   [
     ("#grounds small", Ground.all.map(ground => "{tonnes(at_ground(choices, ground))} t")),
     ("#gears small", Gear.all.map(gear => "{tonnes(with_gear(choices, gear))} t")),
@@ -54,7 +54,7 @@ pub fn only_if(is_shown: Bool, text: Str) -> List<Text> {
   if is_shown { [text] } else { [] }
 }
 
-fn verdict(choices: Choices, stop: Stop) -> Figures {
+fn verdict(choices: PlainChoices, stop: Stop) -> Figures {
   trips = brushed(choices)
   empty = trips.count(trip => weight(trip.landed) == 0)
   including = if empty == 0 {
@@ -120,12 +120,12 @@ fn nothing_to_project(trips: [Trip]) -> Figures {
   ]
 }
 
-pub fn tile_name(tile: Tile) -> Text {
+pub fn tile_name(tile: PlainTile) -> Text {
   place = if tile.ground is some(ground) { "at {ground.label}" } else { "across all grounds" }
   "{tile.gear?.label else "All gear"} {place}"
 }
 
-fn grid(choices: Choices) -> Figures {
+fn grid(choices: PlainChoices) -> Figures {
   all = tiles(choices)
   best = all
     .filter(tile => tile.counts() and tile.stop?.caught != Weights {})
@@ -174,7 +174,7 @@ fn grid(choices: Choices) -> Figures {
 pub data Unlocked { leased: Weights, stop: Stop, days: Int, kg: Int, pounds: Int }
 
 // The brushed trips have to have caught something.
-pub fn unlocked(choices: Choices, leased: Weights) -> Unlocked {
+pub fn unlocked(choices: PlainChoices, leased: Weights) -> Unlocked {
   before = stop_with(choices, Weights {}) else panic("there's no catch")
   stop = stop_with(choices, leased) else panic("there's no catch")
   Unlocked {
@@ -187,7 +187,7 @@ pub fn unlocked(choices: Choices, leased: Weights) -> Unlocked {
 }
 
 // The species on the slider, and what none of it, the useful part and the whole offer would unlock.
-pub fn slider(choices: Choices) -> (Species, Unlocked, Unlocked, Unlocked) {
+pub fn slider(choices: PlainChoices) -> (Species, Unlocked, Unlocked, Unlocked) {
   species = on_slider(choices) else panic("there's no catch")
   whole = with_one(choices.leased, species, on_offer.kg(species))
   useful_kg = plain.usable(brushed(choices), own(choices), whole, days_left).kg(species)
@@ -199,7 +199,7 @@ pub fn slider(choices: Choices) -> (Species, Unlocked, Unlocked, Unlocked) {
   )
 }
 
-fn leasing(choices: Choices) -> Figures {
+fn leasing(choices: PlainChoices) -> Figures {
   (species, _, useful, whole) = slider(choices)
   price = (F64(species.lease_pence) / 100.0).to_fixed(2)
   stops = if whole.stop.run_out.size == 1 { "stops" } else { "stop" }
@@ -249,7 +249,7 @@ fn leasing(choices: Choices) -> Figures {
 
 const no_use_leasing = "No lease would add to this year's catch."
 
-fn hint(choices: Choices, suggested: Weights?) -> Text {
+fn hint(choices: PlainChoices, suggested: Weights?) -> Text {
   if choices.leased != Weights {} {
     deal = unlocked(choices, choices.leased)
     return "Your leases cost {money(cost(deal.leased))}, and unlock {money(deal.pounds)} of fish."
@@ -266,7 +266,7 @@ fn outcome(deal: Unlocked) -> Text {
 
 fn terms(deal: Unlocked) -> Text { "Lease {wording.leases(deal.leased)}" }
 
-fn ladder(choices: Choices) -> Figures {
+fn ladder(choices: PlainChoices) -> Figures {
   rungs = ready_made(choices).map(leased => unlocked(choices, leased))
   [
     ("#hint p", [hint(choices, rungs.first()?.leased)]),
@@ -281,7 +281,7 @@ fn ladder(choices: Choices) -> Figures {
   ]
 }
 
-fn account(choices: Choices, species: Species) -> List<Text> {
+fn account(choices: PlainChoices, species: Species) -> List<Text> {
   (left, leased) = (own(choices).kg(species), choices.leased.kg(species))
   caught = stop_with(choices, choices.leased)?.caught.kg(species) else 0
   var cell = allowance(choices, species).with_commas()
@@ -317,7 +317,7 @@ fn log_entry(trip: Trip) -> List<Text> {
   details + Species.all.map(species => trip.landed.kg(species).with_commas())
 }
 
-fn tables(choices: Choices) -> Figures {
+fn tables(choices: PlainChoices) -> Figures {
   latest = brushed(choices).reversed()
   [
     ("#ledger tbody td", Species.all.flat_map(species => account(choices, species))),
@@ -326,7 +326,7 @@ fn tables(choices: Choices) -> Figures {
   ]
 }
 
-fn chips(choices: Choices) -> List<Text> {
+fn chips(choices: PlainChoices) -> List<Text> {
   (first, last) = (wording.months[choices.months.0 - 1], wording.months[choices.months.1 - 1])
   var all = only_if(choices.planned.sum() > 0, "{so_many(choices.planned.sum(), "day")} planned")
   for at, species in Species.all {

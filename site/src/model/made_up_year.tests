@@ -3,20 +3,20 @@ import time
 import ../rules/made_up { books }
 import ../rules/species { Species, Weights }
 import ../rules/trips { Gear, Ground, Trip }
-import ./plain { Choices, Stop }
+import ./plain { PlainChoices, Stop }
 
-pub fn allowance(choices: Choices, species: Species) -> Int {
+pub fn allowance(choices: PlainChoices, species: Species) -> Int {
   choices.revised[Int(species)] else books.allowance.kg(species)
 }
 
 const all_landed = Weights.by(species => plain.landed(books.trips, species))
 
-pub fn own(choices: Choices) -> Weights {
+pub fn own(choices: PlainChoices) -> Weights {
   Weights.by(species => allowance(choices, species) - all_landed.kg(species))
 }
 
 // What comes of typing an allowance. The books can't be overdrawn, so 0 isn't the lowest.
-pub fn revising(before: Choices, species: Species, typed: Int) -> Choices {
+pub fn revising(before: PlainChoices, species: Species, typed: Int) -> PlainChoices {
   original = books.allowance.kg(species)
   kg = max(min(typed, original + original), all_landed.kg(species))
   var choices = before
@@ -27,11 +27,11 @@ pub fn revising(before: Choices, species: Species, typed: Int) -> Choices {
 pub const days_left = plain.days_left(books.trips)
 
 pub const gear_days_left: List<Int> =
-  Gear.all.map(gear => plain.days_left(plain.picked(books.trips, Choices { gears: [gear] })))
+  Gear.all.map(gear => plain.days_left(plain.picked(books.trips, PlainChoices { gears: [gear] })))
 
-pub fn brushed(choices: Choices) -> List<Trip> { plain.picked(books.trips, choices) }
+pub fn brushed(choices: PlainChoices) -> List<Trip> { plain.picked(books.trips, choices) }
 
-pub fn stop_with(choices: Choices, leased: Weights) -> Stop? {
+pub fn stop_with(choices: PlainChoices, leased: Weights) -> Stop? {
   plain.stop(brushed(choices), own(choices), leased, days_left)
 }
 
@@ -48,13 +48,13 @@ pub fn date_of(stop: Stop) -> time.Date {
   time.Date.parse("2027-01-01")?.plus_days(day_of(stop)) else panic("that's a date")
 }
 
-pub data Tile { ground: Ground?, gear: Gear?, choices: Choices, trips: Int, stop: Stop? }
+pub data PlainTile { ground: Ground?, gear: Gear?, choices: PlainChoices, trips: Int, stop: Stop? }
 
-pub fn tile(choices: Choices, ground: Ground?, gear: Gear?) -> Tile {
-  var paired = Choices { ..choices, grounds: [], gears: [] }
+pub fn tile(choices: PlainChoices, ground: Ground?, gear: Gear?) -> PlainTile {
+  var paired = PlainChoices { ..choices, grounds: [], gears: [] }
   if ground is some(picked) { paired.grounds.push(picked) }
   if gear is some(picked) { paired.gears.push(picked) }
-  Tile {
+  PlainTile {
     ground,
     gear,
     choices: paired,
@@ -63,8 +63,8 @@ pub fn tile(choices: Choices, ground: Ground?, gear: Gear?) -> Tile {
   }
 }
 
-pub fn tiles(choices: Choices) -> List<Tile> {
-  var all = List<Tile>()
+pub fn tiles(choices: PlainChoices) -> List<PlainTile> {
+  var all = List<PlainTile>()
   for row in 0..7 {
     for column in 0..5 {
       all.push(tile(choices, Ground.all.get(row - 1), Gear.all.get(column - 1)))
@@ -74,4 +74,4 @@ pub fn tiles(choices: Choices) -> List<Tile> {
   all
 }
 
-pub fn Tile.counts(self) -> Bool { @trips >= 5 and @stop is not none }
+pub fn PlainTile.counts(self) -> Bool { @trips >= 5 and @stop is not none }

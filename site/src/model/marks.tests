@@ -5,14 +5,14 @@ import ../rules/species { Species, Weights }
 import ../rules/trips { Gear, Ground, Trip }
 import ./figures { at_ground, by_band, by_month, slider, tile_name, unlocked, with_gear }
 import ./made_up_year { allowance, day_of, first_day, own, stop_with, tiles }
-import ./plain { Choices, Stop, cost, in_pounds, landed, worth }
+import ./plain { PlainChoices, Stop, cost, in_pounds, landed, worth }
 import ./steps { tile_selector }
 import ./wording { total_kg }
 
 // A selector, one of its element's attributes, and that attribute's value.
 pub type Marks = List<(Text, Text, Text)>
 
-pub fn marks(choices: Choices) -> Marks {
+pub fn marks(choices: PlainChoices) -> Marks {
   var all = rings(choices) + gear_bars(choices) + grid(choices)
   all += columns(
     "depth",
@@ -39,7 +39,7 @@ pub fn sized(selector: Str, property: Str, part: Int, whole: Int) -> (Text, Text
 fn landings(name: Str, trips: [Trip]) -> Text { "{name}: {wording.landings(trips)}" }
 
 // A ring's area is in proportion to its catch, and the widest is 19% of the sea chart.
-fn rings(choices: Choices) -> Marks {
+fn rings(choices: PlainChoices) -> Marks {
   most = Ground.all.map(ground => total_kg(at_ground(choices, ground))).max() else 0
   var all: Marks = []
   for ground in Ground.all {
@@ -60,7 +60,7 @@ fn rings(choices: Choices) -> Marks {
   all
 }
 
-fn gear_bars(choices: Choices) -> Marks {
+fn gear_bars(choices: PlainChoices) -> Marks {
   most = Gear.all.map(gear => total_kg(with_gear(choices, gear))).max() else 0
   var all: Marks = []
   for gear in Gear.all {
@@ -89,7 +89,7 @@ fn columns(axis: Str, groups: [List<Trip>], names: [Text]) -> Marks {
   all
 }
 
-fn grid(choices: Choices) -> Marks {
+fn grid(choices: PlainChoices) -> Marks {
   everything = worth(Weights.by(species => own(choices).kg(species) + choices.leased.kg(species)))
   var all: Marks = []
   for tile in tiles(choices) {
@@ -141,7 +141,7 @@ fn leftovers(stop: Stop) -> Marks {
 // a line would be higher than that.
 const july_first = 181
 
-fn top_tenths(choices: Choices) -> Int {
+fn top_tenths(choices: PlainChoices) -> Int {
   is_higher = Species.all.any(species => {
     most =
       max(left_before(choices, 7, species), own(choices).kg(species) + choices.leased.kg(species))
@@ -151,17 +151,17 @@ fn top_tenths(choices: Choices) -> Int {
   if is_higher { 8 } else { 6 }
 }
 
-fn line(choices: Choices, species: Species, points: [(Int, Int)]) -> Text {
+fn line(choices: PlainChoices, species: Species, points: [(Int, Int)]) -> Text {
   height = allowance(choices, species) * top_tenths(choices)
   corners = points.map(((day, kg)) => "{share(day - july_first, 184)} {share(kg * 10, height)}")
   "M" + corners.join("L")
 }
 
-fn left_before(choices: Choices, month: Int, species: Species) -> Int {
+fn left_before(choices: PlainChoices, month: Int, species: Species) -> Int {
   allowance(choices, species) - landed(books.trips.filter(trip => trip.month < month), species)
 }
 
-fn year(choices: Choices, stop: Stop) -> Marks {
+fn year(choices: PlainChoices, stop: Stop) -> Marks {
   last_day = day_of(stop)
   var all: Marks = []
   if last_day < 365 {
@@ -194,7 +194,7 @@ fn year(choices: Choices, stop: Stop) -> Marks {
   all
 }
 
-fn lease_chart(choices: Choices) -> Marks {
+fn lease_chart(choices: PlainChoices) -> Marks {
   (species, without, useful, whole) = slider(choices)
   (width, height) = (on_offer.kg(species), max(whole.pounds, cost(whole.leased)))
   var gains = List<Text>(), costs = List<Text>()

@@ -6,7 +6,7 @@ import ../rules/trips { Gear, Ground, Pair, pairs }
 import ./figures { figures }
 import ./made_up_year { stop_with }
 import ./marks { marks }
-import ./plain { Choices }
+import ./plain { PlainChoices }
 import ./plan_figures { plan_figures, plan_marks }
 import ./steps {
   Step, after, choices_after, on_slider, perform, random_plan_step, random_revision_step,
@@ -23,7 +23,7 @@ fn open_still_page() -> BrowserTab {
 }
 
 // The selector is on both sides so that a failure names it.
-fn expect_figures(tab: BrowserTab, choices: Choices) {
+fn expect_figures(tab: BrowserTab, choices: PlainChoices) {
   for (selector, texts) in figures(choices) + plan_figures(choices) {
     shown: List<Text> = tab.texts(css(selector)).map(text => text.trim())
     expect (selector, shown) == (selector, texts)
@@ -34,7 +34,7 @@ fn expect_figures(tab: BrowserTab, choices: Choices) {
   }
 }
 
-fn expect_marks(tab: BrowserTab, choices: Choices) {
+fn expect_marks(tab: BrowserTab, choices: PlainChoices) {
   for (selector, name, value) in marks(choices) + plan_marks(choices) {
     expect (selector, tab.attribute(css(selector), name)) == (selector, some(value))
   }
@@ -42,7 +42,7 @@ fn expect_marks(tab: BrowserTab, choices: Choices) {
 
 test "after each of many random steps, the page shows what the model works out" {
   set_time_limit(120s)
-  var rng = random.new(each(1, 2, 3)), choices = Choices {}
+  var rng = random.new(each(1, 2, 3)), choices = PlainChoices {}
   tab = open_still_page()
   for _ in 0..25 {
     step = random_step(edit rng)
@@ -55,12 +55,12 @@ test "after each of many random steps, the page shows what the model works out" 
 
   // The address has all but the panel's species.
   tab.reload()
-  expect_figures(tab, Choices { ..choices, panel: none })
+  expect_figures(tab, PlainChoices { ..choices, panel: none })
 }
 
 test "through random changes to a sailing plan, the whole page shows what the model works out" {
   set_time_limit(120s)
-  var rng = random.new(each(1, 2, 3, 4)), choices = Choices {}
+  var rng = random.new(each(1, 2, 3, 4)), choices = PlainChoices {}
   tab = open_still_page()
   for _ in 0..20 {
     step = random_plan_step(edit rng)
@@ -76,12 +76,12 @@ test "through random changes to a sailing plan, the whole page shows what the mo
   }
 
   tab.reload()
-  expect_figures(tab, Choices { ..choices, panel: none })
+  expect_figures(tab, PlainChoices { ..choices, panel: none })
 }
 
 test "through random revisions the page shows what the model works out, and they leave no trace" {
   set_time_limit(120s)
-  var rng = random.new(each(1, 2, 3, 4)), choices = Choices {}
+  var rng = random.new(each(1, 2, 3, 4)), choices = PlainChoices {}
   tab = open_still_page()
   for _ in 0..20 {
     step = random_revision_step(edit rng)
@@ -91,7 +91,7 @@ test "through random revisions the page shows what the model works out, and they
   }
 
   expect_marks(tab, choices)
-  expect_figures(open_tab(tab.address(), browser: "board"), Choices { ..choices, panel: none })
+  expect_figures(open_tab(tab.address(), browser: "board"), PlainChoices { ..choices, panel: none })
 
   for at, species in Species.all {
     if choices.revised[at] is not none { perform(tab, :drop_revision(species)) }
@@ -106,8 +106,8 @@ const undoable: List<Step> = [:suggest(false), :suggest(true), :start_over, :dro
 
 test "through random presses and undos, each undo brings back the whole screen and its address" {
   set_time_limit(120s)
-  var rng = random.new(each(1, 2, 3)), choices = Choices {}, undos = 0
-  var earlier = List<(Choices, Text)>()
+  var rng = random.new(each(1, 2, 3)), choices = PlainChoices {}, undos = 0
+  var earlier = List<(PlainChoices, Text)>()
   tab = open_still_page()
   for _ in 0..40 {
     if rng.below(2) == 0 and earlier.pop() is some((before, screen)) {
@@ -120,7 +120,7 @@ test "through random presses and undos, each undo brings back the whole screen a
 
     step = if rng.below(3) == 0 { random_revision_step(edit rng) } else { undoable[rng.below(4)] }
     next = after(step, choices) else continue
-    is_change = Choices { ..next, panel: choices.panel } != choices
+    is_change = PlainChoices { ..next, panel: choices.panel } != choices
     if undoable.has(step) {
       if is_change { earlier.push((choices, tab.screen())) }
     } else if is_change {
@@ -155,7 +155,7 @@ const presses: List<Step> = [
 test "a weight that's still being typed is what the page shows, and what any press acts on" {
   set_time_limit(120s)
   pointer = each(Pointer.mouse, Pointer.finger)
-  var rng = random.new(Int(pointer)), choices = Choices {}
+  var rng = random.new(Int(pointer)), choices = PlainChoices {}
   tab = open_for(pointer, "/")
   tab.set_reduced_motion(true)
   for press in presses {

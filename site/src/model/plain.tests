@@ -4,7 +4,7 @@ import ../rules/species { Species, Weights }
 import ../rules/trips { Gear, Ground, Trip }
 
 // All that a person has picked. Depths are in metres, and both ends of each range are included.
-pub data Choices {
+pub data PlainChoices {
   grounds: List<Ground> = [],
   gears: List<Gear> = [],
   depths: (Int, Int) = (0, 239),
@@ -18,7 +18,7 @@ pub data Choices {
   panel: Species? = none,
 }
 
-pub fn picked(trips: [Trip], choices: Choices) -> List<Trip> {
+pub fn picked(trips: [Trip], choices: PlainChoices) -> List<Trip> {
   var kept = List<Trip>()
   for trip in trips {
     if choices.grounds.size > 0 and not choices.grounds.has(trip.ground) { continue }
@@ -136,8 +136,8 @@ pub fn place(ground: Ground, gear: Gear) -> Int { Int(gear) * 6 + Int(ground) }
 
 pub const day_costs = [1400, 1000, 900, 600]
 
-pub fn pair_trips(trips: [Trip], choices: Choices, ground: Ground, gear: Gear) -> List<Trip> {
-  picked(trips, Choices {
+pub fn pair_trips(trips: [Trip], choices: PlainChoices, ground: Ground, gear: Gear) -> List<Trip> {
+  picked(trips, PlainChoices {
     grounds: [ground],
     gears: [gear],
     depths: choices.depths,
@@ -157,7 +157,7 @@ pub data Sailed {
   profit: Int,
 }
 
-pub fn sail(all_trips: [Trip], own: Weights, choices: Choices) -> Sailed {
+pub fn sail(all_trips: [Trip], own: Weights, choices: PlainChoices) -> Sailed {
   var days = 0, pounds = 0, needed = [0; 6]
   for gear in Gear.all {
     for ground in Ground.all {

@@ -6,15 +6,15 @@ import ../rules/trips { Gear, Ground }
 import ./figures { Figures, only_if }
 import ./made_up_year { gear_days_left, own }
 import ./marks { Marks, sized }
-import ./plain { Choices, Sailed, cost, in_pounds, pair_trips, place, worth }
+import ./plain { PlainChoices, Sailed, cost, in_pounds, pair_trips, place, worth }
 import ./steps { with_lack_leased }
 import ./wording { listed, money, so_many }
 
-fn gear_total(choices: Choices, gear: Gear) -> Int {
+fn gear_total(choices: PlainChoices, gear: Gear) -> Int {
   Ground.all.sum(ground => choices.planned[place(ground, gear)])
 }
 
-pub fn plan_figures(choices: Choices) -> Figures {
+pub fn plan_figures(choices: PlainChoices) -> Figures {
   var marks = List<Text>(), uncounted = List<Text>(), counted_days = 0
   for gear in Gear.all {
     for ground in Ground.all {
@@ -62,7 +62,7 @@ fn ending(sailed: Sailed, counted_days: Int) -> List<Text> {
   ]
 }
 
-fn lack(choices: Choices, sailed: Sailed) -> List<Text> {
+fn lack(choices: PlainChoices, sailed: Sailed) -> List<Text> {
   if sailed.stops_after is none { return [] }
   lacks = "The plan lacks {wording.leases(sailed.lacking)}."
   enough = with_lack_leased(choices) else return ["{lacks} Not all of that is still on offer."]
@@ -79,7 +79,7 @@ fn row(sailed: Sailed, species: Species) -> List<Text> {
   ]
 }
 
-fn result(choices: Choices, counted_days: Int) -> Figures {
+fn result(choices: PlainChoices, counted_days: Int) -> Figures {
   sailed = plain.sail(books.trips, own(choices), choices)
   [
     ("#plan-ending :is(h3, p)", ending(sailed, counted_days)),
@@ -99,7 +99,7 @@ fn result(choices: Choices, counted_days: Int) -> Figures {
   ]
 }
 
-pub fn plan_marks(choices: Choices) -> Marks {
+pub fn plan_marks(choices: PlainChoices) -> Marks {
   var all: Marks = Gear.all.map(
     gear => sized(
       ".gear-days:nth-child({Int(gear) + 1}) .used i",

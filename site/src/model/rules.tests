@@ -13,7 +13,7 @@ import ../rules/slices { by_pair }
 import ../rules/species { Weights }
 import ../rules/trips { Gear, Ground, Meters, Month, Trip, pairs }
 import ../rules/way { Way }
-import ./plain { Choices, Sailed, Stop }
+import ./plain { PlainChoices, Sailed, Stop }
 
 type Few = Int where 0 <= it <= 6
 type Band = Int where 0 <= it < 12
@@ -55,7 +55,7 @@ test "a brush picks the model's trips" (
   trips = books(voyages, Weights {}).trips
   depths = Range { low: min(bands.0, bands.1) * 20, high: max(bands.0, bands.1) * 20 }
   span = Range { low: min(months.0, months.1), high: max(months.0, months.1) }
-  choices = Choices {
+  choices = PlainChoices {
     grounds,
     gears,
     depths: (depths.low, depths.high + 19),
@@ -81,7 +81,7 @@ test "a forecast stops where the model does" (
     uncaught: it.uncaught,
   })
     == plain.stop(
-      plain.picked(season.trips, Choices { gears }),
+      plain.picked(season.trips, PlainChoices { gears }),
       own,
       leased,
       plain.days_left(season.trips),
@@ -127,7 +127,7 @@ test "a sailing plan lands and clears what the model says" (
 ) {
   (own, leased) = (weights(left, times: 2), weights(lease))
   season = books(voyages, own)
-  var plan = no_plan, choices = Choices { gears, months: (1, last_month), leased }
+  var plan = no_plan, choices = PlainChoices { gears, months: (1, last_month), leased }
   for at, pair in pairs {
     plan.choose(pair, days[at])
     choices.planned[plain.place(pair.ground, pair.gear)] = days[at]

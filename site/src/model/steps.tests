@@ -6,7 +6,7 @@ import ../rules/made_up { books, on_offer }
 import ../rules/species { Species, Weights }
 import ../rules/trips { Gear, Ground, Month }
 import ./made_up_year { brushed, days_left, gear_days_left, own, revising, stop_with, tile }
-import ./plain { Choices, place }
+import ./plain { PlainChoices, place }
 import ./suggestions { suggested }
 
 // The bands of depth are counted from 0, and the ready-made leases from 1.
@@ -83,14 +83,14 @@ pub fn random_revision_step(edit rng: Rng) -> Step {
   }
 }
 
-pub fn choices_after(steps: [Step]) -> Choices {
-  var choices = Choices {}
+pub fn choices_after(steps: [Step]) -> PlainChoices {
+  var choices = PlainChoices {}
   for step in steps { choices = after(step, choices) else choices }
   choices
 }
 
 // Gives none if the page has no control for the step.
-pub fn after(step: Step, before: Choices) -> Choices? {
+pub fn after(step: Step, before: PlainChoices) -> PlainChoices? {
   var choices = before
   match step {
     :ground(picked) =>
@@ -135,8 +135,8 @@ pub fn after(step: Step, before: Choices) -> Choices? {
       choices.leased = with_one(before.leased, species, 0)
     }
     :start_over => {
-      if before == Choices { panel: before.panel } { return none }
-      choices = Choices {}
+      if before == PlainChoices { panel: before.panel } { return none }
+      choices = PlainChoices {}
     }
     :days(ground, gear, days) => {
       choices.planned[place(ground, gear)] = 0
@@ -162,7 +162,7 @@ pub fn after(step: Step, before: Choices) -> Choices? {
 }
 
 // Gives none if the plan lacks nothing, or more than is still on offer.
-pub fn with_lack_leased(choices: Choices) -> Weights? {
+pub fn with_lack_leased(choices: PlainChoices) -> Weights? {
   lacking = plain.sail(books.trips, own(choices), choices).lacking
   enough = Weights.by(species => choices.leased.kg(species) + lacking.kg(species))
   is_too_much = Species.all.any(species => enough.kg(species) > on_offer.kg(species))
@@ -170,13 +170,13 @@ pub fn with_lack_leased(choices: Choices) -> Weights? {
 }
 
 // There's no slider if the brushed trips caught nothing.
-pub fn on_slider(choices: Choices) -> Species? {
+pub fn on_slider(choices: PlainChoices) -> Species? {
   unaided = try stop_with(choices, Weights {})
   choices.panel else (unaided.run_out.first() else Species.cod)
 }
 
 // The species that stop the boats now, other than the one on the slider.
-pub fn obstacles(choices: Choices) -> List<Species> {
+pub fn obstacles(choices: PlainChoices) -> List<Species> {
   stop = stop_with(choices, choices.leased) else return []
   stop.run_out.filter(species => species != on_slider(choices))
 }
@@ -185,7 +185,7 @@ pub fn with_one(weights: Weights, changed: Species, kg: Int) -> Weights {
   Weights.by(species => if species == changed { kg } else { weights.kg(species) })
 }
 
-pub fn ready_made(choices: Choices) -> List<Weights> {
+pub fn ready_made(choices: PlainChoices) -> List<Weights> {
   if stop_with(choices, Weights {}) is none { return [] }
   plain.ready_made(brushed(choices), own(choices), on_offer, days_left)
 }

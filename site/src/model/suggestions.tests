@@ -13,12 +13,12 @@ import ../rules/trips { Gear, Trip, pairs }
 import ../rules/way { Way }
 import ./ceiling { ceiling, is_any_day_worth_sailing }
 import ./made_up_year { allowance, own, revising }
-import ./plain { Choices }
+import ./plain { PlainChoices }
 import ./steps { random_allowance }
 
 // The model has no search, so it takes the rules' plan and works out the rest for itself. Gives
 // none if nothing is suggested.
-pub fn suggested(before: Choices, may_lease: Bool) -> Choices? {
+pub fn suggested(before: PlainChoices, may_lease: Bool) -> PlainChoices? {
   way = Way {
     depths: Range { low: before.depths.0, high: before.depths.1 - 19 },
     months: Range { low: before.months.0, high: before.months.1 },
@@ -29,13 +29,13 @@ pub fn suggested(before: Choices, may_lease: Bool) -> Choices? {
   var choices = following(try suggest(season, by_pair(books.trips, way), kept), before)
   if may_lease {
     choices.leased =
-      plain.sail(books.trips, own(before), Choices { ..choices, leased: Weights {} }).lacking
+      plain.sail(books.trips, own(before), PlainChoices { ..choices, leased: Weights {} }).lacking
   }
 
   choices
 }
 
-fn following(suggestion: Suggestion, before: Choices) -> Choices {
+fn following(suggestion: Suggestion, before: PlainChoices) -> PlainChoices {
   var choices = before
   for pair in pairs {
     choices.planned[plain.place(pair.ground, pair.gear)] = suggestion.plan.days(pair)
@@ -45,10 +45,10 @@ fn following(suggestion: Suggestion, before: Choices) -> Choices {
 }
 
 // Whether one day of some pair fits what's left, and clears more than staying in port.
-fn does_a_day_fit_and_pay(before: Choices, may_lease: Bool) -> Bool {
+fn does_a_day_fit_and_pay(before: PlainChoices, may_lease: Bool) -> Bool {
   kept = if may_lease { Weights {} } else { before.leased }
   pairs.any(pair => {
-    var choices = Choices { ..before, leased: kept, planned: [0; 24] }
+    var choices = PlainChoices { ..before, leased: kept, planned: [0; 24] }
     choices.planned[plain.place(pair.ground, pair.gear)] = 1
     if may_lease {
       choices.leased = plain.sail(books.trips, own(before), choices).lacking
@@ -61,7 +61,7 @@ fn does_a_day_fit_and_pay(before: Choices, may_lease: Bool) -> Bool {
   })
 }
 
-fn expect_near_the_best(before: Choices, may_lease: Bool) {
+fn expect_near_the_best(before: PlainChoices, may_lease: Bool) {
   after = suggested(before, may_lease) else {
     // Only a revision can leave no room for a day that would pay.
     is_missed = if before.revised == [none; 6] {
@@ -87,11 +87,11 @@ test "at every depth and month that can be brushed, each suggestion is within £
   for deepest in shallowest..12 {
     for first in 1..=8 {
       for last in first..=8 {
-        brush = Choices { depths: (shallowest * 20, deepest * 20 + 19), months: (first, last) }
+        brush = PlainChoices { depths: (shallowest * 20, deepest * 20 + 19), months: (first, last) }
         leased = Weights.by(species => rng.below(2) * rng.below(on_offer.kg(species) + 1))
         expect_near_the_best(brush, false)
-        expect_near_the_best(Choices { ..brush, leased }, false)
-        expect_near_the_best(Choices { ..brush, leased }, true)
+        expect_near_the_best(PlainChoices { ..brush, leased }, false)
+        expect_near_the_best(PlainChoices { ..brush, leased }, true)
       }
     }
   }
@@ -101,7 +101,7 @@ test "with revised allowances too, each suggestion is within £5,000 of any plan
   set_time_limit(120s)
   var rng = random.new(each(0..10))
   for _ in 0..200 {
-    var choices = Choices {
+    var choices = PlainChoices {
       depths: (rng.below(2) * rng.below(6) * 20, 239 - rng.below(2) * rng.below(6) * 20),
       months: (1 + rng.below(2) * rng.below(4), 8 - rng.below(2) * rng.below(4)),
       leased: Weights.by(species => rng.below(2) * rng.below(on_offer.kg(species) + 1)),
@@ -120,7 +120,7 @@ test "with revised allowances too, each suggestion is within £5,000 of any plan
 test "with little or none of a species left, the search still ends within £5,000 of any plan" {
   species = Species.all[each(0..6)]
   for left in [0, 1, 2, 10, 128, 1000, 14_999, 15_000] {
-    expect_near_the_best(revising(Choices {}, species, books.landed.kg(species) + left), false)
+    expect_near_the_best(revising(PlainChoices {}, species, books.landed.kg(species) + left), false)
   }
 }
 
@@ -143,7 +143,7 @@ test "where days are few and rich, a suggestion is within £5,000 of the best of
   quota =
     Weights.by(species => if species == :cod { 4400 } else { 4400 + left[Int(species)] * 1500 })
   season = Season(Weights.by(species => plain.landed(trips, species) + quota.kg(species)), trips)
-  var best = 0, choices = Choices {}
+  var best = 0, choices = PlainChoices {}
   for number in 0..729 {
     if number % 9 + number / 9 % 9 + number / 81 > 8 { continue }
     for gear, days in [number % 9, number / 9 % 9, number / 81] {
@@ -155,5 +155,5 @@ test "where days are few and rich, a suggestion is within £5,000 of the best of
   }
 
   found = suggest(season, by_pair(trips, Way {}), no_leases) else panic("any one day would pay")
-  expect best - 5000 <= plain.sail(trips, quota, following(found, Choices {})).profit <= best
+  expect best - 5000 <= plain.sail(trips, quota, following(found, PlainChoices {})).profit <= best
 }

@@ -5,8 +5,8 @@ import ../rules/species { Species, Weights }
 import ../rules/trips { Gear, Ground, Trip }
 import ./figures { at_ground, by_band, by_month, slider, tile_name, unlocked, with_gear }
 import ./made_up_year { allowance, day_of, first_day, own, stop_with, tiles }
+import ./performing { tile_selector }
 import ./plain { PlainChoices, Stop, cost, in_pounds, landed, worth }
-import ./steps { tile_selector }
 import ./wording { total_kg }
 
 // A selector, one of its element's attributes, and that attribute's value.

@@ -1,4 +1,4 @@
-import random
+import random { Rng }
 import test_tabs { BrowserTab, css, open_tab }
 import ../helpers { Pointer, open_for }
 import ../rules/species { Species, Weights }
@@ -6,12 +6,11 @@ import ../rules/trips { Gear, Ground, Pair, pairs }
 import ./figures { figures }
 import ./made_up_year { stop_with }
 import ./marks { marks }
+import ./performing { perform }
 import ./plain { PlainChoices }
 import ./plan_figures { plan_figures, plan_marks }
-import ./steps {
-  Step, after, choices_after, on_slider, perform, random_plan_step, random_revision_step,
-  random_step,
-}
+import ./random_steps { one_of, random_plan_step, random_revision_step, random_step }
+import ./steps { Step, after, choices_after, on_slider }
 
 with test_tabs
 
@@ -40,58 +39,52 @@ fn expect_marks(tab: BrowserTab, choices: PlainChoices) {
   }
 }
 
-test "after each of many random steps, the page shows what the model works out" {
-  set_time_limit(120s)
-  var rng = random.new(each(1, 2, 3)), choices = PlainChoices {}
-  tab = open_still_page()
-  for _ in 0..25 {
-    step = random_step(edit rng)
+// The address has all but the leasing panel's species.
+fn expect_figures_from_address(tab: BrowserTab, choices: PlainChoices) {
+  expect_figures(tab, PlainChoices { ..choices, panel: none })
+}
+
+// Draws so many steps, and takes those that the page has a control for. The figures are compared
+// after each one, and the marks at the end. Gives the choices that it ends with.
+fn walk(tab: BrowserTab, draw: fn(edit Rng) -> Step, seed: Int, draws: Int = 20) -> PlainChoices {
+  var rng = random.new(seed), choices = PlainChoices {}
+  for _ in 0..draws {
+    step = draw(edit rng)
     choices = after(step, choices) else continue
     perform(tab, step)
     expect_figures(tab, choices)
   }
 
   expect_marks(tab, choices)
+  choices
+}
 
-  // The address has all but the panel's species.
+test "after each of many random steps, the page shows what the model works out" {
+  set_time_limit(120s)
+  tab = open_still_page()
+  choices = walk(tab, random_step, each(1, 2, 3), draws: 25)
   tab.reload()
-  expect_figures(tab, PlainChoices { ..choices, panel: none })
+  expect_figures_from_address(tab, choices)
 }
 
 test "through random changes to a sailing plan, the whole page shows what the model works out" {
   set_time_limit(120s)
-  var rng = random.new(each(1, 2, 3, 4)), choices = PlainChoices {}
   tab = open_still_page()
-  for _ in 0..20 {
-    step = random_plan_step(edit rng)
-    choices = after(step, choices) else continue
-    perform(tab, step)
-    expect_figures(tab, choices)
-  }
-
-  expect_marks(tab, choices)
+  choices = walk(tab, random_plan_step, each(1, 2, 3, 4))
   for Pair { ground, gear } in pairs {
     expect tab.value("Days of {gear.label} at {ground.label}")
       == "{choices.planned[plain.place(ground, gear)]}"
   }
 
   tab.reload()
-  expect_figures(tab, PlainChoices { ..choices, panel: none })
+  expect_figures_from_address(tab, choices)
 }
 
 test "through random revisions the page shows what the model works out, and they leave no trace" {
   set_time_limit(120s)
-  var rng = random.new(each(1, 2, 3, 4)), choices = PlainChoices {}
   tab = open_still_page()
-  for _ in 0..20 {
-    step = random_revision_step(edit rng)
-    choices = after(step, choices) else continue
-    perform(tab, step)
-    expect_figures(tab, choices)
-  }
-
-  expect_marks(tab, choices)
-  expect_figures(open_tab(tab.address(), browser: "board"), PlainChoices { ..choices, panel: none })
+  var choices = walk(tab, random_revision_step, each(1, 2, 3, 4))
+  expect_figures_from_address(open_tab(tab.address(), browser: "board"), choices)
 
   for at, species in Species.all {
     if choices.revised[at] is not none { perform(tab, :drop_revision(species)) }
@@ -118,7 +111,12 @@ test "through random presses and undos, each undo brings back the whole screen a
       continue
     }
 
-    step = if rng.below(3) == 0 { random_revision_step(edit rng) } else { undoable[rng.below(4)] }
+    step = if rng.below(3) == 0 {
+      random_revision_step(edit rng)
+    } else {
+      one_of(edit rng, undoable)
+    }
+
     next = after(step, choices) else continue
     is_change = PlainChoices { ..next, panel: choices.panel } != choices
     if undoable.has(step) {
@@ -178,8 +176,8 @@ test "the year's end is shown as the model says, whether or not it takes a lease
   loop {
     band = rng.below(12)
     brush: List<Step> = [
-      :ground(Ground.all[rng.below(6)]),
-      :gear(Gear.all[rng.below(4)]),
+      :ground(one_of(edit rng, Ground.all)),
+      :gear(one_of(edit rng, Gear.all)),
       :bands(band, band),
     ]
     before = choices_after(brush)

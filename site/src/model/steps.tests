@@ -1,7 +1,5 @@
 // What a person can do on the page, and what the model expects it to do to their choices.
-import random { Rng }
-import test_tabs { BrowserTab, css, role }
-import ../helpers { Pointer, enter }
+// random_steps.tests draws these steps, and performing.tests takes them on the page.
 import ../rules/made_up { books, on_offer }
 import ../rules/species { Species, Weights }
 import ../rules/trips { Gear, Ground, Month }
@@ -33,55 +31,6 @@ pub type Step =
   | drop_plan
   | revise(Species, Int)
   | drop_revision(Species)
-
-// A test with generated steps would open the page 200 times, which takes minutes.
-pub fn random_step(edit rng: Rng) -> Step {
-  match rng.below(17) {
-    0 | 1 => :ground(Ground.all[rng.below(6)])
-    2 | 3 => :gear(Gear.all[rng.below(4)])
-    4 => :bands(rng.below(12), rng.below(12))
-    5 => :months(1 + rng.below(8), 1 + rng.below(8))
-    6 => :tile(Ground.all.get(rng.below(8)), Gear.all.get(rng.below(6)))
-    7 | 8 => :lease(rng.below(70_000) - 10_000)
-    9 | 10 => :ready_made(1 + rng.below(3))
-    11 => :hint
-    12 => :drop_lease(Species.all[rng.below(6)])
-    13 | 14 => :species(Species.all[rng.below(6)])
-    15 => :obstacle
-    else => :start_over
-  }
-}
-
-pub fn random_plan_step(edit rng: Rng) -> Step {
-  match rng.below(16) {
-    0..=6 => :days(Ground.all[rng.below(6)], Gear.all[rng.below(4)], rng.below(220) - 20)
-    7 | 8 => :suggest(rng.below(2) == 0)
-    9 | 10 => :lease_lack
-    11 => :drop_plan
-    12 => :bands(rng.below(6), 3 + rng.below(9))
-    else => random_step(edit rng)
-  }
-}
-
-// From below what's landed to over twice the original, and often close to what's landed.
-pub fn random_allowance(edit rng: Rng, species: Species) -> Int {
-  (original, landed) = (books.allowance.kg(species), books.landed.kg(species))
-  match rng.below(4) {
-    0 => landed - 100 + rng.below(1000)
-    1 => landed + rng.below(original - landed)
-    else => original / 2 + rng.below(original * 2)
-  }
-}
-
-pub fn random_revision_step(edit rng: Rng) -> Step {
-  species = Species.all[rng.below(6)]
-  match rng.below(10) {
-    0..=3 => :revise(species, random_allowance(edit rng, species))
-    4 => :drop_revision(species)
-    5 | 6 => random_step(edit rng)
-    else => random_plan_step(edit rng)
-  }
-}
 
 pub fn choices_after(steps: [Step]) -> PlainChoices {
   var choices = PlainChoices {}
@@ -188,46 +137,4 @@ pub fn with_one(weights: Weights, changed: Species, kg: Int) -> Weights {
 pub fn ready_made(choices: PlainChoices) -> List<Weights> {
   if stop_with(choices, Weights {}) is none { return [] }
   plain.ready_made(brushed(choices), own(choices), on_offer, days_left)
-}
-
-// The grid has six headings, and then a heading and five tiles for each row.
-pub fn tile_selector(ground: Ground?, gear: Gear?) -> Text {
-  row = ground.map(it => Int(it) + 1) else 0
-  column = gear.map(it => Int(it) + 1) else 0
-  ".tiles > :nth-child({8 + row * 6 + column})"
-}
-
-pub fn perform(tab: BrowserTab, step: Step, pointer: Pointer = :mouse) {
-  match step {
-    :ground(picked) => pointer.press(tab, picked.label)
-    :gear(picked) => pointer.press(tab, picked.label)
-    :bands(one, other) => {
-      tab.type("Shallowest band", "0")
-      tab.type("Deepest band", "{max(one, other) * 20}")
-      tab.type("Shallowest band", "{min(one, other) * 20}")
-    }
-    :column(band) => pointer.press(tab, css(".by-depth .column:nth-child({band + 1})"))
-    :months(one, other) => {
-      tab.type("First month", "1")
-      tab.type("Last month", "{max(one, other)}")
-      tab.type("First month", "{min(one, other)}")
-    }
-    :tile(ground, gear) => pointer.press(tab, css(tile_selector(ground, gear)))
-    :species(picked) => pointer.press(tab, role(:tab, picked.label))
-    :obstacle => pointer.press(tab, css("#obstacle button:first-of-type"))
-    :lease(kg) => enter(tab, "Lease in kilograms", "{kg}")
-    :ready_made(number) => pointer.press(tab, css("#ladder li:nth-child({number}) button"))
-    :hint => pointer.press(tab, css("#hint button"))
-    :drop_lease(species) =>
-      pointer.press(tab, css(".choice[aria-label$=' of {species.name} leased']"))
-    :start_over => pointer.press(tab, "Start over")
-    :days(ground, gear, days) => enter(tab, "Days of {gear.label} at {ground.label}", "{days}")
-    :suggest(may_lease) =>
-      pointer.press(tab, if may_lease { "Suggest a plan and leases" } else { "Suggest a plan" })
-    :lease_lack => pointer.press(tab, css("#lack button"))
-    :drop_plan => pointer.press(tab, css(".choice[aria-label$=' planned']"))
-    :revise(species, kg) => enter(tab, "Allowance of {species.name}", "{kg}")
-    :drop_revision(species) =>
-      pointer.press(tab, css(".choice[aria-label^='Remove {species.label} revised']"))
-  }
 }

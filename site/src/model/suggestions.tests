@@ -14,7 +14,7 @@ import ../rules/way { Way }
 import ./ceiling { ceiling, is_any_day_worth_sailing }
 import ./made_up_year { allowance, own, revising }
 import ./plain { PlainChoices }
-import ./steps { random_allowance }
+import ./random_steps { one_of, random_allowance }
 
 // The model has no search, so it takes the rules' plan and works out the rest for itself. Gives
 // none if nothing is suggested.
@@ -108,7 +108,7 @@ test "with revised allowances too, each suggestion is within £5,000 of any plan
     }
 
     for _ in 0..=rng.below(8) {
-      species = Species.all[rng.below(6)]
+      species = one_of(edit rng, Species.all)
       choices = revising(choices, species, random_allowance(edit rng, species))
     }
 

@@ -1,4 +1,5 @@
-// The plain model in model/ works out the figures that are written out in the page tests.
+// model/pinned.tests lists the screens whose figures the page tests write out, for the model to
+// check.
 import test_tabs { css, open_tab }
 
 with test_tabs

@@ -236,7 +236,6 @@ fn leasing(choices: PlainChoices) -> Figures {
         "before fuel and crew",
       ],
     ),
-    ("#leasing .caution", []),
   ]
 
   // The style sheet hides this label where the unused stretch is too narrow for it.

@@ -7,6 +7,7 @@ import ./figures { figures }
 import ./made_up_year { stop_with }
 import ./marks { marks }
 import ./performing { perform }
+import ./pinned
 import ./plain { PlainChoices }
 import ./plan_figures { plan_figures, plan_marks }
 import ./random_steps { one_of, random_plan_step, random_revision_step, random_step }
@@ -197,63 +198,31 @@ test "the year's end is shown as the model says, whether or not it takes a lease
   }
 }
 
-// The steps that lead to each screen whose figures another page test has written out. When you pin
-// the figures of a new screen, add it here.
-const pinned: List<List<Step>> = [
-  [],
-  [:ground(:long_hole)],
-  [:ground(:long_hole), :gear(:seine)],
-  [:ground(:long_hole), :gear(:seine), :ground(:sandwick_bay)],
-  [:ground(:long_hole), :bands(0, 1)],
-  [:ground(:the_ridges), :gear(:seine)],
-  [:ground(:the_edge), :bands(0, 0)],
-  [:ground(:north_reef), :gear(:seine), :months(4, 4)],
-  [:ground(:north_reef), :gear(:selective_trawl), :bands(0, 4)],
-  [:bands(8, 10)],
-  [:bands(8, 11)],
-  [:months(1, 1)],
-  [:months(6, 8)],
-  [:months(8, 8)],
-  [:tile(none, :selective_trawl)],
-  [:hint],
-  [:lease(5000)],
-  [:lease(5000), :ground(:long_hole)],
-  [:lease(5000), :ground(:long_hole), :bands(0, 1)],
-  [:lease(999_999_999)],
-  [:lease(25_000), :obstacle, :lease(5000)],
-  [
-    :gear(:selective_trawl),
-    :species(:cod), :lease(9069), :species(:haddock), :lease(117_432), :species(:saithe),
-    :lease(100_000),
-    :species(:hake), :lease(25_449), :species(:monkfish), :lease(12_091),
-  ],
-  [
-    :ground(:long_hole), :gear(:seine), :months(5, 8), :species(:cod), :lease(3000),
-    :species(:hake), :lease(10_000),
-  ],
-  [:ready_made(2)],
-  [:ready_made(2), :lease(0)],
-  [:gear(:selective_trawl), :ready_made(5)],
-  [:ground(:north_reef), :gear(:selective_trawl), :bands(0, 4), :lease(5000)],
-  [:ground(:fair_bank), :gear(:gillnet), :lease(21_654)],
-  [:ground(:fair_bank), :gear(:gillnet), :lease(21_655)],
-  [:gear(:seine), :ground(:fair_bank), :ground(:the_edge), :ready_made(1)],
-  [:gear(:seine), :ground(:fair_bank), :ground(:the_edge), :ready_made(2)],
-  [:ground(:long_hole), :gear(:gillnet), :months(1, 5), :ready_made(2)],
-  [:revise(:cod, 0)],
-  [:revise(:cod, 0), :lease(8000)],
-  [:revise(:cod, 0), :months(1, 1)],
-  [:revise(:cod, 256_000)],
-  [:revise(:cod, 0), :revise(:hake, 0), :hint],
-]
-
-test "the model works out the figures that the other page tests pin" {
-  set_time_limit(120s)
-  steps = pinned[each(0..pinned.size)]
+fn expect_screen(steps: [Step]) {
   tab = open_still_page()
   for step in steps { perform(tab, step) }
   expect_figures(tab, choices_after(steps))
   expect_marks(tab, choices_after(steps))
+}
+
+test "the model works out the figures that the other page tests pin, for brushes" {
+  set_time_limit(120s)
+  expect_screen(pinned.brushes[each(0..pinned.brushes.size)])
+}
+
+test "the model works out the figures that the other page tests pin, for leases" {
+  set_time_limit(120s)
+  expect_screen(pinned.leases[each(0..pinned.leases.size)])
+}
+
+test "the model works out the figures that the other page tests pin, for revisions" {
+  set_time_limit(120s)
+  expect_screen(pinned.revisions[each(0..pinned.revisions.size)])
+}
+
+test "the model works out the figures that the other page tests pin, for plans" {
+  set_time_limit(120s)
+  expect_screen(pinned.plans[each(0..pinned.plans.size)])
 }
 
 // For working out a page test's figures, with no browser. README.md has the command.

@@ -15,6 +15,19 @@ test "at first the page projects the whole fleet's mixture" {
   ]
 }
 
+test "README.md's example runs as it's shown" {
+  tab = open_tab("/")
+  expect tab.texts(css("#summary")) == ["Cod runs out first, leaving £698,493 uncaught"]
+  tab.click("Selective trawl")
+  expect tab.texts(css("#hint p, #summary")) == [
+    "Leasing 7,868 kg of saithe for £3,541 would unlock £46,014 of fish.",
+    "Saithe runs out first, leaving £171,246 uncaught",
+  ]
+  tab.click("Try it")
+  expect tab.texts(css("#summary")) == ["Cod runs out first, leaving £134,673 uncaught"]
+  expect tab.address() == "/?gear=selective_trawl&saithe=7868"
+}
+
 test "each species' bar is split into what's landed and what's left, on one scale" {
   tab = open_tab("/")
   expect tab.texts(css("#leftovers .amount"))

@@ -24,6 +24,7 @@ pub const brushes: List<List<Step>> = [
 
 pub const leases: List<List<Step>> = [
   [:hint],
+  [:gear(:selective_trawl), :hint],
   [:lease(500)],
   [:lease(3000)],
   [:lease(3000), :months(1, 6)],

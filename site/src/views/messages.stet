@@ -44,19 +44,17 @@ pub fn clear_all() {
 pub view Refusal(field: Field, ...p) {
   task start_with_none { clear_refusal(field) }
 
-  if is_refused(field) {
-    <p class="danger" role="alert" ...>
-      match field {
-        :lease => "That weight wasn't taken. Type whole kilograms, such as 5000."
-        :days(
-          pair
-        ) => "That number for {pair.ground.label} wasn't taken. Type whole days, such as 20."
-        :allowance(
-          species
-        ) => "That allowance wasn't taken. Type whole kilograms, such as {original(species)}."
-      }
-    </p>
+  if is_refused(field) { <p class="danger" role="alert" ...>{wording(field)}</p> }
+}
+
+fn wording(field: Field) -> Text {
+  (what, unit, example) = match field {
+    :lease => ("weight", "kilograms", 5000)
+    :days(pair) => ("number for {pair.ground.label}", "days", 20)
+    :allowance(species) => ("allowance", "kilograms", original(species))
   }
+
+  "That {what} wasn't taken. Type whole {unit}, such as {example}."
 }
 
 pub view FailedSearch() {

@@ -15,6 +15,8 @@ pub view NumberField(
   ...input,
 ) {
   var typed: Int? = number
+
+  // This lasts from the first key until the number is entered or the field is left.
   var is_typing = false
 
   // The number goes back to this while the field has none in it.

@@ -84,8 +84,8 @@ Each group names the files in site/src/rules that prove it.
 **Projections** (projection, forecast, calendar, room, timeline, comparison, star)
 
 - There's a projection whenever the brushed trips landed anything. It catches each species at their
-  rate, rounded down, until the first runs out or the year ends. Its days break no allowance and
-  lease, and one more day would, or would be in the next year.
+  rate, rounded down, until the first runs out or the year ends. Fishing for its days breaks no
+  allowance, with its lease. One more day would break one, or be in the next year.
 - It names every species that runs out as the boats stop, and no other. It says that the year ends
   first only if none does.
 - The days at sea that are left, and the date that the boats stop, follow from the fleet's pace so
@@ -94,7 +94,7 @@ Each group names the files in site/src/rules that prove it.
   falls to what's left uncaught, on the day that the boats stop.
 - Every ground and gear has a tile, which counts if it has a catch and at least five trips. The star
   goes to the one of those that leaves the least value uncaught, and never to one that would land
-  nothing. There's no star only if no tile that counts would land anything.
+  nothing. The star is missing only if no tile that counts would land anything.
 
 **Leases** (leases, leasing, ladder, forecast)
 
